@@ -1,0 +1,107 @@
+// A teacher's rule as it was written, and how a file of them is read.
+import ./pattern { Name, Pattern, Reader, name_bytes }
+
+pub data Rule {
+  name: Name,
+  priority: Int,
+  pattern: Pattern,
+  absences: List<Absence>,
+  message: List<Phrase>,
+}
+
+// An `unless` line, which says what mustn't be found, and where.
+pub data Absence { pattern: Pattern, region: Region }
+pub type Region = anywhere | relative(Relation, Name)
+
+pub table Relation | keyword: Str {
+  at               | "at"
+  at_or_below      | "in"
+  below            | "below"
+  around           | "around"
+  before           | "before"
+  after            | "after"
+}
+
+pub type Phrase = words(Text) | placeholder(Name)
+
+pub fn read_rules(text: Str) -> List<Rule> {
+  var reader = Reader(text), rules = List<Rule>(), names = Set<Text>()
+  _ = reader.input.eat("\u{feff}")  // Some editors begin a file with a byte order mark.
+  while reader.input.skip_to_token() is not none {
+    rule = read_rule(edit reader)
+    if names.has(rule.name.text) {
+      fail reader.input.error_at(rule.name.offset, "there's already a rule named {rule.name.text}")
+    }
+
+    names.add(rule.name.text)
+    rules.push(rule)
+  }
+
+  rules
+}
+
+fn read_rule(edit reader: Reader) -> Rule {
+  reader.parts = 0
+  expect_keyword(edit reader, "rule")
+  name = read_rule_name(edit reader)
+  priority = if reader.eat_keyword("priority") { read_priority(edit reader) } else { 0 }
+  expect_keyword(edit reader, "match")
+  pattern = reader.read_pattern()
+
+  var absences = List<Absence>()
+  while reader.eat_keyword("unless") {
+    absences.push(Absence { pattern: reader.read_pattern(), region: read_region(edit reader) })
+  }
+
+  expect_keyword(edit reader, "say")
+  Rule { name, priority, pattern, absences, message: read_message(edit reader) }
+}
+
+fn expect_keyword(edit reader: Reader, keyword: Str) {
+  if not reader.eat_keyword(keyword) { fail reader.input.error("expected `{keyword}`") }
+}
+
+fn read_rule_name(edit reader: Reader) -> Name {
+  offset = reader.next_offset()
+  Name { text: reader.read_word("a rule's name"), offset }
+}
+
+fn read_priority(edit reader: Reader) -> Int {
+  offset = reader.next_offset()
+  digits = reader.read_word("a whole number")
+  digits.to_int() else fail reader.input.error_at(offset, "expected a whole number")
+}
+
+fn read_region(edit reader: Reader) -> Region {
+  if reader.eat_keyword("anywhere") { return :anywhere }
+  for relation in Relation.all {
+    if not reader.eat_keyword(relation.keyword) { continue }
+    anchor = reader.read_name() else fail reader.input.error("expected a placeholder or `here`")
+    return :relative(relation, anchor)
+  }
+
+  keywords = Relation.all.map(relation => relation.keyword).join(", ")
+  fail reader.input.error("expected {keywords} or anywhere")
+}
+
+// Reads one or more texts in quotes, and joins them.
+fn read_message(edit reader: Reader) -> List<Phrase> {
+  if reader.input.skip_to_token() != '"' { fail reader.input.error("expected a message in quotes") }
+
+  var phrases = List<Phrase>(), words = ""
+  while reader.input.eat_token(`"`) {
+    loop {
+      if starts_placeholder(reader.input.rest) and reader.read_name() is some(name) {
+        phrases.push(:words(replace(edit words, "")))
+        phrases.push(:placeholder(name))
+      } else {
+        words.push_char(reader.read_quoted_char() else break)
+      }
+    }
+  }
+
+  phrases.push(:words(words))
+  phrases
+}
+
+fn starts_placeholder(text: [u8]) -> Bool { text is ['$', next, ..] and name_bytes.has(next) }
