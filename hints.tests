@@ -1,0 +1,105 @@
+import /tests/samples { nodes_of }
+
+const total_reset = """
+  rule total-reset
+    priority 80
+    match (for|while ... (block ... here (assign $total $start:(number _)) ...
+                                contains (add_assign $total $amount) ...))
+    say "$total goes back to $start before you add $amount."
+  """
+
+fn report_on(source: Str, rules: Str, budget: Size = 1_000_000) -> Report {
+  RuleBook.compile(rules).search(source, nodes_of(source), budget)
+}
+
+fn hints_on(source: Str, rules: Str) -> List<Hint> {
+  :finished(hints, _) = report_on(source, rules) else panic("the search should finish")
+  hints
+}
+
+fn messages_on(source: Str, rules: Str) -> List<Text> {
+  hints_on(source, rules).map(hint => hint.message)
+}
+
+test "a hint points at the mistake, and quotes the student" {
+  source =
+    `(while go (block (pass) (assign süm@1 (number "0")) (if ok (add_assign süm@1 (neg n)))))`
+  expect hints_on(source, total_reset) == [
+    Hint {
+      rule: "total-reset",
+      priority: 80,
+      message: `süm goes back to (number "0") before you add (neg n).`,
+      node: 4,
+      span: Span { start: 24, end: 52 },
+    },
+  ]
+}
+
+test "correct code gets no hint" {
+  source = each(
+    "",
+    `(block (assign sum (number "0")) (while go (block (add_assign sum n))))`,
+    `(while go (block (assign other (number "0")) (add_assign sum n)))`,
+  )
+
+  expect hints_on(source, total_reset).is_empty()
+}
+
+test "hints are in order of priority, and then of place" {
+  rules = """
+    rule low priority -9223372036854775808 match (f $x) say "low $x"
+    rule late match (g $x) say "late $x"
+    rule early match (f $x) say "early $x"
+    rule high priority 9223372036854775807 match (g $x) say "high $x"
+    """
+
+  expect messages_on("(all (f a) (g b) (f c))", rules)
+    == ["high b", "early a", "late b", "early c", "low a", "low c"]
+}
+
+test "a rule gives one hint at a place, about its first match" {
+  expect messages_on("(f a b)", `rule r match (f ... $x ...) | (f _ $x) say "$x"`) == ["a"]
+}
+
+test "a long quote is shortened between characters" {
+  rules = `rule r match $x say "$x"`
+  expect messages_on("é".repeat(100), rules) == ["é".repeat(100)]
+  expect messages_on("a" + "é".repeat(100), rules) == ["a" + "é".repeat(99) + "…"]
+}
+
+test "a search that runs out of steps keeps its hints, and names the rules that it didn't finish" {
+  rules = """
+    rule last priority 1 match variable say ""
+    rule costly priority 2 match (f ... _ ... _ ... _ ... _ ... "never") say ""
+    rule first priority 3 match (f ...) say ""
+    """
+
+  report = report_on("(f" + " x".repeat(200) + ")", rules, budget: 1000)
+  expect report is :unfinished([Hint { rule: "first", .. }], ["costly", "last"])
+}
+
+test "with no steps, only an empty book is finished" {
+  expect report_on("x", "", budget: 0) == :finished([], 0)
+  expect report_on("x", total_reset, budget: 0) == :unfinished([], ["total-reset"])
+}
+
+test "a mistake in the rules is reported with its line and column" {
+  expect RuleBook.compile("rule a\n  match (f total)") fails InvalidRules {
+    line: 2,
+    column: 12,
+    message: "expected a pattern",
+  }
+
+  expect RuleBook.compile("rule a\n  match $total\n  say \"é $totl\"") fails InvalidRules {
+    line: 3,
+    column: 10,
+    message: "the match doesn't always say what $totl is",
+  }
+}
+
+test "a tree that doesn't fit its source is refused" {
+  expect RuleBook.compile("").search("", nodes_of("x"), 1) fails InvalidTree {
+    node: 0,
+    fault: :bad_span,
+  }
+}
