@@ -6,6 +6,7 @@ pub module
 import scan
 import ./src/compile { CompiledRule, Compiler, Mistake, Piece }
 import ./src/outline { Vocabulary, outline_of }
+import ./src/refinement { find_generals, search_order }
 import ./src/rule { read_rules }
 import ./src/search { Finding }
 import ./src/submission
@@ -36,7 +37,7 @@ InvalidRules is Shown {
 }
 
 // Compiled rules. A search doesn't change them, so any number of threads can share one book.
-pub type RuleBook { rules: List<CompiledRule>, vocabulary: Vocabulary }
+pub type RuleBook { rules: List<CompiledRule>, order: List<Size>, vocabulary: Vocabulary }
 
 // Compiles a text of rules, in the notation that README.md describes.
 export fn RuleBook.compile(text: Str) -> RuleBook fails InvalidRules {
@@ -52,10 +53,12 @@ export fn RuleBook.compile(text: Str) -> RuleBook fails InvalidRules {
 }
 
 fn compile_book(text: Str) -> RuleBook {
-  var compiler = Compiler()
-  var rules = read_rules(text).map(rule => compiler.compile(rule))
-  rules.sort_with((a, b) => a.priority > b.priority)
-  RuleBook { rules, vocabulary: compiler.vocabulary }
+  written = read_rules(text)
+  generals = find_generals(written)
+  var compiler = Compiler(), rules = List<CompiledRule>()
+  for at, rule in written { rules.push(compiler.compile(rule, generals[at])) }
+
+  RuleBook { order: search_order(rules), rules, vocabulary: compiler.vocabulary }
 }
 
 // Searches a submission in at most `budget` steps. A step tries one part of a pattern at one node.
@@ -63,12 +66,14 @@ fn compile_book(text: Str) -> RuleBook {
 export fn RuleBook.search(self, source: Str, nodes: [Node], budget: Size) -> Report
     fails InvalidTree {
   submission.check(source, nodes)
-  outcome = search.search(@rules, Tree(outline_of(nodes, @vocabulary)), budget)
+  outcome = search.search(@rules, @order, Tree(outline_of(nodes, @vocabulary)), budget)
   hints = outcome.findings.map(finding => @hint_for(finding, source, nodes))
-  unfinished = @rules[outcome.finished_rules..]
-  if unfinished.is_empty() { return :finished(hints, outcome.steps_used) }
-
-  :unfinished(hints, unfinished.map(rule => rule.name))
+  unfinished = outcome.unfinished_rules.map(rule => @rules[rule].name)
+  if unfinished.is_empty() {
+    :finished(hints, outcome.steps_used)
+  } else {
+    :unfinished(hints, unfinished)
+  }
 }
 
 fn RuleBook.hint_for(self, finding: Finding, source: Str, nodes: [Node]) -> Hint {

@@ -9,7 +9,8 @@ import ./rule { Phrase, Region, Rule }
 // Alternatives multiply, so without a limit a few lines could fill the server's memory.
 const max_plans = 1000
 
-pub data CompiledRule { name: Text, priority: Int, forms: List<Form> }
+// `generals` has the position of each rule that this one is a more specific version of.
+pub data CompiledRule { name: Text, priority: Int, generals: List<Size>, forms: List<Form> }
 
 // One form that a mistake can take. `place` chooses the node that the hint points at.
 pub data Form { plan: Plan, place: Slot, message: List<Piece> }
@@ -42,13 +43,13 @@ const anywhere = Step { start: :tree_start, end: :tree_end }
 
 pub fn Compiler.new() -> Compiler { Compiler { vocabulary: Vocabulary() } }
 
-pub fn Compiler.compile(edit self, rule: Rule) -> CompiledRule fails Mistake {
+pub fn Compiler.compile(edit self, rule: Rule, generals: [Size]) -> CompiledRule fails Mistake {
   (@rule_offset, @plan_count) = (rule.name.offset, 0)
   var forms = List<Form>()
   drafts = @drafts_for(Search { pattern: rule.pattern, step: anywhere }, 0, Map())
   for draft in take drafts { forms.push(@finish_form(rule, draft)) }
 
-  CompiledRule { name: rule.name.text, priority: rule.priority, forms }
+  CompiledRule { name: rule.name.text, priority: rule.priority, generals, forms }
 }
 
 fn Compiler.drafts_for(

@@ -2,7 +2,7 @@ import ./rule { read_rules }
 
 fn forms_of(clauses: Str) -> List<Form> {
   var compiler = Compiler()
-  compiler.compile(read_rules("rule a match {clauses}")[0]).forms
+  compiler.compile(read_rules("rule a match {clauses}")[0], generals: []).forms
 }
 
 test "a placeholder's second use is compared with its first" {

@@ -4,6 +4,7 @@ import ./pattern { Name, Pattern, Reader, name_bytes }
 pub data Rule {
   name: Name,
   priority: Int,
+  refines: List<Name>,
   pattern: Pattern,
   absences: List<Absence>,
   message: List<Phrase>,
@@ -45,6 +46,7 @@ fn read_rule(edit reader: Reader) -> Rule {
   expect_keyword(edit reader, "rule")
   name = read_rule_name(edit reader)
   priority = if reader.eat_keyword("priority") { read_priority(edit reader) } else { 0 }
+  refines = if reader.eat_keyword("refines") { read_rule_names(edit reader) } else { [] }
   expect_keyword(edit reader, "match")
   pattern = reader.read_pattern()
 
@@ -54,7 +56,7 @@ fn read_rule(edit reader: Reader) -> Rule {
   }
 
   expect_keyword(edit reader, "say")
-  Rule { name, priority, pattern, absences, message: read_message(edit reader) }
+  Rule { name, priority, refines, pattern, absences, message: read_message(edit reader) }
 }
 
 fn expect_keyword(edit reader: Reader, keyword: Str) {
@@ -64,6 +66,12 @@ fn expect_keyword(edit reader: Reader, keyword: Str) {
 fn read_rule_name(edit reader: Reader) -> Name {
   offset = reader.next_offset()
   Name { text: reader.read_word("a rule's name"), offset }
+}
+
+fn read_rule_names(edit reader: Reader) -> List<Name> {
+  var names: List<Name> = [read_rule_name(edit reader)]
+  while reader.input.eat_token(",") { names.push(read_rule_name(edit reader)) }
+  names
 }
 
 fn read_priority(edit reader: Reader) -> Int {
