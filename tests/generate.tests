@@ -1,0 +1,159 @@
+// Makes random submissions and rules, from so few words that they often match.
+import random { Rng }
+import /src/pattern { Child, Construct, Gap, Name, Pattern }
+import /src/rule { Absence, Phrase, Region, Relation, Rule }
+
+fn pick<T: Copy>(edit rng: Rng, items: [T]) -> T { items[rng.below(items.size)] }
+
+// A kind, a token and a variable are all spelled `f`, to catch any mix-up among them.
+pub fn random_source(edit rng: Rng, depth: Int = 3) -> Text {
+  if depth == 0 or (depth < 3 and rng.chance(0.4)) {
+    return pick(edit rng, ["a", "a", "a@1", "f", `"f"`, `"1"`])
+  }
+
+  var source = "({pick(edit rng, ["f", "g"])}"
+  for _ in 0..rng.between(depth - 1, depth + 1) {
+    source.add(" {random_source(edit rng, depth - 1)}")
+  }
+
+  source + ")"
+}
+
+pub fn random_rules(edit rng: Rng) -> List<Rule> {
+  var rules = List<Rule>()
+  for number in 0..4 {
+    refines = rules.filter(_ => rng.chance(0.35)).map(rule => rule.name)
+    rules.push(random_rule(edit rng, name("r{number}"), refines))
+  }
+
+  rng.shuffle(edit rules)
+  rules
+}
+
+fn name(text: Str) -> Name { Name { text, offset: 0 } }
+
+const placeholders: List<Text> = ["$x", "$y"]
+
+fn random_rule(edit rng: Rng, rule_name: Name, refines: [Name]) -> Rule {
+  var may_mark = true
+  pattern = random_pattern(edit rng, 3, edit may_mark)
+  bound = ["here"].map(name)
+    + placeholders.filter(text => always_binds(pattern, text)).map(text => name(text))
+
+  var absences = List<Absence>()
+  while rng.chance(0.4) {
+    region = Region.relative(pick(edit rng, Relation.all), pick(edit rng, bound))
+    absences.push(Absence {
+      pattern: random_forbidden(edit rng, 2),
+      region: if rng.chance(0.1) { :anywhere } else { region },
+    })
+  }
+
+  message = bound[1..].map(placeholder => Phrase.placeholder(placeholder))
+  Rule { name: rule_name, priority: rng.below(3), refines, pattern, absences, message }
+}
+
+fn always_binds(pattern: Pattern, text: Str) -> Bool {
+  match pattern {
+    :anything | :variable | :token(_) => false
+    :construct(construct) => construct.children.any(child => always_binds(child.pattern, text))
+    :named(given, inner) => given.text == text or always_binds(inner, text)
+    :contains(inner) => always_binds(inner, text)
+    :either(options) => options.all(option => always_binds(option, text))
+  }
+}
+
+fn random_forbidden(edit rng: Rng, depth: Int) -> Pattern {
+  var may_mark = false
+  random_pattern(edit rng, depth, edit may_mark)
+}
+
+fn random_pattern(edit rng: Rng, depth: Int, edit may_mark: Bool) -> Pattern {
+  if may_mark and rng.chance(0.2) {
+    may_mark = false
+    return :named(name("here"), random_pattern(edit rng, depth, edit may_mark))
+  }
+
+  match rng.below(if depth <= 0 { 6 } else { 6 + 4 * depth * depth }) {
+    0 => :anything
+    1 => :variable
+    2 => :token(pick(edit rng, ["f", "1"]))
+    3..=5 => :named(name(pick(edit rng, placeholders)), :anything)
+    6 => :named(name(pick(edit rng, placeholders)), random_pattern(edit rng, depth, edit may_mark))
+    7 | 10 | 11 => :contains(random_pattern(edit rng, depth - 1, edit may_mark))
+    8 | 12 => :either(List.filled_by(2, _ => random_pattern(edit rng, depth - 1, edit may_mark)))
+    else => :construct(random_construct(edit rng, depth - 1, edit may_mark))
+  }
+}
+
+fn random_construct(edit rng: Rng, depth: Int, edit may_mark: Bool) -> Construct {
+  kinds: List<Text> = ["f", "g"]
+  Construct {
+    kinds: kinds.filter(_ => rng.chance(0.5)),
+    children: List.filled_by(rng.below(3), _ => Child {
+      gap_before: random_gap(edit rng, depth),
+      pattern: random_pattern(edit rng, depth, edit may_mark),
+    }),
+    final_gap: random_gap(edit rng, depth),
+  }
+}
+
+fn random_gap(edit rng: Rng, depth: Int) -> Gap? {
+  if rng.chance(0.3) { return none }
+  Gap { without: if rng.chance(0.2) { random_forbidden(edit rng, min(depth, 1)) } else { none } }
+}
+
+pub fn rules_text(rules: [Rule]) -> Text { rules.map(rule_text).join("\n") }
+
+fn rule_text(rule: Rule) -> Text {
+  var text = "rule {rule.name.text} priority {rule.priority}"
+  if not rule.refines.is_empty() {
+    text.add(" refines {rule.refines.map(general => general.text).join(", ")}")
+  }
+
+  text.add(" match {pattern_text(rule.pattern)}")
+  for absence in rule.absences {
+    text.add(" unless {pattern_text(absence.pattern)} {region_text(absence.region)}")
+  }
+
+  phrases = rule.message.map(phrase => match phrase {
+    :words(words) => words
+    :placeholder(placeholder) => placeholder.text
+  })
+
+  text + " say \"{phrases.join("")}\""
+}
+
+fn region_text(region: Region) -> Text {
+  if region is :relative(relation, anchor) {
+    "{relation.keyword} {anchor.text}"
+  } else {
+    "anywhere"
+  }
+}
+
+fn pattern_text(pattern: Pattern) -> Text {
+  match pattern {
+    :anything => "_"
+    :variable => "variable"
+    :token(text) => "\"{text}\""
+    :named(Name { text: "here", .. }, inner) => "here {pattern_text(inner)}"
+    :named(given, :anything) => given.text
+    :named(given, inner) => "{given.text}:{pattern_text(inner)}"
+    :contains(inner) => "contains {pattern_text(inner)}"
+    :either(options) => "[{options.map(pattern_text).join(" | ")}]"
+    :construct(construct) => {
+      var text = if construct.kinds.is_empty() { "(_" } else { "({construct.kinds.join("|")}" }
+      for child in construct.children {
+        text.add("{gap_text(child.gap_before)} {pattern_text(child.pattern)}")
+      }
+
+      "{text}{gap_text(construct.final_gap)})"
+    }
+  }
+}
+
+fn gap_text(gap: Gap?) -> Text {
+  if gap?.without is some(pattern) { return " ... without {pattern_text(pattern)}" }
+  if gap is none { "" } else { " ..." }
+}
