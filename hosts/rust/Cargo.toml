@@ -1,0 +1,7 @@
+[package]
+name = "tutor"
+version = "0.1.0"
+edition = "2021"
+
+[dependencies]
+stet_hints = { path = "../../dist/rust" }
