@@ -1,0 +1,45 @@
+# Common mistakes in Python, for the trees that hosts/rust makes.
+
+rule total-reset-in-loop
+  priority 90
+  refines constant-set-in-loop
+  match $loop:(for|while ... (block
+          ...
+          here (assign $total $start:(number _))
+          ... without (for|while ... contains $total)  # An inner loop may need a fresh total.
+          $addition:contains [(update $total "+=" _) | (assign $total (binary $total "+" _))]
+          ...))
+  unless (for|while ... contains $total) in $addition
+  say "$total goes back to $start each time around the loop. Set it once, before the loop."
+
+rule constant-set-in-loop
+  priority 10
+  match (for|while ... (block ... here (assign $name $value:(number _)) ... without (for|while ...)))
+  say "$name is set to $value each time around the loop. Did you mean to set it just once?"
+
+rule endless-loop
+  priority 80
+  match (while $test:(binary $counter:variable "<"|"<="|">"|">="|"!=" (number _)) $body)
+  unless (assign|update|for $counter ...) | (break) | (return ...) in $body
+  say "Nothing in this loop changes $counter, so once $test is true, it stays true."
+
+rule return-in-loop
+  priority 70
+  match (for $item $items (block ... here (return ...) ...))
+  say "This returns on the first $item, so the rest of $items is skipped. Check its indentation."
+
+rule compared-with-itself
+  priority 60
+  match (binary $value "=="|"!="|"<"|"<="|">"|">=" $value)
+  say "You're comparing $value with itself."
+
+rule overwritten-value
+  priority 40
+  match (block ... here (assign $name $first) ... without $name (assign $name $second) ...)
+  unless $name in $second
+  say "$name is set to $first, but changes to $second before it's used."
+
+rule compared-with-true
+  priority 5
+  match (if|while here (binary $test "==" "True") ...)
+  say "You can write just $test, without == True."

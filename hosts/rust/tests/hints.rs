@@ -1,0 +1,107 @@
+//! Runs the example rules on students' programs, through the built library.
+use std::process::Command;
+use stet_hints::{stet::Error, InvalidTree, Report, RuleBook, TreeFault};
+
+const AVERAGE: &str = include_str!("../../../examples/average.py");
+const PLENTY: usize = 1_000_000;
+
+fn book() -> RuleBook {
+    RuleBook::compile(include_str!("../../../examples/python.rules")).unwrap()
+}
+
+fn rules_for(source: &str) -> Vec<String> {
+    match tutor::review(&book(), source, PLENTY).unwrap() {
+        Report::Finished { hints, .. } => hints.into_iter().map(|hint| hint.rule).collect(),
+        unfinished => panic!("{unfinished:?}"),
+    }
+}
+
+#[test]
+fn the_command_prints_hints_by_priority() {
+    let output = Command::new(env!("CARGO_BIN_EXE_tutor"))
+        .args(["../../examples/python.rules", "../../examples/average.py"])
+        .output()
+        .unwrap();
+    assert!(output.status.success());
+    assert_eq!(
+        String::from_utf8(output.stdout).unwrap(),
+        "line 3: points goes back to 0 each time around the loop. Set it once, before the loop.\n\
+         line 7: This returns on the first mark, so the rest of marks is skipped. \
+         Check its indentation.\n\
+         line 5: You can write just is_valid(mark), without == True.\n"
+    );
+}
+
+#[test]
+fn each_rule_finds_its_mistake() {
+    for (source, rule) in [
+        ("for n in ns:\n t = 0\n t = t + n", "total-reset-in-loop"),
+        ("for n in ns:\n rate = 2\n print(n * rate)", "constant-set-in-loop"),
+        ("while i < 10:\n j += 1", "endless-loop"),
+        ("for n in ns:\n return n", "return-in-loop"),
+        ("print(f(a + 1) == f( a+1 ))", "compared-with-itself"),
+        ("x = 1\ny = 2\nx = 3", "overwritten-value"),
+        ("if done == True:\n pass", "compared-with-true"),
+    ] {
+        assert_eq!(rules_for(source), [rule], "{source}");
+    }
+}
+
+#[test]
+fn correct_programs_get_no_hints() {
+    for source in [
+        "",
+        "t = 0\nfor n in ns:\n t += n",
+        "for row in rows:\n t = 0\n for n in row:\n  t += n\n t += 1\n print(t)",
+        "while i < 10:\n if ok:\n  i += 1",
+        "while i < 10:\n if ok:\n  break",
+        "for n in ns:\n if n > 0:\n  return n",
+        "print(f(a + 1) == f(b + 1))",
+        "x = 1\nprint(x)\nx = 3\nx = x + 1",
+    ] {
+        assert_eq!(rules_for(source), [""; 0], "{source}");
+    }
+}
+
+#[test]
+fn a_variable_in_another_scope_is_unrelated() {
+    assert_eq!(rules_for("x = 1\ndef f(x):\n return x\nx = 2"), ["overwritten-value"]);
+    assert!(rules_for("x = 1\ndef f(y):\n return x\nx = 2").is_empty());
+}
+
+#[test]
+fn renaming_keeps_the_hints() {
+    for name in ["größe", "sum", "number"] {
+        assert_eq!(rules_for(&AVERAGE.replace("points", name)), rules_for(AVERAGE));
+    }
+}
+
+#[test]
+fn an_unfinished_search_is_reported() {
+    let report = tutor::review(&book(), AVERAGE, 5).unwrap();
+    assert!(matches!(report, Report::Unfinished { rules, .. } if rules.len() == 7));
+}
+
+#[test]
+fn bad_rules_and_bad_trees_fail_with_their_own_types() {
+    let Err(Error::Failed(error)) = RuleBook::compile("rule a\nmatch ?") else { panic!() };
+    assert_eq!(error.to_string(), "line 2, column 7: expected a pattern");
+
+    let nodes = tutor::nodes_of(AVERAGE).unwrap();
+    let Err(Error::Failed(error)) = book().search(AVERAGE, &nodes[1..], PLENTY) else { panic!() };
+    assert_eq!(error, InvalidTree { node: 0, fault: TreeFault::NoParent });
+}
+
+#[test]
+fn threads_share_a_book() {
+    let book = book();
+    let review_all = || -> Vec<Report> {
+        (0..200).map(|budget| tutor::review(&book, AVERAGE, budget).unwrap()).collect()
+    };
+    let expected = review_all();
+    std::thread::scope(|scope| {
+        for _ in 0..8 {
+            scope.spawn(|| assert_eq!(review_all(), expected));
+        }
+    });
+}
