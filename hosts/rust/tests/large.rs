@@ -1,0 +1,81 @@
+//! Runs very large input through the built library, on a small stack like a server thread's.
+//! `cargo test --release --test large -- --nocapture` shows the times.
+use std::{thread, time::Instant};
+use stet_hints::{Label, Node, Report, RuleBook, Span};
+
+const PYTHON_RULES: &str = include_str!("../../../examples/python.rules");
+const BUDGET: usize = 50_000_000;
+
+fn search(rules: &str, source: &str, nodes: &[Node]) -> Report {
+    let test = thread::current();
+    let work = || {
+        let start = Instant::now();
+        let book = RuleBook::compile(rules).unwrap();
+        let compiling = start.elapsed();
+        let report = book.search(source, nodes, BUDGET).unwrap();
+        let searching = start.elapsed() - compiling;
+        println!("{}: {compiling:?} to compile, {searching:?} to search", test.name().unwrap());
+        report
+    };
+    let small_stack = thread::Builder::new().stack_size(512 * 1024);
+    thread::scope(|scope| small_stack.spawn_scoped(scope, work).unwrap().join().unwrap())
+}
+
+fn hint_count(report: Report) -> usize {
+    let Report::Finished { hints, .. } = report else { panic!("the search should finish") };
+    hints.len()
+}
+
+fn nodes_at(depths: impl Iterator<Item = usize>, source: &str) -> Vec<Node> {
+    let span = Span { start: 0, end: source.len() };
+    depths.map(|depth| Node { depth, label: Label::Kind("f".into()), span }).collect()
+}
+
+fn one_parent_of(children: usize) -> Vec<Node> {
+    nodes_at((0..=children).map(|at| at.min(1)), "")
+}
+
+#[test]
+fn a_program_of_140_000_lines() {
+    let source = include_str!("../../../examples/average.py").repeat(20_000);
+    let nodes = tutor::nodes_of(&source).unwrap();
+    assert_eq!(hint_count(search(PYTHON_RULES, &source, &nodes)), 60_000);
+}
+
+#[test]
+fn a_tree_200_000_deep_with_a_long_quote_at_each_level() {
+    let source = "x".repeat(1_000_000);
+    let nodes = nodes_at(0..=200_000, &source);
+    assert_eq!(hint_count(search(r#"rule a match (f $x) say "$x""#, &source, &nodes)), 200_000);
+}
+
+#[test]
+fn a_pattern_that_would_take_years() {
+    let rules = r#"rule a match (f ... _ ... _ ... _ ... _ ... "never") say """#;
+    assert!(matches!(search(rules, "", &one_parent_of(10_000)), Report::Unfinished { .. }));
+}
+
+#[test]
+fn the_largest_patterns() {
+    let deep = "(f ".repeat(256) + &")".repeat(256);
+    let wide = format!("(f {})", "_ ".repeat(255));
+    let nested_absences = "(f ... without ".repeat(255) + "_" + &")".repeat(255);
+    let count = |pattern: &str, nodes: &[Node]| {
+        hint_count(search(&format!(r#"rule a match {pattern} say """#), "", nodes))
+    };
+    assert_eq!(count(&deep, &nodes_at(0..256, "")), 1);
+    assert_eq!(count(&wide, &one_parent_of(255)), 1);
+    assert_eq!(count(&nested_absences, &one_parent_of(3)), 3);
+
+    let rules = format!(r#"rule a match {nested_absences} say """#);
+    assert!(matches!(search(&rules, "", &nodes_at(0..300, "")), Report::Unfinished { .. }));
+}
+
+#[test]
+fn a_chain_of_2_000_refinements() {
+    let mut rules = String::from(r#"rule r0 match _ say """#);
+    for number in 1..2_000 {
+        rules += &format!(r#" rule r{number} refines r{} match _ say """#, number - 1);
+    }
+    assert_eq!(hint_count(search(&rules, "", &one_parent_of(9))), 10);
+}
