@@ -61,6 +61,10 @@ fn compile_book(text: Str) -> RuleBook {
   RuleBook { order: search_order(rules), rules, vocabulary: compiler.vocabulary }
 }
 
+// Returns each kind of node that the rules mention, sorted. A misspelled kind never matches, so
+// check these against the kinds that your parser makes.
+export fn RuleBook.kinds(self) -> List<Text> { @vocabulary.kinds().sorted() }
+
 // Searches a submission in at most `budget` steps. A step tries one part of a pattern at one node.
 // `nodes` has each node just before its descendants, and their spans are in `source`.
 export fn RuleBook.search(self, source: Str, nodes: [Node], budget: Size) -> Report

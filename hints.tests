@@ -153,3 +153,8 @@ test "a rule can't refine itself, or one that doesn't exist" {
     `rule a refines b match _ say "" rule b refines a match _ say ""`
   ) fails InvalidRules { line: 1, column: 6, message: "a ends up refining itself" }
 }
+
+test "a book lists the kinds that it mentions, even in conditions" {
+  book = RuleBook.compile(`rule a match (while|for "0" (for)) unless (brake) in here say ""`)
+  expect book.kinds() == ["brake", "for", "while"]
+}

@@ -16,6 +16,10 @@ pub fn Vocabulary.add(edit self, label: Label) -> Word {
   @words.get_or_insert(label, @words.size + 1)
 }
 
+pub fn Vocabulary.kinds(self) -> List<Text> {
+  @words.filter_map((label, _) => if label is :kind(kind) { kind } else { none })
+}
+
 fn Vocabulary.find(self, label: Label) -> Word {
   if label is :variable(_) { unknown_word } else { @words.get(label) else unknown_word }
 }
