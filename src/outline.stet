@@ -36,8 +36,15 @@ table category_of(label: Label) -> Category {
 pub data Mark { depth: Size, category: Category, word: Word, symbol: Size }
 
 pub fn outline_of(nodes: [Node], vocabulary: Vocabulary) -> List<Mark> {
+  claim is_outline_of(result, nodes, vocabulary)
+
   var marks = List<Mark>(), first_seen = Map<Label, Size>()
   for at, node in nodes {
+    invariant marks.size == at
+    invariant every i in 0..at { is_mark_of(marks[i], nodes, i, vocabulary) }
+    invariant every i in 0..at { first_seen.has(nodes[i].label) }
+    invariant every label, first in first_seen { is_first_with(nodes, first, label) }
+
     marks.push(Mark {
       depth: node.depth,
       category: category_of(node.label),
@@ -47,4 +54,41 @@ pub fn outline_of(nodes: [Node], vocabulary: Vocabulary) -> List<Mark> {
   }
 
   marks
+}
+
+pub spec fn is_outline_of(marks: [Mark], nodes: [Node], vocabulary: Vocabulary) -> Bool {
+  marks.size == nodes.size and every at, mark in marks { is_mark_of(mark, nodes, at, vocabulary) }
+}
+
+spec fn is_mark_of(mark: Mark, nodes: [Node], at: Int, vocabulary: Vocabulary) -> Bool {
+  node = nodes.get(at) else return false
+  mark.depth == node.depth
+    and mark.category == category_of(node.label)
+    and mark.word == vocabulary.find(node.label)
+    and is_first_with(nodes, mark.symbol, node.label)
+}
+
+spec fn is_first_with(nodes: [Node], at: Size, label: Label) -> Bool {
+  at < nodes.size and nodes[at].label == label and every i in 0..at { nodes[i].label != label }
+}
+
+// Says that two trees differ only in their spans and their variables' names and scopes, and that no
+// variables were merged or split.
+pub spec fn is_renaming(before: [Node], after: [Node]) -> Bool {
+  before.size == after.size
+    and every i in 0..before.size {
+      before[i].depth == after[i].depth
+        and (before[i].label == after[i].label
+          or (before[i].label is :variable(_) and after[i].label is :variable(_)))
+    }
+    and every i in 0..before.size {
+      every j in 0..before.size {
+        (before[i].label == before[j].label) == (after[i].label == after[j].label)
+      }
+    }
+}
+
+pub proof fn renaming_keeps_outline(before: [Node], after: [Node], vocabulary: Vocabulary) {
+  require is_renaming(before, after)
+  claim outline_of(before, vocabulary) == outline_of(after, vocabulary)
 }
