@@ -95,6 +95,8 @@ fn Compiler.finish_plan(edit self, take draft: Draft) -> Plan fails Mistake {
   var absent = List<Plan>()
   for search in draft.forbidden {
     inner_drafts = @drafts_for(search, draft.next_slot(), draft.slots)
+
+    // allow(may-not-terminate): each call is for a smaller part of the rule, which has few parts.
     for inner in take inner_drafts { absent.push(@finish_plan(inner)) }
   }
 

@@ -1,6 +1,9 @@
 // Runs plans over a tree by backtracking. Throughout, `chosen` has a node for each slot so far.
 import ./budget { Budget, OutOfSteps }
 import ./compile { Form }
+import ./meaning {
+  can_complete, can_reach, count_plans, edge_at, fits, holds, is_match, is_outermost, matches_at,
+}
 import ./plan { Edge, Plan, Slot, Step, Test }
 import ./tree { Tree }
 
@@ -10,10 +13,40 @@ pub data Match { form: Size, chosen: List<Size> }
 // A rule's first match at each place.
 pub type Matches = Map<Size, Match>
 
+pub spec fn Match.is_real(self, tree: Tree, forms: [Form], place: Size) -> Bool {
+  form = forms.get(@form) else return false
+  is_match(tree, form.plan, @chosen) and @chosen.get(form.place) == place
+}
+
 // If the budget runs out, `matches` keeps those that were found by then.
 pub fn find_matches(tree: Tree, forms: [Form], edit matches: Matches, edit budget: Budget)
     fails OutOfSteps {
+  proved require matches.is_empty()
+  claim terminates
+  claim every place, found in matches {
+    matches_at(tree, forms, place) and found.is_real(tree, forms, place)
+  }
+
+  claim if succeeds {
+    every place: Size {
+      if matches_at(tree, forms, place) { matches.has(place) }
+    }
+  }
+
+  claim budget.left <= old budget.left, if fails { budget.left == 0 }
+
   for form in 0..forms.size {
+    invariant budget.left <= old budget.left
+    invariant every place, found in matches {
+      matches_at(tree, forms, place) and found.is_real(tree, forms, place)
+    }
+
+    invariant every earlier in 0..form {
+      every place: Size {
+        if can_reach(tree, forms[earlier], [], place) { matches.has(place) }
+      }
+    }
+
     var chosen = List<Size>()
     find_places(tree, forms, form, edit chosen, edit matches, edit budget)
   }
@@ -29,6 +62,30 @@ fn find_places(
   edit matches: Matches,
   edit budget: Budget,
 ) fails OutOfSteps {
+  proved require form < forms.size and chosen.size <= forms[form].plan.steps.size
+  proved require every at, node in chosen {
+    fits(tree, forms[form].plan.steps[at], chosen[..at], node)
+  }
+
+  proved require every node in chosen { node < tree.marks.size }
+  proved require every place, found in matches { found.is_real(tree, forms, place) }
+  claim every place, found in matches { found.is_real(tree, forms, place) }
+  claim every place, _ in matches {
+    (old matches).has(place) or can_reach(tree, forms[form], old chosen, place)
+  }
+
+  claim every place, _ in old matches { matches.has(place) }
+  claim if succeeds {
+    every place: Size {
+      if can_reach(tree, forms[form], old chosen, place) { matches.has(place) }
+    }
+  }
+
+  claim if succeeds { chosen == old chosen }
+  claim budget.left <= old budget.left, if fails { budget.left == 0 }
+  claim terminates
+  decreases forms[form].plan.steps.size - chosen.size
+
   plan = forms[form].plan
   slot = chosen.size
   if chosen.get(forms[form].place) is some(place) {
@@ -44,6 +101,24 @@ fn find_places(
   step = plan.steps[slot]
   var from = position_of(tree, step.start, chosen)
   while next_fit(tree, step, chosen, from, edit budget) is some(node) {
+    invariant chosen == old chosen, budget.left <= old budget.left
+    invariant can_resume(tree, step, chosen, from)
+    invariant every place, found in matches { found.is_real(tree, forms, place) }
+    invariant every place, _ in matches {
+      (old matches).has(place) or can_reach(tree, forms[form], old chosen, place)
+    }
+
+    invariant every place, _ in old matches { matches.has(place) }
+    invariant every tried: Size {
+      every place: Size {
+        if tried < from
+            and fits(tree, step, old chosen, tried)
+            and can_reach(tree, forms[form], old chosen + [tried], place) {
+          matches.has(place)
+        }
+      }
+    }
+
     chosen.push(node)
     find_places(tree, forms, form, edit chosen, edit matches, edit budget)
     chosen.truncate(slot)
@@ -60,9 +135,22 @@ fn complete(
   edit chosen: List<Size>,
   edit budget: Budget,
 ) -> Bool fails OutOfSteps {
+  proved require done <= plan.steps.size, every node in chosen { node < tree.marks.size }
+  claim if succeeds { result == can_complete(tree, plan, done, old chosen) }
+  claim if succeeds and not result { chosen == old chosen }
+  claim if succeeds and result { is_completion(tree, plan, done, old chosen, chosen) }
+  claim budget.left <= old budget.left, if fails { budget.left == 0 }
+  claim terminates
+  decreases (count_plans(plan), plan.steps.size - done)
+
   slot = chosen.size
   step = plan.steps.get(done) else {
-    for forbidden in plan.absent {
+    for at, forbidden in plan.absent {
+      invariant chosen == old chosen, budget.left <= old budget.left
+      invariant every earlier in 0..at {
+        not can_complete(tree, plan.absent[earlier], 0, old chosen)
+      }
+
       if complete(tree, forbidden, 0, edit chosen, edit budget) {
         chosen.truncate(slot)
         return false
@@ -74,6 +162,14 @@ fn complete(
 
   var from = position_of(tree, step.start, chosen)
   while next_fit(tree, step, chosen, from, edit budget) is some(node) {
+    invariant chosen == old chosen, budget.left <= old budget.left
+    invariant can_resume(tree, step, chosen, from)
+    invariant every tried: Size {
+      if tried < from and fits(tree, step, old chosen, tried) {
+        not can_complete(tree, plan, done + 1, old chosen + [tried])
+      }
+    }
+
     chosen.push(node)
     if complete(tree, plan, done + 1, edit chosen, edit budget) { return true }
     chosen.truncate(slot)
@@ -83,13 +179,50 @@ fn complete(
   false
 }
 
+spec fn is_completion(tree: Tree, plan: Plan, done: Size, begun: [Size], whole: [Size]) -> Bool {
+  begun.is_prefix_of(whole)
+    and whole.size - begun.size == plan.steps.size - done
+    and every slot in begun.size..whole.size {
+      fits(tree, plan.steps[done + slot - begun.size], whole[..slot], whole[slot])
+    }
+    and can_complete(tree, plan, plan.steps.size, whole)
+}
+
+spec fn can_resume(tree: Tree, step: Step, chosen: [Size], from: Size) -> Bool {
+  start = edge_at(tree, step.start, chosen)
+  start <= from <= tree.marks.size
+    and (step.reach is not :siblings or is_outermost(tree, start, from))
+}
+
 // Returns the first node that a step can choose, from a position on. Each node that's tried costs a
 // step of the budget, and so does finding that there are no more.
 fn next_fit(tree: Tree, step: Step, chosen: [Size], from: Size, edit budget: Budget) -> Size? {
+  proved require can_resume(tree, step, chosen, from),
+    every node in chosen { node < tree.marks.size }
+  claim if succeeds and result is some(found) {
+    from <= found < tree.marks.size and fits(tree, step, chosen, found)
+  }
+
+  claim if succeeds {
+    every other: Size {
+      if from <= other and fits(tree, step, chosen, other) {
+        result is some(found) and found <= other
+      }
+    }
+  }
+
+  claim budget.left <= old budget.left, if fails { budget.left == 0 }
+
   var end = position_of(tree, step.end, chosen), node = from
   if step.reach is :first { end = min(end, position_of(tree, step.start, chosen) + 1) }
 
   loop {
+    invariant budget.left <= old budget.left
+    invariant from <= node, can_resume(tree, step, chosen, node)
+    invariant every other: Size {
+      if from <= other < node { not fits(tree, step, chosen, other) }
+    }
+
     budget.spend(1)
     if step.reach is :all { node = skip_misfits(tree, step.tests, chosen, node) }
     if node >= end { return none }
@@ -99,6 +232,8 @@ fn next_fit(tree: Tree, step: Step, chosen: [Size], from: Size, edit budget: Bud
 }
 
 fn position_of(tree: Tree, edge: Edge, chosen: [Size]) -> Size {
+  claim result == edge_at(tree, edge, chosen)
+
   match edge {
     :tree_start => 0
     :tree_end => tree.marks.size
@@ -114,8 +249,23 @@ fn position_after(tree: Tree, step: Step, node: Size) -> Size {
 
 // Uses the tree's indexes to pass over nodes whose labels rule them out.
 fn skip_misfits(tree: Tree, tests: [Test], chosen: [Size], from: Size) -> Size {
+  proved require from <= tree.marks.size
+  claim from <= result
+  claim every other: Size {
+    if from <= other < result {
+      any test in tests { not holds(tree, test, chosen, other) }
+    }
+  }
+
   var node = from
   for test in tests {
+    invariant from <= node <= tree.marks.size
+    invariant every other: Size {
+      if from <= other < node {
+        any failed in tests { not holds(tree, failed, chosen, other) }
+      }
+    }
+
     if test is :one_of(words) { node = next_word(tree, words, node) }
     if test is :same_as(slot) {
       node = tree.by_symbol.next(tree.marks[chosen[slot]].symbol, node)
@@ -126,12 +276,28 @@ fn skip_misfits(tree: Tree, tests: [Test], chosen: [Size], from: Size) -> Size {
 }
 
 fn next_word(tree: Tree, words: [Size], from: Size) -> Size {
+  claim min(from, tree.marks.size) <= result <= tree.marks.size
+  claim every node in from..result { not words.has(tree.marks[node].word) }
+
   var nearest = tree.marks.size
-  for word in words { nearest = min(nearest, tree.by_word.next(word, from)) }
+  for at, word in words {
+    invariant min(from, tree.marks.size) <= nearest <= tree.marks.size
+    invariant every node in from..nearest { not words[..at].has(tree.marks[node].word) }
+
+    nearest = min(nearest, tree.by_word.next(word, from))
+  }
+
   nearest
 }
 
 fn passes_all(tree: Tree, tests: [Test], chosen: [Size], node: Size, edit budget: Budget) -> Bool {
+  proved require node < tree.marks.size
+  claim if succeeds {
+    result == every test in tests { holds(tree, test, chosen, node) }
+  }
+
+  claim budget.left <= old budget.left, if fails { budget.left == 0 }
+
   for test in tests {
     if test is :same_as(slot) { budget.spend(comparison_cost(tree, chosen[slot], node)) }
     if not passes(tree, test, chosen, node) { return false }
@@ -146,6 +312,9 @@ fn comparison_cost(tree: Tree, a: Size, b: Size) -> Size {
 }
 
 fn passes(tree: Tree, test: Test, chosen: [Size], node: Size) -> Bool {
+  proved require node < tree.marks.size
+  claim result == holds(tree, test, chosen, node)
+
   match test {
     :category(category) => tree.marks[node].category == category
     :one_of(words) => words.has(tree.marks[node].word)
