@@ -6,7 +6,7 @@ pub module
 import scan
 import ./src/compile { CompiledRule, Compiler, Mistake, Piece }
 import ./src/outline { Vocabulary, outline_of }
-import ./src/refinement { find_generals, search_order }
+import ./src/refinement { find_generals, is_safe_order, search_order }
 import ./src/rule { read_rules }
 import ./src/search { Finding }
 import ./src/submission
@@ -38,6 +38,7 @@ InvalidRules is Shown {
 
 // Compiled rules. A search doesn't change them, so any number of threads can share one book.
 pub type RuleBook { rules: List<CompiledRule>, order: List<Size>, vocabulary: Vocabulary }
+  claim is_safe_order(@rules, @order)
 
 // Compiles a text of rules, in the notation that README.md describes.
 export fn RuleBook.compile(text: Str) -> RuleBook fails InvalidRules {

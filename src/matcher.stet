@@ -120,6 +120,8 @@ fn find_places(
     }
 
     chosen.push(node)
+
+    // allow(deep-input): it goes one call deeper for a part of the rule, whatever the tree's size.
     find_places(tree, forms, form, edit chosen, edit matches, edit budget)
     chosen.truncate(slot)
     from = position_after(tree, step, node)
@@ -151,6 +153,7 @@ fn complete(
         not can_complete(tree, plan.absent[earlier], 0, old chosen)
       }
 
+      // allow(deep-input): the rule's parts limit its depth, whatever the tree's size.
       if complete(tree, forbidden, 0, edit chosen, edit budget) {
         chosen.truncate(slot)
         return false

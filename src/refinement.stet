@@ -42,10 +42,42 @@ fn reachable_from(start: Size, direct: [List<Size>]) -> Set<Size> {
 // refines, so a search that stops early can't give a hint that it would have gone on to suppress.
 // The sort ensures that, since a rule is as urgent as any of its generals, and has more generals.
 pub fn search_order(rules: [CompiledRule]) -> List<Size> {
+  claim is_safe_order(rules, result)
+
   keys = rules.map(rule => (urgency(rule, rules), rule.generals.size))
   var order = List.filled_by(rules.size, at => Size(at))
   order.sort_with((a, b) => keys[a] > keys[b])
+  if not check_order(rules, order) { panic("a rule is sorted before those that it refines") }
   order
+}
+
+// Says that every rule has a turn, and that none comes at or after a turn of one of its generals.
+pub spec fn is_safe_order(rules: [CompiledRule], order: [Size]) -> Bool {
+  every rule in 0..rules.size { order.has(rule) } and every turn, rule in order {
+    rule < rules.size and every earlier in 0..=turn { not rules[rule].generals.has(order[earlier]) }
+  }
+}
+
+fn check_order(rules: [CompiledRule], order: [Size]) -> Bool {
+  claim if result { is_safe_order(rules, order) }
+
+  var started = Set<Size>()
+  for turn, rule in order {
+    invariant every other: Size { started.has(other) == order[..turn].has(other) }
+    invariant every past in 0..turn {
+      order[past] < rules.size
+        and every earlier in 0..=past { not rules[order[past]].generals.has(order[earlier]) }
+    }
+
+    started.add(rule)
+    if rules[rule].generals.any(general => started.has(general)) { return false }
+  }
+
+  for rule in 0..rules.size {
+    if not started.has(rule) { return false }
+  }
+
+  true
 }
 
 fn urgency(rule: CompiledRule, rules: [CompiledRule]) -> Int {
