@@ -5,10 +5,10 @@ pub module
 
 import scan
 import ./src/compile { CompiledRule, Compiler, Mistake, Piece }
-import ./src/outline { Vocabulary, outline_of }
+import ./src/outline { Vocabulary, is_renaming, outline_of, renaming_keeps_outline }
 import ./src/refinement { find_generals, is_safe_order, search_order }
 import ./src/rule { read_rules }
-import ./src/search { Finding }
+import ./src/search { Finding, Outcome }
 import ./src/submission
 import ./src/tree { Tree }
 
@@ -70,14 +70,46 @@ export fn RuleBook.kinds(self) -> List<Text> { @vocabulary.kinds().sorted() }
 // `nodes` has each node just before its descendants, and their spans are in `source`.
 export fn RuleBook.search(self, source: Str, nodes: [Node], budget: Size) -> Report
     fails InvalidTree {
+  claim if succeeds { @is_report_of(result, @find(nodes, budget)) }
+
   submission.check(source, nodes)
-  outcome = search.search(@rules, @order, Tree(outline_of(nodes, @vocabulary)), budget)
+  outcome = @find(nodes, budget)
   hints = outcome.findings.map(finding => @hint_for(finding, source, nodes))
   unfinished = outcome.unfinished_rules.map(rule => @rules[rule].name)
   if unfinished.is_empty() {
     :finished(hints, outcome.steps_used)
   } else {
     :unfinished(hints, unfinished)
+  }
+}
+
+fn RuleBook.find(self, nodes: [Node], budget: Size) -> Outcome {
+  search.search(@rules, @order, Tree(outline_of(nodes, @vocabulary)), budget)
+}
+
+// Says that a report passes on just what was found, so the claims in src/search.stet hold of it.
+spec fn RuleBook.is_report_of(self, report: Report, outcome: Outcome) -> Bool {
+  ends_alike = match report {
+    :finished(_, steps) => outcome.unfinished_rules.is_empty() and steps == outcome.steps_used
+    :unfinished(_, names) => 0 < names.size == outcome.unfinished_rules.size
+      and every at, rule in outcome.unfinished_rules { @is_named(rule, names[at]) }
+  }
+
+  hints = hints_of(report)
+  ends_alike and hints.size == outcome.findings.size and every at, finding in outcome.findings {
+    @is_named(finding.rule, hints[at].rule)
+      and hints[at].priority == finding.priority
+      and hints[at].node == finding.place
+  }
+}
+
+spec fn RuleBook.is_named(self, rule: Size, name: Str) -> Bool {
+  rule < @rules.size and @rules[rule].name == name
+}
+
+spec fn hints_of(report: Report) -> [Hint] {
+  match report {
+    :finished(hints, _) | :unfinished(hints, _) => hints
   }
 }
 
@@ -120,4 +152,26 @@ fn quote(node: Node, source: Str) -> Text {
   }
 
   if text.size <= max_quote_bytes { text } else { "{text.first_bytes(max_quote_bytes)}…" }
+}
+
+// Renaming variables changes neither the hints, nor their order, nor whether the search finishes.
+pub proof fn renaming_keeps_hints(
+  book: RuleBook,
+  source: Str,
+  nodes: [Node],
+  renamed_source: Str,
+  renamed_nodes: [Node],
+  budget: Size,
+) {
+  require is_renaming(nodes, renamed_nodes)
+  claim if book.search(source, nodes, budget) returns before
+      and book.search(renamed_source, renamed_nodes, budget) returns after {
+    (before is :finished(_, _)) == (after is :finished(_, _))
+      and hints_of(before).size == hints_of(after).size
+      and every at, hint in hints_of(before) {
+        hint.rule == hints_of(after)[at].rule and hint.node == hints_of(after)[at].node
+      }
+  }
+
+  renaming_keeps_outline(nodes, renamed_nodes, book.vocabulary)
 }

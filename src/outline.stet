@@ -37,6 +37,9 @@ pub data Mark { depth: Size, category: Category, word: Word, symbol: Size }
 
 pub fn outline_of(nodes: [Node], vocabulary: Vocabulary) -> List<Mark> {
   claim is_outline_of(result, nodes, vocabulary)
+  claim every i, a in result {
+    every j, b in result { (a.symbol == b.symbol) == (nodes[i].label == nodes[j].label) }
+  }
 
   var marks = List<Mark>(), first_seen = Map<Label, Size>()
   for at, node in nodes {
