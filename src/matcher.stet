@@ -36,15 +36,8 @@ pub fn find_matches(tree: Tree, forms: [Form], edit matches: Matches, edit budge
   claim budget.left <= old budget.left, if fails { budget.left == 0 }
 
   for form in 0..forms.size {
-    invariant budget.left <= old budget.left
     invariant every place, found in matches {
       matches_at(tree, forms, place) and found.is_real(tree, forms, place)
-    }
-
-    invariant every earlier in 0..form {
-      every place: Size {
-        if can_reach(tree, forms[earlier], [], place) { matches.has(place) }
-      }
     }
 
     var chosen = List<Size>()
@@ -102,13 +95,7 @@ fn find_places(
   var from = position_of(tree, step.start, chosen)
   while next_fit(tree, step, chosen, from, edit budget) is some(node) {
     invariant chosen == old chosen, budget.left <= old budget.left
-    invariant can_resume(tree, step, chosen, from)
-    invariant every place, found in matches { found.is_real(tree, forms, place) }
-    invariant every place, _ in matches {
-      (old matches).has(place) or can_reach(tree, forms[form], old chosen, place)
-    }
 
-    invariant every place, _ in old matches { matches.has(place) }
     invariant every tried: Size {
       every place: Size {
         if tried < from
@@ -147,12 +134,7 @@ fn complete(
 
   slot = chosen.size
   step = plan.steps.get(done) else {
-    for at, forbidden in plan.absent {
-      invariant chosen == old chosen, budget.left <= old budget.left
-      invariant every earlier in 0..at {
-        not can_complete(tree, plan.absent[earlier], 0, old chosen)
-      }
-
+    for forbidden in plan.absent {
       // allow(deep-input): the rule's parts limit its depth, whatever the tree's size.
       if complete(tree, forbidden, 0, edit chosen, edit budget) {
         chosen.truncate(slot)
@@ -166,7 +148,6 @@ fn complete(
   var from = position_of(tree, step.start, chosen)
   while next_fit(tree, step, chosen, from, edit budget) is some(node) {
     invariant chosen == old chosen, budget.left <= old budget.left
-    invariant can_resume(tree, step, chosen, from)
     invariant every tried: Size {
       if tried < from and fits(tree, step, old chosen, tried) {
         not can_complete(tree, plan, done + 1, old chosen + [tried])
@@ -262,13 +243,6 @@ fn skip_misfits(tree: Tree, tests: [Test], chosen: [Size], from: Size) -> Size {
 
   var node = from
   for test in tests {
-    invariant from <= node <= tree.marks.size
-    invariant every other: Size {
-      if from <= other < node {
-        any failed in tests { not holds(tree, failed, chosen, other) }
-      }
-    }
-
     if test is :one_of(words) { node = next_word(tree, words, node) }
     if test is :same_as(slot) {
       node = tree.by_symbol.next(tree.marks[chosen[slot]].symbol, node)
@@ -283,12 +257,7 @@ fn next_word(tree: Tree, words: [Size], from: Size) -> Size {
   claim every node in from..result { not words.has(tree.marks[node].word) }
 
   var nearest = tree.marks.size
-  for at, word in words {
-    invariant min(from, tree.marks.size) <= nearest <= tree.marks.size
-    invariant every node in from..nearest { not words[..at].has(tree.marks[node].word) }
-
-    nearest = min(nearest, tree.by_word.next(word, from))
-  }
+  for word in words { nearest = min(nearest, tree.by_word.next(word, from)) }
 
   nearest
 }

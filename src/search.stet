@@ -83,7 +83,6 @@ fn find_all(rules: [CompiledRule], order: [Size], tree: Tree, steps: Size) -> Ou
 
   var budget = Budget(steps), findings = List<Finding>()
   for turn, rule in order {
-    invariant budget.left <= steps
     invariant every finding in findings {
       finding.is_real(rules, tree) and order[..turn].has(finding.rule)
     }

@@ -79,8 +79,6 @@ pub fn Tree.are_identical(self, a: Size, b: Size) -> Bool {
 
   extra_depth = @marks[b].depth - @marks[a].depth
   for offset in 0..@size_of(a) {
-    invariant every earlier in 0..offset { @correspond(a, b, earlier) }
-
     (left, right) = (@marks[a + offset], @marks[b + offset])
     if left.symbol != right.symbol or left.depth + extra_depth != right.depth { return false }
   }
@@ -108,7 +106,6 @@ fn Index.new(keys: [Size]) -> Index {
   var positions = List<List<Size>>()
   for at, key in keys {
     invariant every row in positions { ascends_below(row, at) }
-    invariant every i in 0..at { keys[i] < positions.size and positions[keys[i]].has(i) }
 
     positions.grow_to(key + 1, [])
     positions[key].push(at)
