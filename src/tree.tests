@@ -8,9 +8,13 @@ test "a node ends after its last descendant" {
   expect tree_of("").ends.is_empty()
 }
 
+data MissingExpression {}
+
 fn are_twins(a: Str, b: Str) -> Bool {
   tree = tree_of("(pair {a} (deeper {b}))")
-  tree.are_identical(1, tree.ends[1] + 1)
+  second = tree.ends[1] + 1
+  if second >= tree.marks.size { fail MissingExpression {} }
+  tree.are_identical(1, second)
 }
 
 test are_twins {
