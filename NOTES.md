@@ -20,3 +20,26 @@
 5. A search never takes more steps than its budget, and one that didn't finish says so.
 6. An unfinished search never gives a hint that a finished one wouldn't.
 7. The most important hints come first, and they use the student's own names.
+
+## Other rules
+- A rule gives one hint at a place. Its message quotes the first match there: the earliest
+  alternatives, and then the earliest nodes.
+- Hints with the same priority and node are in the order of their rules in the file.
+- The budget goes to rules in order of priority, except that a rule goes before those that it
+  refines. A costly rule can use it all. An unfinished report lists rules in that order, so the
+  first is the one that ran out.
+- Comparing two expressions of the same size costs a step for each descendant of one of them.
+- A message quotes a variable by its name, and anything else as it's written in the source. A quote
+  is cut after 200 bytes, and then ends with "…".
+- Identical expressions have the same labels in the same shape. Spacing doesn't matter, but `a + b`
+  isn't `b + a`.
+- `before` and `after` go by position in the tree, and not by the order in which code runs.
+- A rule can have 256 parts in its patterns, and its alternatives and conditions can combine in
+  1,000 ways. These protect the server's stack and memory. A tree has no limit.
+- A placeholder's name has ASCII letters, digits and `_`. A rule's name or an unquoted kind can also
+  have `-`.
+- One bad rule refuses the whole book, with its line and column. That includes a repeated name, a
+  `refines` that's unknown or circular, a second `here`, and a message or a region that names a
+  placeholder which the match doesn't always bind.
+- An empty list of nodes is a valid submission. Any other has to be one tree, with spans that are
+  whole characters of the source.

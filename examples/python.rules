@@ -3,7 +3,7 @@
 rule total-reset-in-loop
   priority 90
   refines constant-set-in-loop
-  match $loop:(for|while ... (block
+  match (for|while ... (block
           ...
           here (assign $total $start:(number _))
           ... without (for|while ... contains $total)  # An inner loop may need a fresh total.

@@ -83,3 +83,8 @@ impl<'a> Walk<'a> {
         Label::Variable(Variable { name: name.into(), scope })
     }
 }
+
+/// Runs README.md's example as a test.
+#[cfg(doctest)]
+#[doc = include_str!("../../../README.md")]
+struct Readme;
