@@ -130,9 +130,10 @@ src/meaning.stet says what it means for a compiled pattern to match.
 - Hints are in order of priority, and then of their nodes.
 
 These are only tested: reading and compiling rules, including which uses of a placeholder are
-compared and which rules refine which; that a hint isn't repeated; its message and span; which work
-costs a step; and which trees are refused. Thousands of random books and trees are compared with a
-plain model, and the Rust tests run very large ones on a 512 KiB stack.
+compared and which rules refine which; recognizing a node as a variable, or as a kind or token that
+a rule names; that a hint isn't repeated; its message and span; which work costs a step; and which
+trees are refused. Thousands of random books and trees are compared with a plain model, and the Rust
+tests run very large ones on a 512 KiB stack.
 
 Each time a book is compiled, it's checked that specific rules will be searched before their general
 versions. Some indexes and sums are also checked at run time, and a bug there would reach Rust as an
