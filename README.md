@@ -59,6 +59,8 @@ fn main() -> Result<(), Box<dyn std::error::Error>> {
   page,** since it quotes the student's code.
 - A step tries one part of a pattern at one node, and a million take about 5 to 40 ms. Reading the
   tree, and sorting and wording the hints, aren't counted.
+- The largest budget is `MAX_BUDGET`, which is 2^56. Pass that for no limit, since a larger one such
+  as `usize::MAX` is refused as an invalid argument.
 - A misspelled kind never matches, so compare `book.kinds()` with your parser's.
 
 ## Write rules

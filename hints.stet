@@ -66,6 +66,10 @@ fn compile_book(text: Str) -> RuleBook {
 // check these against the kinds that your parser makes.
 export fn RuleBook.kinds(self) -> List<Text> { @vocabulary.kinds().sorted() }
 
+// The largest budget, which no search could use up. A larger one, such as Rust's `usize::MAX`, is
+// refused before the call reaches this library.
+export const max_budget: Size = Size.largest()
+
 // Searches a submission in at most `budget` steps. A step tries one part of a pattern at one node.
 // `nodes` has each node just before its descendants, and their spans are in `source`.
 export fn RuleBook.search(self, source: Str, nodes: [Node], budget: Size) -> Report

@@ -1,6 +1,6 @@
 //! Runs the example rules on students' programs, through the built library.
 use std::process::Command;
-use stet_hints::{stet::Error, InvalidTree, Report, RuleBook, TreeFault};
+use stet_hints::{stet::Error, InvalidTree, Report, RuleBook, TreeFault, MAX_BUDGET};
 
 const AVERAGE: &str = include_str!("../../../examples/average.py");
 const PLENTY: usize = 1_000_000;
@@ -80,6 +80,17 @@ fn renaming_keeps_the_hints() {
 fn an_unfinished_search_is_reported() {
     let report = tutor::review(&book(), AVERAGE, 5).unwrap();
     assert!(matches!(report, Report::Unfinished { rules, .. } if rules.len() == 7));
+}
+
+#[test]
+fn the_largest_budget_is_accepted_and_a_larger_one_is_refused() {
+    let (book, nodes) = (book(), tutor::nodes_of(AVERAGE).unwrap());
+    let search = |budget| book.search(AVERAGE, &nodes, budget);
+    assert_eq!(MAX_BUDGET, 1 << 56);
+    for budget in [MAX_BUDGET + 1, usize::MAX] {
+        assert!(matches!(search(budget), Err(Error::Call(_))));
+    }
+    assert_eq!(search(MAX_BUDGET).unwrap(), search(PLENTY).unwrap());
 }
 
 #[test]
