@@ -61,6 +61,17 @@ test "a rule gives one hint at a place, about its first match" {
   expect messages_on("(f a b)", `rule r match (f ... $x ...) | (f _ $x) say "$x"`) == ["a"]
 }
 
+test "an earlier alternative comes before an earlier node" {
+  expect messages_on("(f a b)", `rule r match (f _ $x) | (f $x _) say "$x"`) == ["b"]
+  expect messages_on(`(f a "1" b "2")`, `rule r match (f ... $x "2"|"1" ...) say "$x"`) == ["b"]
+}
+
+test "each alternative can have its own place, or none" {
+  rules = `rule r match (f here $x _) | (g _ here $x) | (h $x) say "$x"`
+  expect hints_on("(all (f a b) (g c d) (h e))", rules).map(hint => (hint.node, hint.message))
+    == [(2, "a"), (6, "d"), (7, "e")]
+}
+
 test "a long quote is shortened between characters" {
   rules = `rule r match $x say "$x"`
   expect messages_on("é".repeat(100), rules) == ["é".repeat(100)]

@@ -49,8 +49,12 @@ fn random_rule(edit rng: Rng, rule_name: Name, refines: [Name]) -> Rule {
     })
   }
 
-  message = bound[1..].map(placeholder => Phrase.placeholder(placeholder))
+  message = bound[1..].flat_map(placeholder => quoted(placeholder))
   Rule { name: rule_name, priority: rng.below(3), refines, pattern, absences, message }
+}
+
+fn quoted(placeholder: Name) -> List<Phrase> {
+  [:words("<"), :placeholder(placeholder), :words(">")]
 }
 
 fn always_binds(pattern: Pattern, text: Str) -> Bool {
@@ -81,9 +85,20 @@ fn random_pattern(edit rng: Rng, depth: Int, edit may_mark: Bool) -> Pattern {
     3..=5 => :named(name(pick(edit rng, placeholders)), :anything)
     6 => :named(name(pick(edit rng, placeholders)), random_pattern(edit rng, depth, edit may_mark))
     7 | 10 | 11 => :contains(random_pattern(edit rng, depth - 1, edit may_mark))
-    8 | 12 => :either(List.filled_by(2, _ => random_pattern(edit rng, depth - 1, edit may_mark)))
+    8 | 12 => :either(random_alternatives(edit rng, depth - 1, edit may_mark))
     else => :construct(random_construct(edit rng, depth - 1, edit may_mark))
   }
+}
+
+// A match takes only one of the alternatives, so each can have its own `here`.
+fn random_alternatives(edit rng: Rng, depth: Int, edit may_mark: Bool) -> List<Pattern> {
+  each_may_mark = may_mark
+  List.filled_by(if rng.chance(0.2) { 3 } else { 2 }, _ => {
+    var is_unmarked = each_may_mark
+    option = random_pattern(edit rng, depth, edit is_unmarked)
+    may_mark = may_mark and is_unmarked
+    option
+  })
 }
 
 fn random_construct(edit rng: Rng, depth: Int, edit may_mark: Bool) -> Construct {

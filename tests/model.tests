@@ -4,11 +4,23 @@ import /src/pattern { Child, Gap, Pattern }
 import /src/rule { Region, Rule }
 import /src/submission { Node }
 
-// A hint that has to be given, and each message that it could have.
+// A hint that has to be given, with the message of each match at its place, from first to last.
 pub data Expected { rule: Text, priority: Int, node: Size, messages: List<Text> }
 
 // One way to match: the node for each name, and the patterns that mustn't match at certain nodes.
-type Way { bound: Map<Text, Size>, forbidden: List<(Pattern, List<Size>)> = [] }
+// It also has the alternatives and the nodes that it took, as the pattern is read from the left.
+type Way {
+  bound: Map<Text, Size>,
+  forbidden: List<(Pattern, List<Size>)> = [],
+  alternatives: List<Size> = [],
+  nodes: List<Size> = [],
+}
+
+fn Way.with_alternative(self, option: Size) -> Way {
+  Way { ..self, alternatives: @alternatives + [option] }
+}
+
+fn Way.with_node(self, node: Size) -> Way { Way { ..self, nodes: @nodes + [node] } }
 
 pub data Model { source: Str, nodes: [Node] }
 
@@ -27,17 +39,16 @@ fn refines(rules: [Rule], specific: Str, general: Str) -> Bool {
 }
 
 fn Model.hints_of(self, rule: Rule) -> List<Expected> {
+  all = @subtree(0).flat_map(root => @ways(rule.pattern, root, Way { bound: Map(), nodes: [root] }))
   var messages = Map<Size, List<Text>>()
-  for root in 0..@nodes.size {
-    for found in @ways(rule.pattern, root, Way { bound: Map() }) {
-      var way = copy found
-      place = copy way.bound.get_or_insert("here", root)
-      for absence in rule.absences {
-        way.forbidden.push((absence.pattern, @region(absence.region, way)))
-      }
-
-      if @is_allowed(way) { messages.get_or_insert(place, []).push(@message(rule, way)) }
+  for found in all.sorted_by(way => (way.alternatives[..], way.nodes[..])) {
+    var way = copy found
+    place = copy way.bound.get_or_insert("here", found.nodes[0])
+    for absence in rule.absences {
+      way.forbidden.push((absence.pattern, @region(absence.region, way)))
     }
+
+    if @is_allowed(way) { messages.get_or_insert(place, []).push(@message(rule, way)) }
   }
 
   messages.map((node, texts) => {
@@ -73,8 +84,10 @@ fn Model.ways(self, pattern: Pattern, node: Size, way: Way) -> List<Way> {
     :anything => [way]
     :variable => if label is :variable(_) { [way] } else { [] }
     :token(text) => if label == :token(text) { [way] } else { [] }
-    :either(options) => options.flat_map(option => @ways(option, node, way))
-    :contains(inner) => @subtree(node).flat_map(part => @ways(inner, part, way))
+    :either(options) => List
+      .filled_by(options.size, at => Size(at))
+      .flat_map(at => @ways(options[at], node, way.with_alternative(at)))
+    :contains(inner) => @subtree(node).flat_map(part => @ways(inner, part, way.with_node(part)))
     :named(name, inner) => {
       var named = copy way
       first = copy named.bound.get_or_insert(name.text, node)
@@ -93,7 +106,7 @@ fn Model.row_ways(self, wanted: [Child], final_gap: Gap?, row: [Size], way: Way)
   var all = List<Way>()
   for at, node in row {
     for after_gap in @gap_ways(child.gap_before, row[..at], way) {
-      for after_child in @ways(child.pattern, node, after_gap) {
+      for after_child in @ways(child.pattern, node, after_gap.with_node(node)) {
         all.append(@row_ways(wanted[1..], final_gap, row[at + 1..], after_child))
       }
     }

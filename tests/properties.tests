@@ -1,8 +1,10 @@
 // Tries the rules of NOTES.md on random rule books and submissions.
-import hints { Hint, Report, RuleBook }
+import hints { Hint, Node, Report, RuleBook, Span }
 import random
+import /src/pattern { Pattern }
+import /src/rule { Rule }
 import ./generate { random_rules, random_source, rules_text }
-import ./model { Model }
+import ./model { Expected, Model }
 import ./samples { nodes_of }
 
 const plenty = 10_000_000
@@ -16,57 +18,105 @@ fn search_fully(book: RuleBook, source: Str) -> (List<Hint>, Size) {
   (found, steps)
 }
 
-fn places(found: [Hint]) -> List<(Text, Size)> { found.map(hint => (hint.rule, hint.node)) }
-
-// Returns the number of hints.
-fn compare_with_model(seed: Int) -> Size {
-  var rng = random.new(seed)
-  (rules, source) = (random_rules(edit rng), random_source(edit rng))
+// Returns the hints that were expected.
+fn compare_with_model(rules: [Rule], source: Str) -> List<Expected> {
   nodes = nodes_of(source)
   expected = Model { source, nodes }.hints(rules)
   (found, _) = search_fully(RuleBook.compile(rules_text(rules)), source)
 
-  expect places(found) == expected.map(hint => (hint.rule, hint.node))
-  for at, hint in found { expect expected[at].messages.has(hint.message) }
-  found.size
+  expect found == expected.map(hint => Hint {
+    rule: hint.rule,
+    priority: hint.priority,
+    message: hint.messages[0],
+    node: hint.node,
+    span: nodes[hint.node].span,
+  })
+
+  expected
 }
 
-test "the hints are the model's" (seed: Int) { _ = compare_with_model(seed) }
-
-test "the hints are the model's in thousands of cases, which have plenty of them" {
-  var total = 0
-  for seed in 0..3000 { total += compare_with_model(seed) }
-  expect total > 10_000
+test "the hints are the model's" (seed: Int) {
+  var rng = random.new(seed)
+  _ = compare_with_model(random_rules(edit rng), random_source(edit rng))
 }
 
-// The new names swap with the old ones, differ in length, and are spelled like kinds and tokens.
-table renamed(name: Str, scope: Int) -> Str {
-  "a" | 0 => "f"
-  "a" | _ => "a_much_longer_name"
-  _   | _ => "1"
-}
-
-fn without_messages(report: Report) -> Report {
-  match report {
-    :finished(found, steps) => :finished(found.map(hint => Hint { ..hint, message: "" }), steps)
-    :unfinished(found, rules) => :unfinished(found.map(hint => Hint { ..hint, message: "" }), rules)
+fn count_marks(pattern: Pattern) -> Int {
+  match pattern {
+    :anything | :variable | :token(_) => 0
+    :construct(construct) => construct.children.sum(child => count_marks(child.pattern))
+    :named(name, inner) => Int(name.text == "here") + count_marks(inner)
+    :contains(inner) => count_marks(inner)
+    :either(options) => options.sum(option => count_marks(option))
   }
 }
 
-test "renaming variables changes nothing but the messages, whatever the budget" {
-  var rng = random.new(each(0..500))
-  book = RuleBook.compile(rules_text(random_rules(edit rng)))
-  source = random_source(edit rng)
-  var nodes = nodes_of(source)
-  for edit node in nodes {
-    if edit node.label is :variable(variable) {
-      variable.name = renamed(variable.name, variable.scope)
+test "the hints are the model's in thousands of cases, which have plenty of each sort" {
+  var total = 0, with_several_messages = 0, with_several_marks = 0
+  for seed in 0..3000 {
+    var rng = random.new(seed)
+    rules = random_rules(edit rng)
+    for hint in compare_with_model(rules, random_source(edit rng)) {
+      total += 1
+      with_several_messages += Int(Set.of(hint.messages).size > 1)
+      with_several_marks += rules.count(
+        rule => rule.name.text == hint.rule and count_marks(rule.pattern) > 1
+      )
     }
   }
 
+  expect total > 10_000 and with_several_messages > 500 and with_several_marks > 100
+}
+
+// The new names swap with the old ones, differ in length, and are spelled like kinds and tokens.
+table renamed(variable: Str) -> Str {
+  "a"   => "f"
+  "a@1" => "a_much_longer_name"
+  else  => "1"
+}
+
+fn renamed_source(source: Str) -> Text {
+  var text: Text = source
+  for node in reverse nodes_of(source) {
+    if node.label is not :variable(_) { continue }
+    Span { start, end } = node.span
+    text = "{text[..start]}{renamed(text[start..end])}{text[end..]}"
+  }
+
+  text
+}
+
+// With each variable's scope in its name, a message says just which variables it quotes.
+fn search_with_full_names(book: RuleBook, source: Str, budget: Size) -> Report {
+  var nodes = nodes_of(source)
+  for edit node in nodes {
+    spelling = source[node.span.start..node.span.end]
+    if edit node.label is :variable(variable) { variable.name = spelling }
+  }
+
+  book.search(source, nodes, budget)
+}
+
+// A random rule's message has each of its quotes in angle brackets.
+fn renamed_hint(hint: Hint, nodes: [Node]) -> Hint {
+  quotes = hint.message.split('>').filter_map(part => part.strip_prefix("<"))
+  message = quotes.map(quote => "<{renamed_source(quote)}>").join("")
+  Hint { ..hint, message, span: nodes[hint.node].span }
+}
+
+test "renaming variables renames them in the messages and changes no hint, whatever the budget" {
+  var rng = random.new(each(0..500))
+  book = RuleBook.compile(rules_text(random_rules(edit rng)))
+  source = random_source(edit rng)
+  new_source = renamed_source(source)
+  nodes = nodes_of(new_source)
+
   for budget in [rng.below(200), plenty] {
-    expect without_messages(book.search(source, nodes, budget))
-      == without_messages(search(book, source, budget))
+    expected: Report = match search_with_full_names(book, source, budget) {
+      :finished(found, steps) => :finished(found.map(hint => renamed_hint(hint, nodes)), steps)
+      :unfinished(found, rules) => :unfinished(found.map(hint => renamed_hint(hint, nodes)), rules)
+    }
+
+    expect search(book, new_source, budget) == expected
   }
 }
 
