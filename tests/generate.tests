@@ -3,7 +3,7 @@ import random { Rng }
 import /src/pattern { Child, Construct, Gap, Name, Pattern }
 import /src/rule { Absence, Phrase, Region, Relation, Rule }
 
-fn pick<T: Copy>(edit rng: Rng, items: [T]) -> T { items[rng.below(items.size)] }
+pub fn pick<T: Copy>(edit rng: Rng, items: [T]) -> T { items[rng.below(items.size)] }
 
 // A kind, a token and a variable are all spelled `f`, to catch any mix-up among them.
 pub fn random_source(edit rng: Rng, depth: Int = 3) -> Text {
@@ -30,7 +30,7 @@ pub fn random_rules(edit rng: Rng) -> List<Rule> {
   rules
 }
 
-fn name(text: Str) -> Name { Name { text, offset: 0 } }
+pub fn name(text: Str) -> Name { Name { text, offset: 0 } }
 
 const placeholders: List<Text> = ["$x", "$y"]
 
@@ -57,7 +57,7 @@ fn quoted(placeholder: Name) -> List<Phrase> {
   [:words("<"), :placeholder(placeholder), :words(">")]
 }
 
-fn always_binds(pattern: Pattern, text: Str) -> Bool {
+pub fn always_binds(pattern: Pattern, text: Str) -> Bool {
   match pattern {
     :anything | :variable | :token(_) => false
     :construct(construct) => construct.children.any(child => always_binds(child.pattern, text))

@@ -19,10 +19,14 @@ fn search_fully(book: RuleBook, source: Str) -> (List<Hint>, Size) {
 }
 
 // Returns the hints that were expected.
-fn compare_with_model(rules: [Rule], source: Str) -> List<Expected> {
-  nodes = nodes_of(source)
+pub fn compare_with_model(
+  book: RuleBook,
+  rules: [Rule],
+  source: Str,
+  nodes: [Node],
+) -> List<Expected> {
   expected = Model { source, nodes }.hints(rules)
-  (found, _) = search_fully(RuleBook.compile(rules_text(rules)), source)
+  :finished(found, _) = book.search(source, nodes, plenty) else panic("the search should finish")
 
   expect found == expected.map(hint => Hint {
     rule: hint.rule,
@@ -37,7 +41,8 @@ fn compare_with_model(rules: [Rule], source: Str) -> List<Expected> {
 
 test "the hints are the model's" (seed: Int) {
   var rng = random.new(seed)
-  _ = compare_with_model(random_rules(edit rng), random_source(edit rng))
+  (rules, source) = (random_rules(edit rng), random_source(edit rng))
+  _ = compare_with_model(RuleBook.compile(rules_text(rules)), rules, source, nodes_of(source))
 }
 
 fn count_marks(pattern: Pattern) -> Int {
@@ -54,8 +59,9 @@ test "the hints are the model's in thousands of cases, which have plenty of each
   var total = 0, with_several_messages = 0, with_several_marks = 0
   for seed in 0..3000 {
     var rng = random.new(seed)
-    rules = random_rules(edit rng)
-    for hint in compare_with_model(rules, random_source(edit rng)) {
+    (rules, source) = (random_rules(edit rng), random_source(edit rng))
+    book = RuleBook.compile(rules_text(rules))
+    for hint in compare_with_model(book, rules, source, nodes_of(source)) {
       total += 1
       with_several_messages += Int(Set.of(hint.messages).size > 1)
       with_several_marks += rules.count(
