@@ -6,8 +6,8 @@ pub module
 import scan
 import ./src/compile { CompiledRule, Compiler, Mistake, Piece }
 import ./src/outline { Vocabulary, is_renaming, outline_of, renaming_keeps_outline }
-import ./src/refinement { find_generals, is_safe_order, search_order }
-import ./src/rule { read_rules }
+import ./src/refinement { find_generals, is_safe_order, lists_generals, search_order }
+import ./src/rule { Rule, read_rules }
 import ./src/search { Finding, Outcome }
 import ./src/submission
 import ./src/tree { Tree }
@@ -37,11 +37,21 @@ InvalidRules is Shown {
 }
 
 // Compiled rules. A search doesn't change them, so any number of threads can share one book.
-pub type RuleBook { rules: List<CompiledRule>, order: List<Size>, vocabulary: Vocabulary }
+pub type RuleBook {
+  rules: List<CompiledRule>,
+  order: List<Size>,
+  vocabulary: Vocabulary,
+  // The rules as they were read, for claims to refer to.
+  written: ProofOnly<List<Rule>>,
+}
   claim is_safe_order(@rules, @order)
+  claim @rules.size == @written.size
+    and every at, rule in @rules { lists_generals(rule.generals, @written, at) }
 
 // Compiles a text of rules, in the notation that README.md describes.
 export fn RuleBook.compile(text: Str) -> RuleBook fails InvalidRules {
+  claim if succeeds { result.written == read_rules(text) }
+
   compile_book(text) catch error {
     (offset, message) = match error {
       scan.ParseError(unreadable) => (unreadable.offset, unreadable.message)
@@ -54,12 +64,23 @@ export fn RuleBook.compile(text: Str) -> RuleBook fails InvalidRules {
 }
 
 fn compile_book(text: Str) -> RuleBook {
+  claim if succeeds { result.written == read_rules(text) }
+
   written = read_rules(text)
   generals = find_generals(written)
   var compiler = Compiler(), rules = List<CompiledRule>()
-  for at, rule in written { rules.push(compiler.compile(rule, generals[at])) }
+  for at, rule in written {
+    invariant rules.size == at and every past in 0..at { rules[past].generals == generals[past] }
 
-  RuleBook { order: search_order(rules), rules, vocabulary: compiler.vocabulary }
+    rules.push(compiler.compile(rule, generals[at]))
+  }
+
+  RuleBook {
+    order: search_order(rules),
+    rules,
+    vocabulary: compiler.vocabulary,
+    written: proof_only(written),
+  }
 }
 
 // Returns each kind of node that the rules mention, sorted. A misspelled kind never matches, so

@@ -44,6 +44,8 @@ const anywhere = Step { start: :tree_start, end: :tree_end }
 pub fn Compiler.new() -> Compiler { Compiler { vocabulary: Vocabulary() } }
 
 pub fn Compiler.compile(edit self, rule: Rule, generals: [Size]) -> CompiledRule fails Mistake {
+  claim if succeeds { result.generals == generals }
+
   (@rule_offset, @plan_count) = (rule.name.offset, 0)
   var forms = List<Form>()
   drafts = @drafts_for(Search { pattern: rule.pattern, step: anywhere }, 0, Map())

@@ -25,10 +25,20 @@ pub table Relation | keyword: Str {
 
 pub type Phrase = words(Text) | placeholder(Name)
 
+pub spec fn has_distinct_names(rules: [Rule]) -> Bool {
+  every j, later in rules {
+    every i in 0..j { rules[i].name.text != later.name.text }
+  }
+}
+
 pub fn read_rules(text: Str) -> List<Rule> {
+  claim if succeeds { has_distinct_names(result) }
+
   var reader = Reader(text), rules = List<Rule>(), names = Set<Text>()
   _ = reader.input.eat("\u{feff}")  // Some editors begin a file with a byte order mark.
   while reader.input.skip_to_token() is not none {
+    invariant has_distinct_names(rules), every earlier in rules { names.has(earlier.name.text) }
+
     rule = read_rule(edit reader)
     if names.has(rule.name.text) {
       fail reader.input.error_at(rule.name.offset, "there's already a rule named {rule.name.text}")
