@@ -28,6 +28,8 @@
 - The budget goes to rules in order of priority, except that a rule goes before those that it
   refines. A costly rule can use it all. An unfinished report lists rules in that order, so the
   first is the one that ran out.
+- A hint that's given costs a step for each rule that it refines, directly or through others. If
+  the budget runs out there, its rule is reported as unfinished.
 - Comparing two expressions of the same size costs a step for each descendant of one of them.
 - A message quotes a variable by its name, and anything else as it's written in the source. A quote
   is cut after 200 bytes, and then ends with "…".

@@ -57,8 +57,8 @@ fn main() -> Result<(), Box<dyn std::error::Error>> {
   as `+`, `0` or a built-in's name; or a `Variable`, for any name that the student chose.
 - A hint has its rule, priority, message, node and span. **Escape a message before it goes in a
   page,** since it quotes the student's code.
-- A step tries one part of a pattern at one node, and a million take about 5 to 40 ms. Reading the
-  tree, and sorting and wording the hints, aren't counted.
+- A step tries one part of a pattern at one node, or suppresses one rule there. A million take about
+  5 to 40 ms. Reading the tree, and sorting and wording the hints, aren't counted.
 - The largest budget is `MAX_BUDGET`, which is 2^56. Pass that for no limit, since a larger one such
   as `usize::MAX` is refused as an invalid argument.
 - A misspelled kind never matches, so compare `book.kinds()` with your parser's.

@@ -6,7 +6,9 @@ pub module
 import scan
 import ./src/compile { CompiledRule, Compiler, Mistake, Piece }
 import ./src/outline { Vocabulary, is_renaming, outline_of, renaming_keeps_outline }
-import ./src/refinement { find_generals, is_safe_order, lists_generals, search_order }
+import ./src/refinement {
+  find_generals, generals_are_transitive, is_safe_order, lists_generals, search_order,
+}
 import ./src/rule { Rule, read_rules }
 import ./src/search { Finding, Outcome }
 import ./src/submission
@@ -91,8 +93,9 @@ export fn RuleBook.kinds(self) -> List<Text> { @vocabulary.kinds().sorted() }
 // refused before the call reaches this library.
 export const max_budget: Size = Size.largest()
 
-// Searches a submission in at most `budget` steps. A step tries one part of a pattern at one node.
-// `nodes` has each node just before its descendants, and their spans are in `source`.
+// Searches a submission in at most `budget` steps. A step tries one part of a pattern at one node,
+// or suppresses one rule there. `nodes` has each node just before its descendants, and their spans
+// are in `source`.
 export fn RuleBook.search(self, source: Str, nodes: [Node], budget: Size) -> Report
     fails InvalidTree {
   claim if succeeds { @is_report_of(result, @find(nodes, budget)) }
@@ -109,6 +112,7 @@ export fn RuleBook.search(self, source: Str, nodes: [Node], budget: Size) -> Rep
 }
 
 fn RuleBook.find(self, nodes: [Node], budget: Size) -> Outcome {
+  proof generals_are_transitive(@rules, @written)
   search.search(@rules, @order, Tree(outline_of(nodes, @vocabulary)), budget)
 }
 

@@ -153,6 +153,20 @@ test "running out of steps never lets a general hint through" {
   }
 }
 
+test "a hint that's given costs a step for each rule that it suppresses" {
+  rules = """
+    rule a match variable say "a"
+    rule b refines a match variable say "b"
+    rule c refines b match variable say "c"
+    """
+
+  // Each rule tries the three nodes, and finds that there are no more.
+  matching = 3 * 4
+  expect report_on("(f x y)", rules) is :finished([_, _], steps) and steps == matching + 2 * 2
+  expect report_on("(f x y)", rules, budget: 7) is :unfinished([_, _], ["c", "b", "a"])
+  expect report_on("(f x y)", rules, budget: 8) is :unfinished([_, _], ["b", "a"])
+}
+
 test "a rule can't refine itself, or one that doesn't exist" {
   expect RuleBook.compile(`rule a refines b match _ say ""`) fails InvalidRules {
     line: 1,

@@ -168,6 +168,17 @@ fn reachable_from(start: Size, direct: [List<Size>], rules: ProofOnly<List<Rule>
   reached
 }
 
+// Says that a rule's generals include their own generals.
+pub spec fn is_transitive(rules: [CompiledRule]) -> Bool {
+  every rule in rules {
+    every middle in 0..rules.size {
+      if rule.generals.has(middle) {
+        every general in rules[middle].generals { rule.generals.has(general) }
+      }
+    }
+  }
+}
+
 // The budget goes to the most important rules first. But a rule always comes before those that it
 // refines, so a search that stops early can't give a hint that it would have gone on to suppress.
 // The sort ensures that, since a rule is as urgent as any of its generals, and has more generals.

@@ -1,9 +1,11 @@
 // Searches a tree for all of the rules, and decides which hints apply. It never sees a name.
+part proofs/search
+
 import ./budget { Budget, OutOfSteps }
 import ./compile { CompiledRule }
 import ./matcher { Match, Matches, find_matches }
 import ./meaning { matches_at }
-import ./refinement { is_safe_order }
+import ./refinement { is_safe_order, is_transitive }
 import ./tree { Tree }
 
 // A rule, given by its position, that matched at a place.
@@ -39,7 +41,7 @@ pub spec fn is_ranked(findings: [Finding]) -> Bool {
 }
 
 pub fn search(rules: [CompiledRule], order: [Size], tree: Tree, steps: Size) -> Outcome {
-  proved require is_safe_order(rules, order)
+  proved require is_safe_order(rules, order), is_transitive(rules)
 
   // Every hint applies, even if the search didn't finish.
   claim every finding in result.findings {
@@ -61,43 +63,69 @@ pub fn search(rules: [CompiledRule], order: [Size], tree: Tree, steps: Size) -> 
   claim is_ranked(result.findings)
 
   all = find_all(rules, order, tree, steps)
-  Outcome { ..all, findings: ranked(without_suppressed(all.findings, rules)) }
+  Outcome { ..all, findings: ranked(all.findings) }
 }
+
+// Pairs of a rule and a place at which a more specific rule has matched.
+type Suppressed = Set<(Size, Size)>
 
 // Searches for each rule in `order`, until the steps run out.
 fn find_all(rules: [CompiledRule], order: [Size], tree: Tree, steps: Size) -> Outcome {
-  proved require is_safe_order(rules, order)
-  claim every finding in result.findings { finding.is_real(rules, tree) }
-  claim every rule in order {
-    result.unfinished_rules.has(rule) or has_all(result.findings, rules, tree, rule)
+  proved require is_safe_order(rules, order), is_transitive(rules)
+  claim every finding in result.findings {
+    finding.is_real(rules, tree) and applies(rules, tree, finding.rule, finding.place)
   }
 
-  claim every finding in result.findings {
-    every rule in result.unfinished_rules {
-      rule < rules.size and not rules[rule].generals.has(finding.rule)
-    }
+  claim every rule in order {
+    result.unfinished_rules.has(rule) or has_all(result.findings, rules, tree, rule)
   }
 
   claim result.steps_used <= steps
   claim result.unfinished_rules.is_empty() or result.steps_used == steps
 
-  var budget = Budget(steps), findings = List<Finding>()
+  var budget = Budget(steps), findings = List<Finding>(), suppressed: Suppressed = Set()
   for turn, rule in order {
     invariant every finding in findings {
-      finding.is_real(rules, tree) and order[..turn].has(finding.rule)
+      finding.is_real(rules, tree) and applies(rules, tree, finding.rule, finding.place)
     }
 
     invariant every past in order[..turn] { has_all(findings, rules, tree, past) }
+    invariant every general: Size {
+      every place: Size {
+        suppressed.has((general, place))
+          == is_suppressed_by(order[..turn], rules, tree, general, place)
+      }
+    }
 
     var matches: Matches = Map(), is_finished = true
     find_matches(tree, rules[rule].forms, edit matches, edit budget) catch OutOfSteps(_) {
       is_finished = false
     }
 
+    // A suppressed match has nothing left to suppress, since the rule that refines this one also
+    // refines all of its generals.
+    prove every place: Size {
+      applies(rules, tree, rule, place)
+        == (matches_at(tree, rules[rule].forms, place) and not suppressed.has((rule, place)))
+    } by {
+      specifics_come_first(rules, order, tree, turn, place)
+    }
+
+    matches.retain((place, _) => not suppressed.has((rule, place)))
     priority = rules[rule].priority
     findings.append(matches.map((place, matched) => Finding { rule, priority, place, matched }))
-    if not is_finished {
+    if not is_finished
+        or not suppress(rules[rule].generals, matches, edit suppressed, edit budget) {
       return Outcome { findings, unfinished_rules: order[turn..], steps_used: steps - budget.left }
+    }
+
+    prove every general: Size {
+      every place: Size {
+        suppressed.has((general, place))
+          == is_suppressed_by(order[..turn + 1], rules, tree, general, place)
+      }
+    } by {
+      one_more_turn(rules, order, tree, turn, general, place)
     }
   }
 
@@ -105,38 +133,56 @@ fn find_all(rules: [CompiledRule], order: [Size], tree: Tree, steps: Size) -> Ou
 }
 
 spec fn has_all(findings: [Finding], rules: [CompiledRule], tree: Tree, rule: Size) -> Bool {
-  rule < rules.size and every place: Size {
-    if matches_at(tree, rules[rule].forms, place) { includes(findings, rule, place) }
+  every place: Size {
+    if applies(rules, tree, rule, place) { includes(findings, rule, place) }
   }
 }
 
-spec fn is_suppressed(findings: [Finding], rules: [CompiledRule], rule: Size, place: Size) -> Bool {
-  any other in findings {
-    other.place == place and other.rule < rules.size and rules[other.rule].generals.has(rule)
+spec fn is_suppressed_by(
+  searched: [Size],
+  rules: [CompiledRule],
+  tree: Tree,
+  general: Size,
+  place: Size,
+) -> Bool {
+  any rule in searched {
+    rule < rules.size
+      and rules[rule].generals.has(general)
+      and matches_at(tree, rules[rule].forms, place)
   }
 }
 
-fn without_suppressed(findings: [Finding], rules: [CompiledRule]) -> List<Finding> {
-  claim every finding in result {
-    findings.has(finding) and not is_suppressed(findings, rules, finding.rule, finding.place)
-  }
-
-  claim every finding in findings {
-    result.has(finding) or is_suppressed(findings, rules, finding.rule, finding.place)
-  }
-
-  var suppressed = Set<(Size, Size)>()
-  for at, finding in findings {
-    invariant every rule: Size {
+// Suppresses each general rule at each place, for a step each. Returns false if the steps ran out.
+fn suppress(
+  generals: [Size],
+  matches: Matches,
+  edit suppressed: Suppressed,
+  edit budget: Budget,
+) -> Bool {
+  claim if result {
+    every general: Size {
       every place: Size {
-        suppressed.has((rule, place)) == is_suppressed(findings[..at], rules, rule, place)
+        suppressed.has((general, place))
+          == ((old suppressed).has((general, place))
+            or (generals.has(general) and matches.has(place)))
       }
     }
-
-    suppressed.extend(rules[finding.rule].generals.map(general => (general, finding.place)))
   }
 
-  findings.filter(finding => not suppressed.has((finding.rule, finding.place)))
+  claim if result {
+    budget.left == old budget.left - generals.size * matches.size
+  }
+
+  claim budget.left <= old budget.left, result or budget.left == 0
+
+  for place, _ in matches {
+    invariant budget.left == old budget.left - generals.size * (matches.size - _rest.size())
+
+    budget.spend(generals.size) catch OutOfSteps(_) { return false }
+    suppressed.extend(generals.map(general => (general, place)))
+  }
+
+  true
 }
 
 fn ranked(take findings: List<Finding>) -> List<Finding> {

@@ -33,7 +33,7 @@ proof fn chains_join(rules: [Rule], a: Int, b: Int, c: Int, first: Int, second: 
   }
 }
 
-pub proof fn refining_is_transitive(rules: [Rule], a: Int, b: Int, c: Int) {
+proof fn refining_is_transitive(rules: [Rule], a: Int, b: Int, c: Int) {
   require refines(rules, a, b), refines(rules, b, c)
   claim refines(rules, a, c)
 
@@ -58,4 +58,20 @@ proof fn chains_stay_in(reached: Set<Size>, rules: [Rule], start: Size, links: I
   decreases links
 
   if links > 1 { chains_stay_in(reached, rules, start, links - 1) }
+}
+
+pub proof fn generals_are_transitive(compiled: [CompiledRule], rules: [Rule]) {
+  require compiled.size == rules.size
+  require every at, rule in compiled { lists_generals(rule.generals, rules, at) }
+  claim is_transitive(compiled)
+
+  prove every at in 0..compiled.size {
+    every middle in 0..compiled.size {
+      every general in compiled[middle].generals {
+        if compiled[at].generals.has(middle) { compiled[at].generals.has(general) }
+      }
+    }
+  } by {
+    refining_is_transitive(rules, at, middle, general)
+  }
 }

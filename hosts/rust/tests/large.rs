@@ -71,11 +71,24 @@ fn the_largest_patterns() {
     assert!(matches!(search(&rules, "", &nodes_at(0..300, "")), Report::Unfinished { .. }));
 }
 
-#[test]
-fn a_chain_of_2_000_refinements() {
-    let mut rules = String::from(r#"rule r0 match _ say """#);
-    for number in 1..2_000 {
-        rules += &format!(r#" rule r{number} refines r{} match _ say """#, number - 1);
+fn chain_of(length: usize, pattern: &str) -> String {
+    let mut rules = format!(r#"rule r0 match {pattern} say """#);
+    for number in 1..length {
+        rules += &format!(r#" rule r{number} refines r{} match {pattern} say """#, number - 1);
     }
-    assert_eq!(hint_count(search(&rules, "", &one_parent_of(9))), 10);
+    rules
+}
+
+#[test]
+fn a_chain_of_3_000_refinements() {
+    assert_eq!(hint_count(search(&chain_of(3_000, "_"), "", &one_parent_of(99))), 100);
+}
+
+#[test]
+fn suppressing_a_billion_times_runs_out_of_steps() {
+    let mut rules = chain_of(1_000, "(never)");
+    for number in 0..1_000 {
+        rules += &format!(r#" rule s{number} refines r999 match _ say """#);
+    }
+    assert!(matches!(search(&rules, "", &one_parent_of(999)), Report::Unfinished { .. }));
 }
