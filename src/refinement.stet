@@ -192,10 +192,12 @@ pub fn search_order(rules: [CompiledRule]) -> List<Size> {
   order
 }
 
-// Says that every rule has a turn, and that none comes at or after a turn of one of its generals.
+// Says that every rule has one turn, and that none comes at or after a turn of one of its generals.
 pub spec fn is_safe_order(rules: [CompiledRule], order: [Size]) -> Bool {
   every rule in 0..rules.size { order.has(rule) } and every turn, rule in order {
-    rule < rules.size and every earlier in 0..=turn { not rules[rule].generals.has(order[earlier]) }
+    rule < rules.size
+      and every earlier in 0..turn { order[earlier] != rule }
+      and every earlier in 0..=turn { not rules[rule].generals.has(order[earlier]) }
   }
 }
 
@@ -207,10 +209,11 @@ fn check_order(rules: [CompiledRule], order: [Size]) -> Bool {
     invariant every other: Size { started.has(other) == order[..turn].has(other) }
     invariant every past in 0..turn {
       order[past] < rules.size
+        and every earlier in 0..past { order[earlier] != order[past] }
         and every earlier in 0..=past { not rules[order[past]].generals.has(order[earlier]) }
     }
 
-    started.add(rule)
+    if not started.add(rule) { return false }
     if rules[rule].generals.any(general => started.has(general)) { return false }
   }
 

@@ -31,11 +31,22 @@ pub spec fn includes(findings: [Finding], rule: Size, place: Size) -> Bool {
   any finding in findings { finding.rule == rule and finding.place == place }
 }
 
+// Ties go by place, and then by the rules' order in their file.
 pub spec fn is_ranked(findings: [Finding]) -> Bool {
   every j, later in findings {
-    every earlier in findings[..j] {
-      earlier.priority > later.priority
-        or (earlier.priority == later.priority and earlier.place <= later.place)
+    every i in 0..j { findings[i].outranks(later) }
+  }
+}
+
+spec fn Finding.outranks(self, other: Finding) -> Bool {
+  if @priority != other.priority { return @priority > other.priority }
+  @place < other.place or (@place == other.place and @rule < other.rule)
+}
+
+pub spec fn has_no_repeats(findings: [Finding]) -> Bool {
+  every j, later in findings {
+    every i in 0..j {
+      findings[i].rule != later.rule or findings[i].place != later.place
     }
   }
 }
@@ -60,7 +71,7 @@ pub fn search(rules: [CompiledRule], order: [Size], tree: Tree, steps: Size) -> 
   // It keeps to its budget, and doesn't give up while it has steps left.
   claim result.steps_used <= steps
   claim result.unfinished_rules.is_empty() or result.steps_used == steps
-  claim is_ranked(result.findings)
+  claim is_ranked(result.findings), has_no_repeats(result.findings)
 
   all = find_all(rules, order, tree, steps)
   Outcome { ..all, findings: ranked(all.findings) }
@@ -82,6 +93,7 @@ fn find_all(rules: [CompiledRule], order: [Size], tree: Tree, steps: Size) -> Ou
 
   claim result.steps_used <= steps
   claim result.unfinished_rules.is_empty() or result.steps_used == steps
+  claim has_no_repeats(result.findings)
 
   var budget = Budget(steps), findings = List<Finding>(), suppressed: Suppressed = Set()
   for turn, rule in order {
@@ -89,6 +101,8 @@ fn find_all(rules: [CompiledRule], order: [Size], tree: Tree, steps: Size) -> Ou
       finding.is_real(rules, tree) and applies(rules, tree, finding.rule, finding.place)
     }
 
+    invariant has_no_repeats(findings),
+      every finding in findings { order[..turn].has(finding.rule) }
     invariant every past in order[..turn] { has_all(findings, rules, tree, past) }
     invariant every general: Size {
       every place: Size {
@@ -186,7 +200,8 @@ fn suppress(
 }
 
 fn ranked(take findings: List<Finding>) -> List<Finding> {
-  claim is_ranked(result), is_permutation(result, old findings)
+  proved require has_no_repeats(findings)
+  claim is_ranked(result), has_no_repeats(result), is_permutation(result, old findings)
 
   findings.sort_with((a, b) => (b.priority, a.place, a.rule) < (a.priority, b.place, b.rule))
   findings
