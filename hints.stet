@@ -4,7 +4,7 @@
 pub module
 
 import scan
-import ./src/compile { CompiledRule, Compiler, Mistake, Piece }
+import ./src/compile { CompiledRule, Compiler, Mistake }
 import ./src/outline { Vocabulary, is_renaming, outline_of, renaming_keeps_outline }
 import ./src/refinement {
   find_generals, generals_are_transitive, is_safe_order, lists_generals, search_order,
@@ -13,6 +13,7 @@ import ./src/rule { Rule, read_rules }
 import ./src/search { Finding, Outcome }
 import ./src/submission
 import ./src/tree { Tree }
+import ./src/wording { fill_in, message_text }
 
 pub type Node = submission.Node
 pub type Label = submission.Label
@@ -98,7 +99,7 @@ export const max_budget: Size = Size.largest()
 // are in `source`.
 export fn RuleBook.search(self, source: Str, nodes: [Node], budget: Size) -> Report
     fails InvalidTree {
-  claim if succeeds { @is_report_of(result, @find(nodes, budget)) }
+  claim if succeeds { @is_report_of(result, @find(nodes, budget), source, nodes) }
 
   submission.check(source, nodes)
   outcome = @find(nodes, budget)
@@ -117,7 +118,13 @@ fn RuleBook.find(self, nodes: [Node], budget: Size) -> Outcome {
 }
 
 // Says that a report passes on just what was found, so the claims in src/search.stet hold of it.
-spec fn RuleBook.is_report_of(self, report: Report, outcome: Outcome) -> Bool {
+spec fn RuleBook.is_report_of(
+  self,
+  report: Report,
+  outcome: Outcome,
+  source: Str,
+  nodes: [Node],
+) -> Bool {
   ends_alike = match report {
     :finished(_, steps) => outcome.unfinished_rules.is_empty() and steps == outcome.steps_used
     :unfinished(_, names) => 0 < names.size == outcome.unfinished_rules.size
@@ -125,11 +132,26 @@ spec fn RuleBook.is_report_of(self, report: Report, outcome: Outcome) -> Bool {
   }
 
   hints = hints_of(report)
-  ends_alike and hints.size == outcome.findings.size and every at, finding in outcome.findings {
-    @is_named(finding.rule, hints[at].rule)
-      and hints[at].priority == finding.priority
-      and hints[at].node == finding.place
-  }
+  ends_alike
+    and hints.size == outcome.findings.size
+    and every at, finding in outcome.findings { @is_hint_for(hints[at], finding, source, nodes) }
+}
+
+spec fn RuleBook.is_hint_for(
+  self,
+  hint: Hint,
+  finding: Finding,
+  source: Str,
+  nodes: [Node],
+) -> Bool {
+  rule = @rules.get(finding.rule) else return false
+  form = rule.forms.get(finding.matched.form) else return false
+  node = nodes.get(finding.place) else return false
+  hint.rule == rule.name
+    and hint.priority == finding.priority
+    and hint.node == finding.place
+    and hint.span == node.span
+    and hint.message == message_text(form.message, finding.matched.chosen, source, nodes)
 }
 
 spec fn RuleBook.is_named(self, rule: Size, name: Str) -> Bool {
@@ -143,6 +165,8 @@ spec fn hints_of(report: Report) -> [Hint] {
 }
 
 fn RuleBook.hint_for(self, finding: Finding, source: Str, nodes: [Node]) -> Hint {
+  claim @is_hint_for(result, finding, source, nodes)
+
   rule = @rules[finding.rule]
   Hint {
     rule: rule.name,
@@ -156,31 +180,6 @@ fn RuleBook.hint_for(self, finding: Finding, source: Str, nodes: [Node]) -> Hint
     node: finding.place,
     span: nodes[finding.place].span,
   }
-}
-
-fn fill_in(pieces: [Piece], chosen: [Size], source: Str, nodes: [Node]) -> Text {
-  var message = ""
-  for piece in pieces {
-    match piece {
-      :words(words) => message.add(words)
-      :quote(slot) => message.add(quote(nodes[chosen[slot]], source))
-    }
-  }
-
-  message
-}
-
-// Nested expressions overlap, so without a limit their quotes could add up to the square of the
-// source's size.
-const max_quote_bytes = 200
-
-fn quote(node: Node, source: Str) -> Text {
-  text = match node.label {
-    :variable(variable) => variable.name[..]
-    :kind(_) | :token(_) => source[node.span.start..node.span.end]
-  }
-
-  if text.size <= max_quote_bytes { text } else { "{text.first_bytes(max_quote_bytes)}…" }
 }
 
 // Renaming variables changes neither the hints, nor their order, nor whether the search finishes.

@@ -1,0 +1,58 @@
+// Words a hint's message, with quotes from the student's own code.
+import ./compile { Piece }
+import ./submission { Node }
+
+// Nested expressions overlap, so without a limit their quotes could add up to the square of the
+// source's size.
+const max_quote_bytes = 200
+
+// What a message says for a node: a variable's own name, or else the node's text in the source.
+pub spec fn quotation(node: Node, source: Str) -> [u8] {
+  if node.label is :variable(variable) { return shortened(variable.name) }
+  shortened(source.slice(node.span.start, node.span.end) else "")
+}
+
+spec fn shortened(text: Str) -> [u8] {
+  if text.size <= 200 { text } else { text.first_bytes(200) + "…" }
+}
+
+pub spec fn piece_text(piece: Piece, chosen: [Size], source: Str, nodes: [Node]) -> [u8] {
+  match piece {
+    :words(words) => words
+    :quote(slot) => {
+      node = nodes.get(chosen.get(slot) else 0) else return []
+      quotation(node, source)
+    }
+  }
+}
+
+pub spec fn message_text(pieces: [Piece], chosen: [Size], source: Str, nodes: [Node]) -> [u8] {
+  pieces.flat_map(piece => piece_text(piece, chosen, source, nodes))
+}
+
+pub fn fill_in(pieces: [Piece], chosen: [Size], source: Str, nodes: [Node]) -> Text {
+  claim result == message_text(pieces, chosen, source, nodes)
+
+  var message = ""
+  for done, piece in pieces {
+    invariant message == message_text(pieces[..done], chosen, source, nodes)
+
+    match piece {
+      :words(words) => message.add(words)
+      :quote(slot) => message.add(quote(nodes[chosen[slot]], source))
+    }
+  }
+
+  message
+}
+
+fn quote(node: Node, source: Str) -> Text {
+  claim result == quotation(node, source)
+
+  text = match node.label {
+    :variable(variable) => variable.name[..]
+    :kind(_) | :token(_) => source[node.span.start..node.span.end]
+  }
+
+  if text.size <= max_quote_bytes { text } else { "{text.first_bytes(max_quote_bytes)}…" }
+}
