@@ -99,6 +99,7 @@ export const max_budget: Size = Size.largest()
 // are in `source`.
 export fn RuleBook.search(self, source: Str, nodes: [Node], budget: Size) -> Report
     fails InvalidTree {
+  claim succeeds == submission.is_tree(source, nodes)
   claim if succeeds { @is_report_of(result, @find(nodes, budget), source, nodes) }
 
   submission.check(source, nodes)

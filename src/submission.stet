@@ -33,13 +33,62 @@ InvalidTree is Shown {
   fn text(self) -> Text { "node {@node} {@fault.explanation}" }
 }
 
+// Says that a node's span is a piece of the source, and that it's the root or has a parent.
+pub spec fn is_sound(source: Str, nodes: [Node], at: Int) -> Bool {
+  node = nodes.get(at) else return false
+  source.slice(node.span.start, node.span.end) is not none
+    and if at == 0 {
+      node.depth == 0
+    } else {
+      any parent in 0..at { is_parent(nodes, parent, at) }
+    }
+}
+
+// A node's parent is the nearest one before it that's less deep, which has to be a construct.
+spec fn is_parent(nodes: [Node], parent: Int, child: Int) -> Bool {
+  0 <= parent < child < nodes.size
+    and nodes[parent].label is :kind(_)
+    and nodes[child].depth == nodes[parent].depth + 1
+    and every between in parent + 1..child { nodes[between].depth > nodes[parent].depth }
+}
+
+pub spec fn is_tree(source: Str, nodes: [Node]) -> Bool {
+  every at in 0..nodes.size { is_sound(source, nodes, at) }
+}
+
 pub fn check(source: Str, nodes: [Node]) fails InvalidTree {
+  claim succeeds == is_tree(source, nodes)
+  claim if fails error {
+    not is_sound(source, nodes, error.node)
+      and every at in 0..error.node { is_sound(source, nodes, at) }
+  }
+
   for node in 0..nodes.size {
+    invariant every at in 0..node { is_sound(source, nodes, at) }
+
     if find_fault(source, nodes, node) is some(fault) { fail InvalidTree { node, fault } }
   }
 }
 
+// Each depth that's less than a sound node's has a construct that's still open there.
+proof fn has_ancestors(source: Str, nodes: [Node], at: Int, depth: Int) {
+  require 0 <= at < nodes.size, 0 <= depth < nodes[at].depth
+  require every earlier in 0..=at { is_sound(source, nodes, earlier) }
+  claim any ancestor in 0..at {
+    nodes[ancestor].label is :kind(_)
+      and nodes[ancestor].depth == depth
+      and every between in ancestor + 1..=at { nodes[between].depth > depth }
+  }
+
+  decreases at
+
+  if at > 0 and depth < nodes[at - 1].depth { has_ancestors(source, nodes, at - 1, depth) }
+}
+
 fn find_fault(source: Str, nodes: [Node], at: Size) -> TreeFault? {
+  proved require every earlier in 0..at { is_sound(source, nodes, earlier) }
+  claim (result is none) == is_sound(source, nodes, at)
+
   node = nodes[at]
   if source.slice(node.span.start, node.span.end) is none { return :bad_span }
   if at == 0 {
@@ -50,5 +99,6 @@ fn find_fault(source: Str, nodes: [Node], at: Size) -> TreeFault? {
   if node.depth == 0 { return :second_root }
   if node.depth > previous.depth + 1 { return :no_parent }
   if node.depth > previous.depth and previous.label is not :kind(_) { return :parent_is_leaf }
+  proof if node.depth <= previous.depth { has_ancestors(source, nodes, at - 1, node.depth - 1) }
   none
 }
