@@ -1,10 +1,21 @@
 // Compiles a rule into plans: one for each way of choosing among its patterns' alternatives. So
 // within a plan it's known which use of a placeholder is the first, and a search never has to
 // bind or unbind anything.
-import ./outline { Vocabulary }
+part proofs/compile
+
+import ./choices { Choices, agrees, extends }
+import ./meaning { edge_at, fits, holds }
+import ./notation {
+  Ban, Binding, Progress, Way, follow, Row, follow_children, follow_construct, has_kind, node_named,
+  end_of, is_sibling,
+}
+import ./outline { Vocabulary, Word }
 import ./pattern { Construct, Gap, Name, Pattern, here }
-import ./plan { Edge, Plan, Slot, Step, Test }
+import ./plan { Edge, Plan, Reach, Slot, Step, Test }
 import ./rule { Phrase, Region, Rule }
+import ./subject {
+  Subject, categories_agree, comparisons_agree, ends_agree, siblings_agree, words_agree,
+}
 
 // Alternatives multiply, so without a limit a few lines could fill the server's memory.
 const max_plans = 1000
@@ -33,8 +44,16 @@ type Draft {
   first_slot: Slot,
   slots: Map<Text, Slot>,
   steps: List<Step> = [],
-  forbidden: List<Search> = [],
+  // What its gaps mustn't have.
+  gaps: List<Search> = [],
 }
+  claim every at, step in @steps { is_scoped(step, @first_slot + at) }
+  claim every _, slot in @slots { slot < @first_slot + @steps.size }
+  claim every gap in @gaps {
+    is_scoped(gap.step, @first_slot + @steps.size)
+      and gap.step.reach is :all
+      and gap.step.tests.is_empty()
+  }
 
 // A pattern, and the step that says where to look for it.
 type Search { pattern: Pattern, step: Step }
@@ -60,11 +79,13 @@ fn Compiler.drafts_for(
   first_slot: Slot,
   slots: Map<Text, Slot>,
 ) -> List<Draft> {
-  var drafts = List<Draft>(), next: Choices? = Choices {}
+  proved require is_scoped(search.step, first_slot), every _, slot in slots { slot < first_slot }
+
+  var drafts = List<Draft>(), next: Choices? = Choices()
   while next is some(choices) {
     @count_plan()
     var draft = Draft { choices, first_slot, slots }
-    _ = draft.add_step(search.step, search.pattern, edit @vocabulary)
+    draft.add_pattern(draft.add_step(search.step), search.pattern, edit @vocabulary)
     next = draft.choices.next()
     drafts.push(draft)
   }
@@ -82,24 +103,31 @@ fn Compiler.count_plan(edit self) {
 }
 
 fn Compiler.finish_form(edit self, rule: Rule, take draft: Draft) -> Form {
+  proved require draft.steps.size > 0
+
   place = copy draft.slots.get_or_insert(here, 0)
-  for absence in rule.absences {
-    draft.forbidden.push(Search { pattern: absence.pattern, step: draft.step_for(absence.region) })
-  }
+  conditions = rule.absences.map(absence => Search {
+    pattern: absence.pattern,
+    step: draft.step_for(absence.region),
+  })
 
   message = rule.message.map(phrase => draft.piece_for(phrase))
-  Form { plan: @finish_plan(draft), place, message }
+  Form { plan: @finish_plan(draft, conditions), place, message }
 }
 
 // What's forbidden is compiled last, so that it sees every placeholder of the draft, even one
 // that's written after it.
-fn Compiler.finish_plan(edit self, take draft: Draft) -> Plan fails Mistake {
+fn Compiler.finish_plan(edit self, take draft: Draft, conditions: [Search]) -> Plan fails Mistake {
+  proved require every search in conditions {
+    is_scoped(search.step, draft.first_slot + draft.steps.size)
+  }
+
   var absent = List<Plan>()
-  for search in draft.forbidden {
+  for search in draft.gaps + conditions {
     inner_drafts = @drafts_for(search, draft.next_slot(), draft.slots)
 
     // allow(may-not-terminate): each call is for a smaller part of the rule, which has few parts.
-    for inner in take inner_drafts { absent.push(@finish_plan(inner)) }
+    for inner in take inner_drafts { absent.push(@finish_plan(inner, conditions: [])) }
   }
 
   Plan { steps: draft.steps, absent }
@@ -108,29 +136,61 @@ fn Compiler.finish_plan(edit self, take draft: Draft) -> Plan fails Mistake {
 fn Draft.next_slot(self) -> Slot { @first_slot + @steps.size }
 
 fn Draft.add_test(edit self, slot: Slot, take test: Test) {
+  proved require @first_slot <= slot < @slot_count(), is_test_scoped(test, slot)
+  claim @continues(old self), @steps.size == old @steps.size
+  claim every scene: Scene {
+    @progress(scene) == (old self).progress(scene).given(scene.holds(test, slot))
+  }
+
   @steps[slot - @first_slot].tests.push(test)
+  prove every scene: Scene {
+    scene.fits(@steps[slot - @first_slot], slot)
+      == (scene.fits((old @steps)[slot - @first_slot], slot) and scene.holds(old test, slot))
+  }
 }
 
-fn Draft.add_step(edit self, take step: Step, pattern: Pattern, edit vocabulary: Vocabulary) -> Slot
-    fails Mistake {
+fn Draft.add_step(edit self, take step: Step) -> Slot {
+  proved require is_scoped(step, @slot_count())
+  claim @continues(old self), @steps.size == old @steps.size + 1
+  claim result == (old self).slot_count()
+  claim every scene: Scene {
+    @progress(scene) == (old self).progress(scene).with_node(scene.fits(step, result))
+  }
+
   slot = @next_slot()
   @steps.push(step)
-  @add_pattern(slot, pattern, edit vocabulary)
   slot
 }
 
 // Adds the tests and steps that make the node in `slot` match a pattern.
 fn Draft.add_pattern(edit self, slot: Slot, pattern: Pattern, edit vocabulary: Vocabulary)
     fails Mistake {
+  proved require @first_slot <= slot == @slot_count() - 1
+  claim if succeeds {
+    @continues(old self) and keeps_words(vocabulary, old vocabulary)
+  }
+
+  claim if succeeds {
+    every scene: Scene {
+      if scene.suits(self, vocabulary) {
+        @progress(scene) == follow(
+          scene.subject.nodes,
+          scene.way,
+          pattern,
+          scene.node(slot),
+          (old self).progress(scene),
+        )
+      }
+    }
+  }
+
   match pattern {
     :anything => {}
-    :variable => @add_test(slot, :category(:variable))
-    :token(text) => @add_test(slot, :one_of([vocabulary.add(:token(text))]))
+    :variable => @add_test(slot, variable_test())
+    :token(text) => @add_test(slot, token_test(text, edit vocabulary))
     :construct(construct) => @add_construct(slot, construct, edit vocabulary)
     :either(options) => @add_pattern(slot, options[@choices.pick(options.size)], edit vocabulary)
-    :contains(inner) => {
-      _ = @add_step(Step { start: :start_of(slot), end: :end_of(slot) }, inner, edit vocabulary)
-    }
+    :contains(inner) => @add_pattern(@add_part(slot), inner, edit vocabulary)
     :named(name, inner) => {
       @add_name(slot, name)
       @add_pattern(slot, inner, edit vocabulary)
@@ -138,7 +198,116 @@ fn Draft.add_pattern(edit self, slot: Slot, pattern: Pattern, edit vocabulary: V
   }
 }
 
+fn variable_test() -> Test {
+  claim result is :category(_)
+  claim every scene: Scene {
+    every slot: Slot {
+      if scene.subject.is_sound() {
+        scene.holds(result, slot)
+          == (scene.subject.nodes.get(scene.node(slot))?.label is some(:variable(_)))
+      }
+    }
+  } by {
+    categories_agree(scene.subject, scene.node(slot))
+  }
+
+  :category(:variable)
+}
+
+fn token_test(text: Text, edit vocabulary: Vocabulary) -> Test {
+  claim result is :one_of(_), keeps_words(vocabulary, old vocabulary)
+  claim every scene: Scene {
+    every slot: Slot {
+      if scene.subject.uses(vocabulary) {
+        scene.holds(result, slot)
+          == (scene.subject.nodes.get(scene.node(slot))?.label is some(:token(found))
+            and found == text)
+      }
+    }
+  } by {
+    if result is :one_of(words) {
+      words_agree(scene.subject, :token(text), words[0], scene.node(slot))
+    }
+  }
+
+  :one_of([vocabulary.add(:token(text))])
+}
+
+fn kind_test(kinds: [Text], edit vocabulary: Vocabulary) -> Test {
+  claim result is :category(_) | :one_of(_), keeps_words(vocabulary, old vocabulary)
+  claim every scene: Scene {
+    every slot: Slot {
+      if scene.subject.uses(vocabulary) {
+        scene.holds(result, slot) == has_kind(scene.subject.nodes, scene.node(slot), kinds)
+      }
+    }
+  } by {
+    categories_agree(scene.subject, scene.node(slot))
+    if result is :one_of(words) and scene.node(slot) < scene.subject.nodes.size {
+      prove every at, kind in kinds {
+        (scene.subject.tree.marks[scene.node(slot)].word == words[at])
+          == (scene.subject.nodes[scene.node(slot)].label == :kind(kind))
+      } by {
+        words_agree(scene.subject, :kind(kind), words[at], scene.node(slot))
+      }
+    }
+  }
+
+  if kinds.is_empty() { return :category(:kind) }
+
+  var words = List<Word>()
+  for done, kind in kinds {
+    invariant words.size == done, keeps_words(vocabulary, old vocabulary)
+    invariant every last: Vocabulary {
+      if vocabulary.is_part_of(last) {
+        every at in 0..done { last.numbers(:kind(kinds[at]), words[at]) }
+      }
+    }
+
+    words.push(vocabulary.add(:kind(kind)))
+  }
+
+  :one_of(words)
+}
+
+// Adds a step that chooses the node in `whole`, or one of its descendants.
+fn Draft.add_part(edit self, whole: Slot) -> Slot {
+  proved require whole < @slot_count()
+  claim @continues(old self), @steps.size == old @steps.size + 1
+  claim result == (old self).slot_count()
+  claim every scene: Scene {
+    if scene.subject.is_sound() {
+      @progress(scene) == (old self).progress(scene).with_node(
+        scene.node(whole) <= scene.node(result) < end_of(scene.subject.nodes, scene.node(whole))
+      )
+    }
+  } by {
+    ends_agree(scene.subject, scene.node(whole))
+  }
+
+  @add_step(Step { start: :start_of(whole), end: :end_of(whole) })
+}
+
 fn Draft.add_name(edit self, slot: Slot, name: Name) fails Mistake {
+  proved require @first_slot <= slot == @slot_count() - 1
+  claim @continues(old self), @steps.size == old @steps.size
+  claim if succeeds {
+    every scene: Scene {
+      if scene.subject.is_sound() {
+        @progress(scene)
+          == (old self).progress(scene).with_use(scene.subject.nodes, name.text, scene.node(slot))
+      }
+    }
+  } by {
+    binding_is_found(old @slots, scene.chosen(), name.text)
+    fitting_node_exists(scene, @first_slot, old @steps, slot)
+    comparisons_agree(
+      scene.subject,
+      scene.node((old @slots).get(name.text) else 0),
+      scene.node(slot),
+    )
+  }
+
   first_use = @slots.get(name.text) else {
     @slots[name.text] = slot
     return
@@ -155,34 +324,111 @@ fn Draft.add_name(edit self, slot: Slot, name: Name) fails Mistake {
 
 fn Draft.add_construct(edit self, slot: Slot, construct: Construct, edit vocabulary: Vocabulary)
     fails Mistake {
-  words = construct.kinds.map(kind => vocabulary.add(:kind(kind)))
-  @add_test(slot, if words.is_empty() { :category(:kind) } else { :one_of(words) })
-
-  var start = Edge.children_of(slot)
-  for child in construct.children {
-    @add_gap(child.gap_before, start, :start_of(@next_slot()))
-    step = Step {
-      start,
-      end: :end_of(slot),
-      reach: if child.gap_before is none { :first } else { :siblings },
-    }
-
-    start = :end_of(@add_step(step, child.pattern, edit vocabulary))
+  proved require @first_slot <= slot == @slot_count() - 1
+  claim if succeeds {
+    @continues(old self) and keeps_words(vocabulary, old vocabulary)
   }
 
-  if construct.final_gap is not none {
-    @add_gap(construct.final_gap, start, :end_of(slot))
+  claim if succeeds {
+    every scene: Scene {
+      if scene.suits(self, vocabulary) {
+        @progress(scene) == follow_construct(
+          scene.subject.nodes,
+          scene.way,
+          construct,
+          scene.node(slot),
+          (old self).progress(scene),
+        )
+      }
+    }
+  }
+
+  @add_test(slot, kind_test(construct.kinds, edit vocabulary))
+
+  var start = Edge.children_of(slot)
+  for done, child in construct.children {
+    invariant @continues(old self), keeps_words(vocabulary, old vocabulary), @is_in_row(slot, start)
+    invariant every scene: Scene {
+      if scene.suits(self, vocabulary) {
+        Row { progress: @progress(scene), next: scene.edge(start) } == follow_children(
+          scene.subject.nodes,
+          scene.way,
+          construct,
+          done,
+          scene.node(slot),
+          (old self).progress(scene),
+        )
+      }
+    }
+
+    child_slot = @add_child(slot, start, child.gap_before)
+    @add_pattern(child_slot, child.pattern, edit vocabulary)
+    start = :end_of(child_slot)
+  }
+
+  @end_row(slot, start, construct.final_gap)
+}
+
+// Adds a step that chooses a child of `parent` at `start`, or after a gap that begins there.
+fn Draft.add_child(edit self, parent: Slot, start: Edge, gap: Gap?) -> Slot {
+  proved require @is_in_row(parent, start)
+  claim @continues(old self), @steps.size == old @steps.size + 1
+  claim result == (old self).slot_count()
+  claim every scene: Scene {
+    if scene.subject.is_sound() {
+      @progress(scene) == (old self).progress(scene).with_child(
+        scene.subject.nodes,
+        scene.node(parent),
+        scene.edge(start),
+        gap,
+        scene.node(result),
+      )
+    }
+  } by {
+    ends_agree(scene.subject, scene.node(parent))
+    siblings_agree(scene.subject, scene.edge(start), scene.node(result))
+  }
+
+  reach: Reach = if gap is none { :first } else { :siblings }
+  slot = @add_step(Step { start, end: :end_of(parent), reach })
+  @add_gap(gap, start, :start_of(slot))
+  slot
+}
+
+// Says that `parent` has no children from `start` on, except in a gap.
+fn Draft.end_row(edit self, parent: Slot, start: Edge, gap: Gap?) {
+  proved require @is_in_row(parent, start)
+  claim @continues(old self)
+  claim every scene: Scene {
+    if scene.subject.is_sound() {
+      @progress(scene) == (old self).progress(scene)
+        .with_rest(scene.subject.nodes, scene.node(parent), scene.edge(start), gap)
+    }
+  } by {
+    ends_agree(scene.subject, scene.node(parent))
+    if start is :end_of(last_child) {
+      fitting_node_exists(scene, @first_slot, old @steps, last_child)
+    }
+  }
+
+  if gap is not none {
+    @add_gap(gap, start, :end_of(parent))
   } else if start is :end_of(last_child) {
-    @add_test(last_child, :ends_with(slot))
+    @add_test(last_child, :ends_with(parent))
   } else {
-    @add_test(slot, :childless)
+    @add_test(parent, :childless)
   }
 }
 
 fn Draft.add_gap(edit self, gap: Gap?, start: Edge, end: Edge) {
-  if gap?.without is some(pattern) {
-    @forbidden.push(Search { pattern, step: Step { start, end } })
+  proved require is_edge_scoped(start, @slot_count()),
+    is_edge_scoped(end, @first_slot + @steps.size)
+  claim @continues(old self), @steps.size == old @steps.size
+  claim every scene: Scene {
+    @progress(scene) == (old self).progress(scene).with_gap(gap, scene.edge(start), scene.edge(end))
   }
+
+  if gap?.without is some(pattern) { @gaps.push(Search { pattern, step: Step { start, end } }) }
 }
 
 fn Draft.step_for(self, region: Region) -> Step {
@@ -214,23 +460,4 @@ fn Draft.slot_of(self, name: Name) -> Slot {
     offset: name.offset,
     message: "the match doesn't always say what {name.text} is",
   }
-}
-
-// Counts through the combinations of a pattern's alternatives, like an odometer.
-type Choices { dials: List<Dial> = [], used: Size = 0 }
-type Dial { option: Size, count: Size }
-
-// Returns which of `count` options to take, at the next set of alternatives in the pattern.
-fn Choices.pick(edit self, count: Size) -> Size {
-  if @used == @dials.size { @dials.push(Dial { option: 0, count }) }
-  @used += 1
-  @dials[@used - 1].option
-}
-
-// The dials after the one that turns are dropped, since its new option may lead to other ones.
-fn Choices.next(self) -> Choices? {
-  turning = try @dials.find_last_where(dial => dial.option + 1 < dial.count)
-  var dials = copy @dials[..turning + 1]
-  dials[turning].option += 1
-  Choices { dials }
 }

@@ -56,6 +56,7 @@ pub spec fn fits(tree: Tree, step: Step, chosen: [Size], node: Size) -> Bool {
   }
 
   start <= node < edge_at(tree, step.end, chosen)
+    and node < tree.marks.size
     and is_reached
     and every test in step.tests { holds(tree, test, chosen, node) }
 }
@@ -90,5 +91,5 @@ pub spec fn edge_at(tree: Tree, edge: Edge, chosen: [Size]) -> Int {
 
 // A spec needs a value for every input. The matcher would panic where these two give their
 // defaults.
-spec fn node_in(chosen: [Size], slot: Slot) -> Int { chosen.get(slot) else 0 }
-spec fn end_of(tree: Tree, node: Int) -> Int { tree.ends.get(node) else 0 }
+pub spec fn node_in(chosen: [Size], slot: Slot) -> Int { chosen.get(slot) else 0 }
+pub spec fn end_of(tree: Tree, node: Int) -> Int { tree.ends.get(node) else 0 }

@@ -9,24 +9,49 @@ pub type Word = Size
 const unknown_word = 0
 
 pub type Vocabulary { words: Map<Label, Word> }
+  claim every label, word in @words {
+    label is not :variable(_) and unknown_word < word <= @words.size
+  }
+  claim every a, a_word in @words {
+    every b, b_word in @words { a_word != b_word or a == b }
+  }
 
 pub fn Vocabulary.new() -> Vocabulary { Vocabulary { words: Map() } }
 
+pub spec fn Vocabulary.numbers(self, label: Label, word: Word) -> Bool { @words.get(label) == word }
+
+pub spec fn Vocabulary.is_part_of(self, later: Vocabulary) -> Bool {
+  opaque
+  every label, word in @words { later.numbers(label, word) }
+}
+
 pub fn Vocabulary.add(edit self, label: Label) -> Word {
+  proved require label is not :variable(_)
+  claim every later: Vocabulary {
+    if @is_part_of(later) {
+      (old self).is_part_of(later) and later.numbers(label, result)
+    }
+  }
+
   @words.get_or_insert(label, @words.size + 1)
+}
+
+pub proof fn word_means_label(vocabulary: Vocabulary, label: Label, word: Word, other: Label) {
+  require vocabulary.numbers(label, word)
+  claim (vocabulary.find(other) == word) == (other == label)
 }
 
 pub fn Vocabulary.kinds(self) -> List<Text> {
   @words.filter_map((label, _) => if label is :kind(kind) { kind } else { none })
 }
 
-fn Vocabulary.find(self, label: Label) -> Word {
+pub fn Vocabulary.find(self, label: Label) -> Word {
   if label is :variable(_) { unknown_word } else { @words.get(label) else unknown_word }
 }
 
 pub type Category = kind | token | variable
 
-table category_of(label: Label) -> Category {
+pub table category_of(label: Label) -> Category {
   :kind(_)     => :kind
   :token(_)    => :token
   :variable(_) => :variable
