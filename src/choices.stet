@@ -81,3 +81,10 @@ proof fn first_difference(way: Way, dials: [Dial], from: Int) {
     first_difference(way, dials, from + 1)
   }
 }
+
+// Returns a way that takes the dials' alternatives.
+pub spec fn way_for(dials: [Dial], nodes: [Size]) -> Way {
+  claim agrees(result, dials), result.nodes == nodes
+
+  Way { picks: dials.map(dial => dial.option), nodes }
+}

@@ -1,14 +1,19 @@
 // Compiles a rule into plans: one for each way of choosing among its patterns' alternatives. So
 // within a plan it's known which use of a placeholder is the first, and a search never has to
 // bind or unbind anything.
-part proofs/compile
+part proofs/compile, proofs/plans
 
-import ./choices { Choices, agrees, extends }
-import ./meaning { edge_at, fits, holds }
-import ./notation {
-  Ban, Binding, Progress, Way, follow, Row, follow_children, follow_construct, has_kind, node_named,
-  end_of, is_sibling,
+import ./choices { Choices, agrees, extending_keeps_order, extends, is_at_or_after, way_for }
+import ./meaning {
+  Selection, can_complete, completion_is_match, edge_at, fits, holds, is_inner_match,
+  match_completes,
 }
+import ./notation {
+  Ban, Binding, Progress, Row, Way, end_of, follow, follow_children, follow_construct, has_kind,
+  is_kept, node_named, occurs, trace,
+}
+import ./submission { Node }
+import ./tree { Tree }
 import ./outline { Vocabulary, Word }
 import ./pattern { Construct, Gap, Name, Pattern, here }
 import ./plan { Edge, Plan, Reach, Slot, Step, Test }
@@ -79,18 +84,77 @@ fn Compiler.drafts_for(
   first_slot: Slot,
   slots: Map<Text, Slot>,
 ) -> List<Draft> {
-  proved require is_scoped(search.step, first_slot), every _, slot in slots { slot < first_slot }
+  proved require can_begin(search, first_slot, slots)
+  claim if succeeds {
+    keeps_words(@vocabulary, old @vocabulary) and every draft in result {
+      draft.first_slot == first_slot
+        and draft.steps.size > 0
+        and is_draft_of(draft, search, slots, @vocabulary)
+    }
+  }
+
+  // No combination of alternatives is left out.
+  claim if succeeds {
+    every way: Way { covers(result, way) }
+  }
 
   var drafts = List<Draft>(), next: Choices? = Choices()
   while next is some(choices) {
+    invariant keeps_words(@vocabulary, old @vocabulary),
+      if next is some(turned) { turned.used == 0 }
+    invariant every draft in drafts {
+      draft.first_slot == first_slot
+        and draft.steps.size > 0
+        and is_draft_of(draft, search, slots, @vocabulary)
+    }
+
+    invariant every way: Way {
+      covers(drafts, way) or (next is some(turned) and is_at_or_after(way, turned.dials))
+    }
+
     @count_plan()
-    var draft = Draft { choices, first_slot, slots }
-    draft.add_pattern(draft.add_step(search.step), search.pattern, edit @vocabulary)
+    draft = draft_for(search, choices, first_slot, slots, edit @vocabulary)
     next = draft.choices.next()
     drafts.push(draft)
   }
 
   drafts
+}
+
+// Drafts the alternatives that `choices` picks, and the first of each set after those.
+fn draft_for(
+  search: Search,
+  choices: Choices,
+  first_slot: Slot,
+  slots: Map<Text, Slot>,
+  edit vocabulary: Vocabulary,
+) -> Draft {
+  proved require can_begin(search, first_slot, slots), choices.used == 0
+  claim if succeeds {
+    keeps_words(vocabulary, old vocabulary)
+      and result.first_slot == first_slot
+      and result.steps.size > 0
+      and is_draft_of(result, search, slots, vocabulary)
+  }
+
+  claim if succeeds {
+    every way: Way {
+      is_at_or_after(way, result.choices.dials) == is_at_or_after(way, choices.dials)
+    }
+  } by {
+    extending_keeps_order(way, result.choices.dials, choices.dials)
+  }
+
+  var draft = Draft { choices, first_slot, slots, steps: [search.step] }
+  spec begun = draft
+  draft.add_pattern(first_slot, search.pattern, edit vocabulary)
+  prove every scene: Scene {
+    if scene.subject.uses(vocabulary) { scene.traces(draft, search, slots) }
+  } by {
+    whole_pattern_is_traced(scene, begun, draft, search, slots)
+  }
+
+  draft
 }
 
 fn Compiler.count_plan(edit self) {
@@ -117,20 +181,68 @@ fn Compiler.finish_form(edit self, rule: Rule, take draft: Draft) -> Form {
 
 // What's forbidden is compiled last, so that it sees every placeholder of the draft, even one
 // that's written after it.
-fn Compiler.finish_plan(edit self, take draft: Draft, conditions: [Search]) -> Plan fails Mistake {
+fn Compiler.finish_plan(edit self, draft: Draft, conditions: [Search]) -> Plan fails Mistake {
   proved require every search in conditions {
     is_scoped(search.step, draft.first_slot + draft.steps.size)
   }
 
-  var absent = List<Plan>()
-  for search in draft.gaps + conditions {
-    inner_drafts = @drafts_for(search, draft.next_slot(), draft.slots)
+  claim if succeeds {
+    keeps_words(@vocabulary, old @vocabulary)
+      and is_finished(result, draft, conditions, @vocabulary)
+  }
 
-    // allow(may-not-terminate): each call is for a smaller part of the rule, which has few parts.
-    for inner in take inner_drafts { absent.push(@finish_plan(inner, conditions: [])) }
+  var absent = List<Plan>()
+  forbidden = draft.gaps + conditions
+  for done, search in forbidden {
+    invariant keeps_words(@vocabulary, old @vocabulary)
+    invariant every site: Site {
+      if site.subject.uses(@vocabulary) and site.chosen.size == draft.slot_count() {
+        site.can_match(absent) == not site.lacks(forbidden[..done], draft.slots)
+      }
+    }
+
+    absent.append(@plans_for(search, draft.next_slot(), draft.slots))
   }
 
   Plan { steps: draft.steps, absent }
+}
+
+fn Compiler.plans_for(
+  edit self,
+  search: Search,
+  first_slot: Slot,
+  slots: Map<Text, Slot>,
+) -> List<Plan> fails Mistake {
+  proved require can_begin(search, first_slot, slots)
+  claim if succeeds { keeps_words(@vocabulary, old @vocabulary) }
+  claim if succeeds {
+    every site: Site {
+      if site.subject.uses(@vocabulary) and site.chosen.size == first_slot {
+        site.can_match(result) == site.has(search, slots)
+      }
+    }
+  }
+
+  drafts = @drafts_for(search, first_slot, slots)
+  var plans = List<Plan>()
+  for done, draft in drafts {
+    invariant keeps_words(@vocabulary, old @vocabulary), plans.size == done
+    invariant every other in drafts { is_draft_of(other, search, slots, @vocabulary) }
+    invariant every at in 0..done { is_finished(plans[at], drafts[at], [], @vocabulary) }
+
+    // allow(may-not-terminate): each call is for a smaller part of the rule, which has few parts.
+    plans.push(@finish_plan(draft, conditions: []))
+  }
+
+  prove every site: Site {
+    if site.subject.uses(@vocabulary) and site.chosen.size == first_slot {
+      site.can_match(plans) == site.has(search, slots)
+    }
+  } by {
+    plans_find_pattern(site, plans, drafts, search, slots, @vocabulary)
+  }
+
+  plans
 }
 
 fn Draft.next_slot(self) -> Slot { @first_slot + @steps.size }

@@ -1,5 +1,7 @@
 // What it means for a plan to match, with no indexes, backtracking or budget. The matcher is proved
 // to agree with this, so keep the two apart.
+part proofs/meaning
+
 import ./compile { Form }
 import ./plan { Edge, Plan, Slot, Step, Test }
 import ./tree { Tree }
@@ -9,6 +11,13 @@ pub spec fn is_match(tree: Tree, plan: Plan, chosen: [Size]) -> Bool {
   chosen.size == plan.steps.size
     and every slot, node in chosen { fits(tree, plan.steps[slot], chosen[..slot], node) }
     and can_complete(tree, plan, plan.steps.size, chosen)
+}
+
+// The same for a plan inside others, which have chosen the `outer` nodes.
+pub spec fn is_inner_match(tree: Tree, plan: Plan, outer: [Size], own: [Size]) -> Bool {
+  own.size == plan.steps.size
+    and every at, node in own { fits(tree, plan.steps[at], outer + own[..at], node) }
+    and can_complete(tree, plan, plan.steps.size, outer + own)
 }
 
 // Says that a plan can still match, when `done` of its steps have their nodes.

@@ -6,7 +6,7 @@ import ./submission { Label, Node }
 // One way in which a pattern might match, as it's read from the left. It picks an alternative for
 // each `|` that it meets. It has a node for the whole pattern, and then one for each child and each
 // `contains`.
-pub spec data Way { picks: List<Size>, nodes: List<Size> }
+pub data Way { picks: List<Size>, nodes: List<Size> }
 
 // A pick that's past the last alternative means the last one.
 pub spec fn Way.option(self, at: Int, count: Int) -> Int { min(@picks.get(at) else 0, count - 1) }
@@ -93,6 +93,11 @@ pub spec fn follow(
   node: Size,
   so_far: Progress,
 ) -> Progress {
+  claim if result.fits { so_far.fits }
+  claim every ban in result.bans {
+    so_far.bans.has(ban) or count_parts(ban.pattern) < count_parts(pattern)
+  }
+
   decreases (count_parts(pattern), 0)
 
   label = nodes.get(node)?.label
@@ -121,6 +126,11 @@ pub spec fn follow_construct(
   node: Size,
   so_far: Progress,
 ) -> Progress {
+  claim if result.fits { so_far.fits }
+  claim every ban in result.bans {
+    so_far.bans.has(ban) or count_parts(ban.pattern) < count_children(construct)
+  }
+
   decreases (count_children(construct), construct.children.size + 1)
 
   row = follow_children(nodes, way, construct, construct.children.size, node, so_far)
@@ -139,6 +149,11 @@ pub spec fn follow_children(
   parent: Size,
   so_far: Progress,
 ) -> Row {
+  claim if result.progress.fits { so_far.fits }
+  claim every ban in result.progress.bans {
+    so_far.bans.has(ban) or count_parts(ban.pattern) < count_children(construct)
+  }
+
   decreases (count_children(construct), count)
 
   child = construct.children.get(count - 1) else return Row {
@@ -160,6 +175,31 @@ pub spec fn has_kind(nodes: [Node], node: Size, kinds: [Text]) -> Bool {
 pub spec fn trace(nodes: [Node], way: Way, pattern: Pattern, bound: [Binding]) -> Progress {
   begun = Progress { fits: way.node(0) < nodes.size, picks_used: 0, nodes_used: 1, bound, bans: [] }
   follow(nodes, way, pattern, way.node(0), begun)
+}
+
+// Says that a pattern matches a node in some way. Placeholders that aren't bound yet are its own.
+pub spec fn occurs(nodes: [Node], pattern: Pattern, node: Int, bound: [Binding]) -> Bool {
+  opaque
+
+  decreases (count_parts(pattern), 0)
+
+  any way: Way {
+    found = trace(nodes, way, pattern, bound)
+    way.node(0) == node
+      and found.is_all_of(way)
+      and every ban in found.bans { is_kept(nodes, ban, found.bound) }
+  }
+}
+
+pub spec fn Progress.is_all_of(self, way: Way) -> Bool { @fits and @nodes_used == way.nodes.size }
+
+// A ban is judged once the whole pattern has matched, so it sees all of the placeholders.
+pub spec fn is_kept(nodes: [Node], ban: Ban, bound: [Binding]) -> Bool {
+  decreases (count_parts(ban.pattern), 1)
+
+  every node in 0..nodes.size {
+    not (ban.start <= node < ban.end and occurs(nodes, ban.pattern, node, bound))
+  }
 }
 
 // A node's descendants are the nodes after it that are deeper, up to the first that isn't. This is
