@@ -3,17 +3,27 @@
 
 pub module
 
+part src/proofs/hints
+
 import scan
-import ./src/compile { CompiledRule, Compiler, Mistake }
-import ./src/outline { Vocabulary, is_renaming, outline_of, renaming_keeps_outline }
-import ./src/refinement {
-  find_generals, generals_are_transitive, is_safe_order, lists_generals, search_order,
+import ./src/choices { way_for }
+import ./src/compile {
+  CompiledRule, Compiler, Mistake, Piece, form_match_is_rule_match, is_compiled_from, places_agree,
+  quotes_alike,
 }
-import ./src/rule { Rule, read_rules }
-import ./src/search { Finding, Outcome }
+import ./src/meaning { matches_at }
+import ./src/notation { Binding, is_match_at, points_at, trace_rule }
+import ./src/outline { Vocabulary, is_outline_of, is_renaming, outline_of, renaming_keeps_outline }
+import ./src/promise { is_due, is_message_for, phrase_text, worded }
+import ./src/refinement {
+  find_generals, generals_are_transitive, is_safe_order, lists_generals, refines, search_order,
+}
+import ./src/rule { Phrase, Rule, has_distinct_names, read_rules }
+import ./src/search { Finding, Outcome, applies, includes }
+import ./src/subject { Subject }
 import ./src/submission
 import ./src/tree { Tree }
-import ./src/wording { fill_in, message_text }
+import ./src/wording { fill_in, message_text, piece_text }
 
 pub type Node = submission.Node
 pub type Label = submission.Label
@@ -48,8 +58,11 @@ pub type RuleBook {
   written: ProofOnly<List<Rule>>,
 }
   claim is_safe_order(@rules, @order)
-  claim @rules.size == @written.size
-    and every at, rule in @rules { lists_generals(rule.generals, @written, at) }
+  claim has_distinct_names(@written)
+  claim @rules.size == @written.size and every at, rule in @rules {
+    is_compiled_from(rule, @written[at], @vocabulary)
+      and lists_generals(rule.generals, @written, at)
+  }
 
 // Compiles a text of rules, in the notation that README.md describes.
 export fn RuleBook.compile(text: Str) -> RuleBook fails InvalidRules {
@@ -73,7 +86,10 @@ fn compile_book(text: Str) -> RuleBook {
   generals = find_generals(written)
   var compiler = Compiler(), rules = List<CompiledRule>()
   for at, rule in written {
-    invariant rules.size == at and every past in 0..at { rules[past].generals == generals[past] }
+    invariant rules.size == at and every past in 0..at {
+      rules[past].generals == generals[past]
+        and is_compiled_from(rules[past], written[past], compiler.vocabulary)
+    }
 
     rules.push(compiler.compile(rule, generals[at]))
   }
@@ -102,15 +118,60 @@ export fn RuleBook.search(self, source: Str, nodes: [Node], budget: Size) -> Rep
   claim succeeds == submission.is_tree(source, nodes)
   claim if succeeds { @is_report_of(result, @find(nodes, budget), source, nodes) }
 
+  // Every hint is due, and quotes its match, even if the search didn't finish.
+  claim if succeeds {
+    every hint in hints_of(result) {
+      any rule in 0..@written.size { @is_owed(hint, rule, source, nodes) }
+    }
+  }
+
+  // A hint that's due is given, unless its rule is reported as unfinished.
+  claim if succeeds {
+    every at, rule in @written {
+      every place: Size {
+        if is_due(@written, nodes, at, place) { accounts_for(result, rule.name.text, place) }
+      }
+    }
+  }
+
+  // The hints are in order, and none is repeated.
+  claim if succeeds {
+    every j, later in hints_of(result) {
+      every earlier in hints_of(result)[..j] {
+        (earlier.priority > later.priority
+            or (earlier.priority == later.priority and earlier.node <= later.node))
+          and (earlier.rule != later.rule or earlier.node != later.node)
+      }
+    }
+  }
+
   submission.check(source, nodes)
   outcome = @find(nodes, budget)
   hints = outcome.findings.map(finding => @hint_for(finding, source, nodes))
   unfinished = outcome.unfinished_rules.map(rule => @rules[rule].name)
-  if unfinished.is_empty() {
+  report: Report = if unfinished.is_empty() {
     :finished(hints, outcome.steps_used)
   } else {
     :unfinished(hints, unfinished)
   }
+
+  proof report_is_owed(self, source, nodes, Tree(outline_of(nodes, @vocabulary)), outcome, report)
+  report
+}
+
+spec fn RuleBook.is_owed(self, hint: Hint, at: Int, source: Str, nodes: [Node]) -> Bool {
+  opaque
+  rule = @written.get(at) else return false
+  is_due(@written, nodes, at, hint.node)
+    and hint.rule == rule.name.text
+    and hint.priority == rule.priority
+    and nodes.get(hint.node)?.span == hint.span
+    and is_message_for(hint.message, rule, source, nodes, hint.node)
+}
+
+spec fn accounts_for(report: Report, rule: Str, place: Size) -> Bool {
+  (report is :unfinished(_, rules) and rules.has(rule))
+    or any hint in hints_of(report) { hint.rule == rule and hint.node == place }
 }
 
 fn RuleBook.find(self, nodes: [Node], budget: Size) -> Outcome {

@@ -1,23 +1,24 @@
 // Compiles a rule into plans: one for each way of choosing among its patterns' alternatives. So
 // within a plan it's known which use of a placeholder is the first, and a search never has to
 // bind or unbind anything.
-part proofs/compile, proofs/plans
+part proofs/compile, proofs/plans, proofs/forms
 
-import ./choices { Choices, agrees, extending_keeps_order, extends, is_at_or_after, way_for }
+import ./choices { Choices, Dial, agrees, extending_keeps_order, extends, is_at_or_after, way_for }
 import ./meaning {
-  Selection, can_complete, completion_is_match, edge_at, fits, holds, is_inner_match,
-  match_completes,
+  Selection, can_complete, can_reach, completion_is_match, edge_at, fits, holds, is_inner_match,
+  match_completes, match_reaches, matches_at, reached_place_has_match,
 }
 import ./notation {
   Ban, Binding, Progress, Row, Way, end_of, follow, follow_children, follow_construct, has_kind,
-  is_kept, node_named, occurs, trace,
+  is_absent, is_in, is_kept, is_match_at, is_rule_match, node_for, node_named, occurs, points_at,
+  trace, trace_rule,
 }
 import ./submission { Node }
 import ./tree { Tree }
 import ./outline { Vocabulary, Word }
 import ./pattern { Construct, Gap, Name, Pattern, here }
 import ./plan { Edge, Plan, Reach, Slot, Step, Test }
-import ./rule { Phrase, Region, Rule }
+import ./rule { Absence, Phrase, Region, Rule }
 import ./subject {
   Subject, categories_agree, comparisons_agree, ends_agree, siblings_agree, words_agree,
 }
@@ -28,8 +29,9 @@ const max_plans = 1000
 // `generals` has the position of each rule that this one is a more specific version of.
 pub data CompiledRule { name: Text, priority: Int, generals: List<Size>, forms: List<Form> }
 
-// One form that a mistake can take. `place` chooses the node that the hint points at.
-pub data Form { plan: Plan, place: Slot, message: List<Piece> }
+// One form that a mistake can take. `place` chooses the node that the hint points at, and `choices`
+// has the alternatives that it took.
+pub data Form { plan: Plan, place: Slot, message: List<Piece>, choices: ProofOnly<Choices> }
 pub type Piece = words(Text) | quote(Slot)
 
 // Something that's wrong with a rule that could be read. `offset` is in the text of the rules.
@@ -68,12 +70,31 @@ const anywhere = Step { start: :tree_start, end: :tree_end }
 pub fn Compiler.new() -> Compiler { Compiler { vocabulary: Vocabulary() } }
 
 pub fn Compiler.compile(edit self, rule: Rule, generals: [Size]) -> CompiledRule fails Mistake {
-  claim if succeeds { result.generals == generals }
+  claim if succeeds {
+    result.generals == generals and keeps_words(@vocabulary, old @vocabulary)
+  }
+
+  claim if succeeds { is_compiled_from(result, rule, @vocabulary) }
 
   (@rule_offset, @plan_count) = (rule.name.offset, 0)
+  search = Search { pattern: rule.pattern, step: anywhere }
+  drafts = @drafts_for(search, 0, Map())
   var forms = List<Form>()
-  drafts = @drafts_for(Search { pattern: rule.pattern, step: anywhere }, 0, Map())
-  for draft in take drafts { forms.push(@finish_form(rule, draft)) }
+  for done, draft in drafts {
+    invariant keeps_words(@vocabulary, old @vocabulary), forms.size == done
+    invariant every other in drafts { is_draft_of(other, search, Map(), @vocabulary) }
+    invariant every at, form in forms {
+      form.choices.dials == drafts[at].choices.dials and is_form_of(form, rule, @vocabulary)
+    }
+
+    forms.push(@finish_form(rule, draft))
+  }
+
+  prove every way: Way {
+    any form in forms { agrees(way, form.choices.dials) }
+  } by {
+    prove covers(drafts, way)
+  }
 
   CompiledRule { name: rule.name.text, priority: rule.priority, generals, forms }
 }
@@ -167,16 +188,42 @@ fn Compiler.count_plan(edit self) {
 }
 
 fn Compiler.finish_form(edit self, rule: Rule, take draft: Draft) -> Form {
-  proved require draft.steps.size > 0
+  proved require draft.first_slot == 0, draft.steps.size > 0
+  proved require is_draft_of(
+    draft,
+    Search { pattern: rule.pattern, step: anywhere },
+    Map(),
+    @vocabulary,
+  )
+  claim if succeeds { keeps_words(@vocabulary, old @vocabulary) }
+  claim if succeeds {
+    result.choices.dials == draft.choices.dials and is_form_of(result, rule, @vocabulary)
+  }
 
-  place = copy draft.slots.get_or_insert(here, 0)
-  conditions = rule.absences.map(absence => Search {
-    pattern: absence.pattern,
-    step: draft.step_for(absence.region),
-  })
+  spec unplaced = draft
+  place = draft.add_place()
+  prove every scene: Scene {
+    if scene.suits(draft, @vocabulary) { scene.traces_rule(draft, rule) }
+  } by {
+    rule_is_traced(scene, unplaced, rule, @vocabulary)
+  }
 
-  message = rule.message.map(phrase => draft.piece_for(phrase))
-  Form { plan: @finish_plan(draft, conditions), place, message }
+  conditions = draft.conditions_for(rule.absences)
+  message = draft.pieces_for(rule.message)
+  form = Form {
+    plan: @finish_plan(draft, conditions),
+    place,
+    message,
+    choices: proof_only(draft.choices),
+  }
+
+  prove every scene: Scene {
+    if scene.subject.uses(@vocabulary) { scene.reads_alike(form, rule) }
+  } by {
+    form_reads_alike(scene, form, rule, draft, conditions, @vocabulary)
+  }
+
+  form
 }
 
 // What's forbidden is compiled last, so that it sees every placeholder of the draft, even one
@@ -543,7 +590,50 @@ fn Draft.add_gap(edit self, gap: Gap?, start: Edge, end: Edge) {
   if gap?.without is some(pattern) { @gaps.push(Search { pattern, step: Step { start, end } }) }
 }
 
+// Returns the slot that `here` marks, or else marks the whole match.
+fn Draft.add_place(edit self) -> Slot {
+  proved require @first_slot == 0, @steps.size > 0
+  claim @first_slot == 0, @choices.dials == old @choices.dials, @slots.get(here) == result
+  claim every scene: Scene {
+    @progress(scene) == (old self).progress(scene).with_place(scene.node(0))
+  } by {
+    binding_is_found(old @slots, scene.chosen(), here)
+  }
+
+  @slots.get_or_insert(here, 0)
+}
+
+fn Draft.conditions_for(self, absences: [Absence]) -> List<Search> {
+  claim if succeeds { are_conditions_of(result, absences, self) }
+
+  var conditions = List<Search>()
+  for done, absence in absences {
+    invariant are_conditions_of(conditions, absences[..done], self)
+
+    conditions.push(Search { pattern: absence.pattern, step: @step_for(absence.region) })
+  }
+
+  conditions
+}
+
 fn Draft.step_for(self, region: Region) -> Step {
+  claim if succeeds { is_scoped(result, @slot_count()) }
+  claim if succeeds {
+    every scene: Scene {
+      every node: Size { scene.chooses_region(result, region, self, node) }
+    }
+  } by {
+    if scene.subject.is_sound() { ends_agree(scene.subject, node) }
+    if scene.subject.is_sound()
+        and @first_slot == 0
+        and region is :relative(_, name)
+        and @slots.get(name.text) is some(slot) {
+      binding_is_found(@slots, scene.chosen(), name.text)
+      ends_agree(scene.subject, scene.node(slot))
+      fitting_node_exists(scene, 0, @steps, slot)
+    }
+  }
+
   :relative(relation, name) = region else return anywhere
   anchor = @slot_of(name)
   match relation {
@@ -560,11 +650,21 @@ fn Draft.step_for(self, region: Region) -> Step {
   }
 }
 
-fn Draft.piece_for(self, phrase: Phrase) -> Piece {
-  match phrase {
-    :words(words) => :words(words)
-    :placeholder(name) => :quote(@slot_of(name))
+fn Draft.pieces_for(self, phrases: [Phrase]) -> List<Piece> {
+  claim if succeeds {
+    result.size == phrases.size
+      and every at, piece in result { is_piece_for(piece, phrases[at], @slots) }
   }
+
+  var pieces = List<Piece>()
+  for phrase in phrases {
+    pieces.push(match phrase {
+      :words(words) => :words(words)
+      :placeholder(name) => :quote(@slot_of(name))
+    })
+  }
+
+  pieces
 }
 
 fn Draft.slot_of(self, name: Name) -> Slot {

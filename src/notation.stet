@@ -1,6 +1,7 @@
 // What a rule means as the teacher wrote it, in terms of the student's own nodes. It knows nothing
 // of plans, outlines or indexes. The compiler is proved to agree with this, so keep the two apart.
 import ./pattern { Child, Construct, Gap, Pattern, here }
+import ./rule { Absence, Region, Rule }
 import ./submission { Label, Node }
 
 // One way in which a pattern might match, as it's read from the left. It picks an alternative for
@@ -177,6 +178,60 @@ pub spec fn trace(nodes: [Node], way: Way, pattern: Pattern, bound: [Binding]) -
   follow(nodes, way, pattern, way.node(0), begun)
 }
 
+pub spec fn trace_rule(nodes: [Node], way: Way, rule: Rule) -> Progress {
+  trace(nodes, way, rule.pattern, []).with_place(way.node(0))
+}
+
+// If a pattern has no `here`, that stands for the whole match.
+pub spec fn Progress.with_place(self, whole: Size) -> Progress {
+  if node_named(@bound, here) is none { @with_binding(here, whole) } else { self }
+}
+
+// Says that a rule's pattern fits in this way, and that nothing which it forbids is present.
+pub spec fn is_rule_match(nodes: [Node], way: Way, rule: Rule) -> Bool {
+  opaque
+  found = trace_rule(nodes, way, rule)
+  found.is_all_of(way)
+    and every ban in found.bans { is_kept(nodes, ban, found.bound) }
+    and every absence in rule.absences { is_absent(nodes, absence, found.bound) }
+}
+
+// Returns the node that a placeholder, or `here`, stands for in a match.
+pub spec fn node_for(nodes: [Node], way: Way, rule: Rule, name: [u8]) -> Size? {
+  node_named(trace_rule(nodes, way, rule).bound, name)
+}
+
+pub spec fn is_match_at(nodes: [Node], way: Way, rule: Rule, place: Size) -> Bool {
+  is_rule_match(nodes, way, rule) and node_for(nodes, way, rule, here) == place
+}
+
+pub spec fn points_at(nodes: [Node], rule: Rule, place: Size) -> Bool {
+  any way: Way { is_match_at(nodes, way, rule, place) }
+}
+
+pub spec fn is_absent(nodes: [Node], absence: Absence, bound: [Binding]) -> Bool {
+  every node in 0..nodes.size {
+    not (is_in(nodes, absence.region, bound, node) and occurs(nodes, absence.pattern, node, bound))
+  }
+}
+
+pub spec fn is_in(nodes: [Node], region: Region, bound: [Binding], node: Int) -> Bool {
+  :relative(relation, name) = region else return true
+  anchor = node_named(bound, name.text) else return false
+  match relation {
+    :at => node == anchor
+    :at_or_below => node == anchor or is_above(nodes, anchor, node)
+    :below => is_above(nodes, anchor, node)
+    :around => is_above(nodes, node, anchor)
+    :before => node < anchor and not is_above(nodes, node, anchor)
+    :after => node > anchor and not is_above(nodes, anchor, node)
+  }
+}
+
+spec fn is_above(nodes: [Node], upper: Int, lower: Int) -> Bool {
+  upper < lower < end_of(nodes, upper)
+}
+
 // Says that a pattern matches a node in some way. Placeholders that aren't bound yet are its own.
 pub spec fn occurs(nodes: [Node], pattern: Pattern, node: Int, bound: [Binding]) -> Bool {
   opaque
@@ -205,6 +260,8 @@ pub spec fn is_kept(nodes: [Node], ban: Ban, bound: [Binding]) -> Bool {
 // A node's descendants are the nodes after it that are deeper, up to the first that isn't. This is
 // the position just after them, or 0 if there's no such node.
 pub spec fn end_of(nodes: [Node], node: Int) -> Int {
+  claim if 0 <= node < nodes.size { node < result <= nodes.size }
+
   top = nodes.get(node) else return 0
   rest = nodes[node + 1..]
   node + 1 + (rest.find_where(other => other.depth <= top.depth) else rest.size)

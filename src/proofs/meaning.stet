@@ -46,3 +46,43 @@ proof fn selects(tree: Tree, plan: Plan, outer: [Size], own: Selection) {
     own.nodes.is_prefix_of(whole.nodes) and is_inner_match(tree, plan, outer, whole.nodes)
   }
 }
+
+pub proof fn match_reaches(tree: Tree, form: Form, chosen: [Size], done: Int) {
+  require is_inner_match(tree, form.plan, [], chosen),
+    form.place < chosen.size,
+    0 <= done <= chosen.size
+  claim can_reach(tree, form, chosen[..done], chosen[form.place])
+  decreases chosen.size - done
+
+  if form.place < done {
+    match_completes(tree, form.plan, [], chosen, done)
+  } else {
+    match_reaches(tree, form, chosen, done + 1)
+    prove chosen[..done] + [chosen[done]] == chosen[..done + 1]
+  }
+}
+
+pub proof fn reached_place_has_match(tree: Tree, form: Form, begun: [Size], place: Size) {
+  require begun.size <= form.plan.steps.size, can_reach(tree, form, begun, place)
+  require every at, node in begun { fits(tree, form.plan.steps[at], begun[..at], node) }
+  claim any whole: Selection {
+    is_inner_match(tree, form.plan, [], whole.nodes) and whole.nodes.get(form.place) == place
+  }
+
+  decreases form.plan.steps.size - begun.size
+
+  if form.place < begun.size {
+    completion_is_match(tree, form.plan, [], begun)
+  } else if begun.size < form.plan.steps.size {
+    prove every node: Size {
+      if fits(tree, form.plan.steps[begun.size], begun, node)
+          and can_reach(tree, form, begun + [node], place) {
+        any whole: Selection {
+          is_inner_match(tree, form.plan, [], whole.nodes) and whole.nodes.get(form.place) == place
+        }
+      }
+    } by {
+      reached_place_has_match(tree, form, begun + [node], place)
+    }
+  }
+}

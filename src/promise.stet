@@ -1,0 +1,43 @@
+// What a student is owed, in terms of only the written rules and the submitted nodes. hints.stet
+// claims this of each search.
+import ./notation { Binding, Way, is_match_at, node_named, points_at, trace_rule }
+import ./refinement { refines }
+import ./rule { Phrase, Rule }
+import ./submission { Node }
+import ./wording { quotation }
+
+// A hint is due where its rule points, unless a rule that refines it points there too.
+pub spec fn is_due(rules: [Rule], nodes: [Node], rule: Int, place: Size) -> Bool {
+  0 <= rule < rules.size
+    and points_at(nodes, rules[rule], place)
+    and not any at, other in rules { refines(rules, at, rule) and points_at(nodes, other, place) }
+}
+
+// Says that a message is a rule's own, with each placeholder replaced by what it matched.
+pub spec fn is_message_for(
+  message: Str,
+  rule: Rule,
+  source: Str,
+  nodes: [Node],
+  place: Size,
+) -> Bool {
+  any way: Way {
+    is_match_at(nodes, way, rule, place)
+      and message == worded(rule.message, trace_rule(nodes, way, rule).bound, source, nodes)
+  }
+}
+
+pub spec fn worded(phrases: [Phrase], bound: [Binding], source: Str, nodes: [Node]) -> [u8] {
+  phrases.flat_map(phrase => phrase_text(phrase, bound, source, nodes))
+}
+
+pub spec fn phrase_text(phrase: Phrase, bound: [Binding], source: Str, nodes: [Node]) -> [u8] {
+  match phrase {
+    :words(words) => words
+    :placeholder(name) => {
+      at = node_named(bound, name.text) else return []
+      node = nodes.get(at) else return []
+      quotation(node, source)
+    }
+  }
+}

@@ -1,0 +1,240 @@
+// Shows that a compiled rule's forms match just where the written rule does.
+part of compile
+
+// Says that a form has the same matches as a rule, among the ways that take its alternatives.
+spec fn is_form_of(form: Form, rule: Rule, vocabulary: Vocabulary) -> Bool {
+  every scene: Scene {
+    if scene.subject.uses(vocabulary) { scene.reads_alike(form, rule) }
+  }
+}
+
+spec fn Scene.reads_alike(self, form: Form, rule: Rule) -> Bool {
+  opaque
+  nodes = @subject.nodes
+  if not @outer.is_empty() or not agrees(@way, form.choices.dials) { return true }
+  if not is_inner_match(@subject.tree, form.plan, [], @way.nodes) {
+    return not is_rule_match(nodes, @way, rule)
+  }
+
+  is_rule_match(nodes, @way, rule)
+    and form.place < @way.nodes.size
+    and node_for(nodes, @way, rule, here) == @way.nodes[form.place]
+    and quotes_alike(form.message, rule.message, @way.nodes, trace_rule(nodes, @way, rule).bound)
+}
+
+// Says that a message's pieces have its words, and quote the nodes that its placeholders stand for.
+pub spec fn quotes_alike(
+  pieces: [Piece],
+  phrases: [Phrase],
+  chosen: [Size],
+  bound: [Binding],
+) -> Bool {
+  pieces.size == phrases.size and every at, phrase in phrases {
+    match phrase {
+      :words(words) => pieces[at] == :words(words)
+      :placeholder(name) =>
+        pieces[at] is :quote(slot) and node_named(bound, name.text) == (chosen.get(slot) else 0)
+    }
+  }
+}
+
+spec fn is_piece_for(piece: Piece, phrase: Phrase, slots: Map<Text, Slot>) -> Bool {
+  match phrase {
+    :words(words) => piece == :words(words)
+    :placeholder(name) => piece is :quote(slot) and slots.get(name.text) == slot
+  }
+}
+
+// Says that a step chooses among just the nodes of a region, once a draft's steps have theirs.
+spec fn is_step_for(step: Step, region: Region, draft: Draft) -> Bool {
+  is_scoped(step, draft.slot_count()) and every scene: Scene {
+    every node: Size { scene.chooses_region(step, region, draft, node) }
+  }
+}
+
+spec fn Scene.chooses_region(self, step: Step, region: Region, draft: Draft, node: Size) -> Bool {
+  found = draft.progress(self)
+  if not (@subject.is_sound() and draft.first_slot == 0 and found.fits) { return true }
+  fits(@subject.tree, step, @chosen(), node)
+    == (node < @subject.nodes.size and is_in(@subject.nodes, region, found.bound, node))
+}
+
+spec fn are_conditions_of(conditions: [Search], absences: [Absence], draft: Draft) -> Bool {
+  conditions.size == absences.size and every at, search in conditions {
+    search.pattern == absences[at].pattern and is_step_for(search.step, absences[at].region, draft)
+  }
+}
+
+// Says that a draft has followed all of a rule's pattern, and has given `here` its node.
+spec fn is_placed_draft_of(draft: Draft, rule: Rule, vocabulary: Vocabulary) -> Bool {
+  draft.first_slot == 0 and every scene: Scene {
+    if scene.suits(draft, vocabulary) { scene.traces_rule(draft, rule) }
+  }
+}
+
+spec fn Scene.traces_rule(self, draft: Draft, rule: Rule) -> Bool {
+  found = trace_rule(@subject.nodes, @way, rule)
+  if found.fits { draft.progress(self) == found } else { not draft.progress(self).fits }
+}
+
+proof fn rule_is_traced(scene: Scene, draft: Draft, rule: Rule, vocabulary: Vocabulary) {
+  require draft.first_slot == 0, scene.suits(draft, vocabulary)
+  require is_draft_of(draft, Search { pattern: rule.pattern, step: anywhere }, Map(), vocabulary)
+
+  spec found = trace(scene.subject.nodes, scene.way, rule.pattern, [])
+  claim draft.progress(scene).fits == found.fits, if found.fits { draft.progress(scene) == found }
+
+  search = Search { pattern: rule.pattern, step: anywhere }
+  prove scene.traces(draft, search, Map())
+  unfold scene.traces(draft, search, Map())
+  prove bindings(Map(), scene.outer) == []
+}
+
+proof fn condition_is_absence(scene: Scene, search: Search, absence: Absence, draft: Draft) {
+  require scene.subject.is_sound(), draft.first_slot == 0, draft.progress(scene).fits
+  require search.pattern == absence.pattern, is_step_for(search.step, absence.region, draft)
+  claim is_absent(scene.subject.nodes, absence, draft.progress(scene).bound)
+    == not scene.site().has(search, draft.slots)
+
+  unfold scene.site().has(search, draft.slots)
+  prove every node in 0..scene.subject.nodes.size {
+    fits(scene.subject.tree, search.step, scene.chosen(), node)
+      == is_in(scene.subject.nodes, absence.region, draft.progress(scene).bound, node)
+  }
+}
+
+proof fn form_reads_alike(
+  scene: Scene,
+  form: Form,
+  rule: Rule,
+  draft: Draft,
+  conditions: [Search],
+  vocabulary: Vocabulary,
+) {
+  require scene.subject.uses(vocabulary), is_placed_draft_of(draft, rule, vocabulary)
+  require are_conditions_of(conditions, rule.absences, draft),
+    is_finished(form.plan, draft, conditions, vocabulary)
+  require form.choices.dials == draft.choices.dials, draft.slots.get(here) == form.place
+  require form.message.size == rule.message.size
+  require every at, piece in form.message { is_piece_for(piece, rule.message[at], draft.slots) }
+  claim scene.reads_alike(form, rule)
+
+  nodes = scene.subject.nodes
+  found = trace_rule(nodes, scene.way, rule)
+  if scene.outer.is_empty() and agrees(scene.way, form.choices.dials) {
+    prove scene.traces_rule(draft, rule), scene.chosen() == scene.way.nodes
+    plan_matches_as_draft(scene, form.plan, draft, conditions)
+    unfold is_rule_match(nodes, scene.way, rule)
+    if found.fits {
+      prove every at, search in conditions {
+        is_absent(nodes, rule.absences[at], found.bound)
+          == not scene.site().has(search, draft.slots)
+      } by {
+        condition_is_absence(scene, search, rule.absences[at], draft)
+      }
+
+      prove scene.matches(draft, conditions) == is_rule_match(nodes, scene.way, rule)
+      binding_is_found(draft.slots, scene.chosen(), here)
+      prove every phrase in rule.message {
+        if phrase is :placeholder(name) and draft.slots.get(name.text) is some(slot) {
+          node_named(found.bound, name.text) == (scene.way.nodes.get(slot) else 0)
+        }
+      } by {
+        if phrase is :placeholder(name) { binding_is_found(draft.slots, scene.chosen(), name.text) }
+      }
+
+      prove quotes_alike(form.message, rule.message, scene.way.nodes, found.bound)
+    }
+  }
+}
+
+// Says that a rule was compiled faithfully, for any vocabulary that grows from this one.
+pub spec fn is_compiled_from(compiled: CompiledRule, rule: Rule, vocabulary: Vocabulary) -> Bool {
+  compiled.name == rule.name.text
+    and compiled.priority == rule.priority
+    and every form in compiled.forms { is_form_of(form, rule, vocabulary) }
+    and every way: Way {
+      any form in compiled.forms { agrees(way, form.choices.dials) }
+    }
+}
+
+// A form's match is one of the written rule's, with the same place and the same quotes.
+pub proof fn form_match_is_rule_match(
+  subject: Subject,
+  compiled: CompiledRule,
+  rule: Rule,
+  at: Int,
+  chosen: [Size],
+) {
+  require subject.is_sound(),
+    is_compiled_from(compiled, rule, subject.vocabulary),
+    0 <= at < compiled.forms.size
+  require is_inner_match(subject.tree, compiled.forms[at].plan, [], chosen)
+
+  spec form = compiled.forms[at]
+  spec way = way_for(form.choices.dials, chosen)
+  claim form.place < chosen.size and is_match_at(subject.nodes, way, rule, chosen[form.place])
+  claim quotes_alike(form.message, rule.message, chosen, trace_rule(subject.nodes, way, rule).bound)
+
+  scene = Scene { subject, outer: [], way }
+  prove scene.subject.uses(subject.vocabulary)
+  prove scene.reads_alike(form, rule)
+  unfold scene.reads_alike(form, rule)
+}
+
+pub proof fn rule_match_is_form_match(
+  subject: Subject,
+  compiled: CompiledRule,
+  rule: Rule,
+  at: Int,
+  way: Way,
+  place: Size,
+) {
+  require subject.is_sound(),
+    is_compiled_from(compiled, rule, subject.vocabulary),
+    0 <= at < compiled.forms.size
+  require is_match_at(subject.nodes, way, rule, place),
+    agrees(way, compiled.forms[at].choices.dials)
+
+  spec form = compiled.forms[at]
+  claim is_inner_match(subject.tree, form.plan, [], way.nodes)
+    and way.nodes.get(form.place) == place
+
+  scene = Scene { subject, outer: [], way }
+  prove scene.subject.uses(subject.vocabulary)
+  prove scene.reads_alike(form, rule)
+  unfold scene.reads_alike(form, rule)
+}
+
+pub proof fn places_agree(subject: Subject, compiled: CompiledRule, rule: Rule, place: Size) {
+  require subject.is_sound(), is_compiled_from(compiled, rule, subject.vocabulary)
+  claim matches_at(subject.tree, compiled.forms, place) == points_at(subject.nodes, rule, place)
+
+  prove every at, form in compiled.forms {
+    if can_reach(subject.tree, form, [], place) { points_at(subject.nodes, rule, place) }
+  } by {
+    reached_place_has_match(subject.tree, form, [], place)
+    prove every whole: Selection {
+      if is_inner_match(subject.tree, form.plan, [], whole.nodes)
+          and whole.nodes.get(form.place) == place {
+        points_at(subject.nodes, rule, place)
+      }
+    } by {
+      form_match_is_rule_match(subject, compiled, rule, at, whole.nodes)
+    }
+  }
+
+  prove every way: Way {
+    if is_match_at(subject.nodes, way, rule, place) {
+      matches_at(subject.tree, compiled.forms, place)
+    }
+  } by {
+    prove any form in compiled.forms { agrees(way, form.choices.dials) }
+    prove every at, form in compiled.forms {
+      if agrees(way, form.choices.dials) { can_reach(subject.tree, form, [], place) }
+    } by {
+      rule_match_is_form_match(subject, compiled, rule, at, way, place)
+      match_reaches(subject.tree, form, way.nodes, 0)
+    }
+  }
+}

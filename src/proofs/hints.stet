@@ -1,0 +1,120 @@
+// Carries the search's claims, which are about compiled rules and an outline, over to the rules as
+// they were written and the nodes as they were submitted.
+part of hints
+
+spec fn RuleBook.subject(self, nodes: [Node], tree: Tree) -> Subject {
+  Subject { nodes, vocabulary: @vocabulary, tree }
+}
+
+proof fn due_hints_apply(book: RuleBook, nodes: [Node], tree: Tree, rule: Size, place: Size) {
+  require book.subject(nodes, tree).is_sound()
+  claim applies(book.rules, tree, rule, place) == is_due(book.written, nodes, rule, place)
+
+  prove every at, compiled in book.rules {
+    matches_at(tree, compiled.forms, place) == points_at(nodes, book.written[at], place)
+  } by {
+    places_agree(book.subject(nodes, tree), compiled, book.written[at], place)
+  }
+
+  prove every at, compiled in book.rules {
+    compiled.generals.has(rule) == refines(book.written, at, rule)
+  }
+}
+
+proof fn messages_agree(
+  pieces: [Piece],
+  phrases: [Phrase],
+  chosen: [Size],
+  bound: [Binding],
+  source: Str,
+  nodes: [Node],
+) {
+  require quotes_alike(pieces, phrases, chosen, bound)
+  claim message_text(pieces, chosen, source, nodes) == worded(phrases, bound, source, nodes)
+  decreases pieces.size
+
+  last = pieces.size - 1
+  if last >= 0 {
+    messages_agree(pieces[..last], phrases[..last], chosen, bound, source, nodes)
+    prove piece_text(pieces[last], chosen, source, nodes)
+      == phrase_text(phrases[last], bound, source, nodes)
+  }
+}
+
+proof fn finding_is_owed(
+  book: RuleBook,
+  source: Str,
+  nodes: [Node],
+  tree: Tree,
+  finding: Finding,
+  hint: Hint,
+) {
+  require book.subject(nodes, tree).is_sound(), book.is_hint_for(hint, finding, source, nodes)
+  require finding.is_real(book.rules, tree), applies(book.rules, tree, finding.rule, finding.place)
+  claim book.is_owed(hint, finding.rule, source, nodes)
+
+  (compiled, rule) = (book.rules[finding.rule], book.written[finding.rule])
+  form = compiled.forms[finding.matched.form]
+  chosen = finding.matched.chosen
+  way = way_for(form.choices.dials, chosen)
+  due_hints_apply(book, nodes, tree, finding.rule, finding.place)
+  form_match_is_rule_match(book.subject(nodes, tree), compiled, rule, finding.matched.form, chosen)
+  messages_agree(
+    form.message,
+    rule.message,
+    chosen,
+    trace_rule(nodes, way, rule).bound,
+    source,
+    nodes,
+  )
+  prove is_match_at(nodes, way, rule, finding.place)
+  prove is_message_for(hint.message, rule, source, nodes, finding.place)
+}
+
+proof fn report_is_owed(
+  book: RuleBook,
+  source: Str,
+  nodes: [Node],
+  tree: Tree,
+  outcome: Outcome,
+  report: Report,
+) {
+  require is_outline_of(tree.marks, nodes, book.vocabulary),
+    book.is_report_of(report, outcome, source, nodes)
+  require every finding in outcome.findings {
+    finding.is_real(book.rules, tree) and applies(book.rules, tree, finding.rule, finding.place)
+  }
+
+  require every rule: Size {
+    every place: Size {
+      if applies(book.rules, tree, rule, place) {
+        includes(outcome.findings, rule, place) or outcome.unfinished_rules.has(rule)
+      }
+    }
+  }
+
+  claim every hint in hints_of(report) {
+    any rule in 0..book.written.size { book.is_owed(hint, rule, source, nodes) }
+  }
+
+  claim every at, rule in book.written {
+    every place: Size {
+      if is_due(book.written, nodes, at, place) { accounts_for(report, rule.name.text, place) }
+    }
+  }
+
+  prove book.subject(nodes, tree).is_sound()
+  prove every at, hint in hints_of(report) {
+    book.is_owed(hint, outcome.findings[at].rule, source, nodes)
+  } by {
+    finding_is_owed(book, source, nodes, tree, outcome.findings[at], hint)
+  }
+
+  prove every at, rule in book.written {
+    every place: Size {
+      if is_due(book.written, nodes, at, place) { accounts_for(report, rule.name.text, place) }
+    }
+  } by {
+    due_hints_apply(book, nodes, tree, at, place)
+  }
+}
