@@ -8,8 +8,8 @@ part src/proofs/hints
 import scan
 import ./src/choices { way_for }
 import ./src/compile {
-  CompiledRule, Compiler, Mistake, Piece, form_match_is_rule_match, is_compiled_from, places_agree,
-  quotes_alike,
+  CompiledRule, Compiler, Mistake, Piece, first_match_is_first_way, form_match_is_rule_match,
+  is_compiled_from, places_agree, quotes_alike,
 }
 import ./src/meaning { matches_at }
 import ./src/notation { Binding, is_match_at, points_at, trace_rule }

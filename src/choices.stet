@@ -26,6 +26,12 @@ pub spec fn is_at_or_after(way: Way, dials: [Dial]) -> Bool {
   agrees(way, dials) or is_after(way, dials)
 }
 
+pub spec fn comes_before(earlier: Choices, later: Choices) -> Bool {
+  every way: Way {
+    if is_at_or_after(way, later.dials) { is_after(way, earlier.dials) }
+  }
+}
+
 // Says that dials were only added, each at its first option.
 pub spec fn extends(longer: [Dial], dials: [Dial]) -> Bool {
   dials.size <= longer.size and every at, dial in longer {

@@ -3,15 +3,19 @@
 // bind or unbind anything.
 part proofs/compile, proofs/plans, proofs/forms
 
-import ./choices { Choices, Dial, agrees, extending_keeps_order, extends, is_at_or_after, way_for }
+import ./choices {
+  Choices, comes_before, is_after, Dial, agrees, extending_keeps_order, extends, is_at_or_after,
+  way_for,
+}
 import ./meaning {
   Selection, can_complete, can_reach, completion_is_match, edge_at, fits, holds, is_inner_match,
   match_completes, match_reaches, matches_at, reached_place_has_match,
 }
+import ./matcher { Match }
 import ./notation {
-  Ban, Binding, Progress, Row, Way, end_of, follow, follow_children, follow_construct, has_kind,
-  is_absent, is_in, is_kept, is_match_at, is_rule_match, node_for, node_named, occurs, points_at,
-  trace, trace_rule,
+  is_first_match_at, Ban, Binding, Progress, Row, Way, end_of, follow, follow_children,
+  follow_construct, has_kind, is_absent, is_in, is_kept, is_match_at, is_rule_match, node_for,
+  node_named, occurs, points_at, trace, trace_rule,
 }
 import ./submission { Node }
 import ./tree { Tree }
@@ -114,7 +118,13 @@ fn Compiler.drafts_for(
     }
   }
 
-  // No combination of alternatives is left out.
+  // No combination of alternatives is left out, and they're in order.
+  claim if succeeds {
+    every j, later in result {
+      every i in 0..j { comes_before(result[i].choices, later.choices) }
+    }
+  }
+
   claim if succeeds {
     every way: Way { covers(result, way) }
   }
@@ -131,6 +141,14 @@ fn Compiler.drafts_for(
 
     invariant every way: Way {
       covers(drafts, way) or (next is some(turned) and is_at_or_after(way, turned.dials))
+    }
+
+    invariant every j, later in drafts {
+      every i in 0..j { comes_before(drafts[i].choices, later.choices) }
+    }
+
+    invariant every draft in drafts {
+      if next is some(turned) { comes_before(draft.choices, turned) }
     }
 
     @count_plan()

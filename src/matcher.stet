@@ -2,7 +2,8 @@
 import ./budget { Budget, OutOfSteps }
 import ./compile { Form }
 import ./meaning {
-  can_complete, can_reach, count_plans, edge_at, fits, holds, is_match, is_outermost, matches_at,
+  can_complete, can_reach, has_earliest_nodes, count_plans, edge_at, fits, holds, is_match,
+  is_outermost, matches_at,
 }
 import ./plan { Edge, Plan, Slot, Step, Test }
 import ./tree { Tree }
@@ -18,6 +19,27 @@ pub spec fn Match.is_real(self, tree: Tree, forms: [Form], place: Size) -> Bool 
   is_match(tree, form.plan, @chosen) and @chosen.get(form.place) == place
 }
 
+// Says that no earlier form matches at the place, and that this one can't with earlier nodes.
+pub spec fn Match.is_first(self, tree: Tree, forms: [Form], place: Size) -> Bool {
+  opaque
+  form = forms.get(@form) else return false
+  not matches_at(tree, forms[..@form], place) and has_earliest_nodes(tree, form, @chosen, 0, place)
+}
+
+// Says that a match is the earliest of those that begin with some nodes.
+spec fn Match.is_first_after(
+  self,
+  tree: Tree,
+  forms: [Form],
+  form: Size,
+  begun: [Size],
+  place: Size,
+) -> Bool {
+  @form == form < forms.size
+    and begun.is_prefix_of(@chosen)
+    and has_earliest_nodes(tree, forms[form], @chosen, begun.size, place)
+}
+
 // If the budget runs out, `matches` keeps those that were found by then.
 pub fn find_matches(tree: Tree, forms: [Form], edit matches: Matches, edit budget: Budget)
     fails OutOfSteps {
@@ -26,6 +48,8 @@ pub fn find_matches(tree: Tree, forms: [Form], edit matches: Matches, edit budge
   claim every place, found in matches {
     matches_at(tree, forms, place) and found.is_real(tree, forms, place)
   }
+
+  claim every place, found in matches { found.is_first(tree, forms, place) }
 
   claim if succeeds {
     every place: Size {
@@ -38,6 +62,11 @@ pub fn find_matches(tree: Tree, forms: [Form], edit matches: Matches, edit budge
   for form in 0..forms.size {
     invariant every place, found in matches {
       matches_at(tree, forms, place) and found.is_real(tree, forms, place)
+    }
+
+    invariant every place, found in matches { found.is_first(tree, forms, place) }
+    invariant every place: Size {
+      if matches_at(tree, forms[..form], place) { matches.has(place) }
     }
 
     var chosen = List<Size>()
@@ -67,7 +96,11 @@ fn find_places(
     (old matches).has(place) or can_reach(tree, forms[form], old chosen, place)
   }
 
-  claim every place, _ in old matches { matches.has(place) }
+  claim every place, found in matches {
+    (old matches).has(place) or found.is_first_after(tree, forms, form, old chosen, place)
+  }
+
+  claim every place, found in old matches { matches.get(place) == found }
   claim if succeeds {
     every place: Size {
       if can_reach(tree, forms[form], old chosen, place) { matches.has(place) }
@@ -95,6 +128,10 @@ fn find_places(
   var from = position_of(tree, step.start, chosen)
   while next_fit(tree, step, chosen, from, edit budget) is some(node) {
     invariant chosen == old chosen, budget.left <= old budget.left
+    invariant every place, found in old matches { matches.get(place) == found }
+    invariant every place, found in matches {
+      (old matches).has(place) or found.is_first_after(tree, forms, form, old chosen, place)
+    }
 
     invariant every tried: Size {
       every place: Size {
@@ -128,6 +165,7 @@ fn complete(
   claim if succeeds { result == can_complete(tree, plan, done, old chosen) }
   claim if succeeds and not result { chosen == old chosen }
   claim if succeeds and result { is_completion(tree, plan, done, old chosen, chosen) }
+  claim if succeeds and result { is_earliest_completion(tree, plan, done, old chosen, chosen) }
   claim budget.left <= old budget.left, if fails { budget.left == 0 }
   claim terminates
   decreases (count_plans(plan), plan.steps.size - done)
@@ -170,6 +208,23 @@ spec fn is_completion(tree: Tree, plan: Plan, done: Size, begun: [Size], whole: 
       fits(tree, plan.steps[done + slot - begun.size], whole[..slot], whole[slot])
     }
     and can_complete(tree, plan, plan.steps.size, whole)
+}
+
+spec fn is_earliest_completion(
+  tree: Tree,
+  plan: Plan,
+  done: Size,
+  begun: [Size],
+  whole: [Size],
+) -> Bool {
+  every slot in begun.size..min(whole.size, begun.size + plan.steps.size - done) {
+    at = done + slot - begun.size
+    every node: Size {
+      not (node < whole[slot]
+        and fits(tree, plan.steps[at], whole[..slot], node)
+        and can_complete(tree, plan, at + 1, whole[..slot] + [node]))
+    }
+  }
 }
 
 spec fn can_resume(tree: Tree, step: Step, chosen: [Size], from: Size) -> Bool {

@@ -52,6 +52,23 @@ pub spec fn can_reach(tree: Tree, form: Form, chosen: [Size], place: Size) -> Bo
   }
 }
 
+// Says that from slot `from` on, no earlier node would also have led to a match at the place.
+pub spec fn has_earliest_nodes(
+  tree: Tree,
+  form: Form,
+  chosen: [Size],
+  from: Size,
+  place: Size,
+) -> Bool {
+  every slot in from..min(chosen.size, form.plan.steps.size) {
+    every node: Size {
+      not (node < chosen[slot]
+        and fits(tree, form.plan.steps[slot], chosen[..slot], node)
+        and can_reach(tree, form, chosen[..slot] + [node], place))
+    }
+  }
+}
+
 pub spec fn matches_at(tree: Tree, forms: [Form], place: Size) -> Bool {
   any form in forms { can_reach(tree, form, [], place) }
 }

@@ -10,8 +10,24 @@ import ./submission { Label, Node }
 pub data Way { picks: List<Size>, nodes: List<Size> }
 
 // A pick that's past the last alternative means the last one.
-pub spec fn Way.option(self, at: Int, count: Int) -> Int { min(@picks.get(at) else 0, count - 1) }
+pub spec fn Way.option(self, at: Int, count: Int) -> Int { min(@pick(at), count - 1) }
+pub spec fn Way.pick(self, at: Int) -> Size { @picks.get(at) else 0 }
 pub spec fn Way.node(self, at: Int) -> Size { @nodes.get(at) else 0 }
+
+// Ways are in order of their alternatives, and then of their nodes.
+pub spec fn Way.precedes(self, other: Way) -> Bool {
+  longest = max(@picks.size, other.picks.size)
+  if every at in 0..longest { @pick(at) == other.pick(at) } {
+    any at in 0..min(@nodes.size, other.nodes.size) {
+      @nodes[at] < other.nodes[at] and @nodes[..at] == other.nodes[..at]
+    }
+  } else {
+    any at in 0..longest {
+      @pick(at) < other.pick(at)
+        and every earlier in 0..at { @pick(earlier) == other.pick(earlier) }
+    }
+  }
+}
 
 // What's known after following a way through some of a pattern.
 pub spec data Progress {
@@ -203,6 +219,12 @@ pub spec fn node_for(nodes: [Node], way: Way, rule: Rule, name: [u8]) -> Size? {
 
 pub spec fn is_match_at(nodes: [Node], way: Way, rule: Rule, place: Size) -> Bool {
   is_rule_match(nodes, way, rule) and node_for(nodes, way, rule, here) == place
+}
+
+pub spec fn is_first_match_at(nodes: [Node], way: Way, rule: Rule, place: Size) -> Bool {
+  is_match_at(nodes, way, rule, place) and every other: Way {
+    not (is_match_at(nodes, other, rule, place) and other.precedes(way))
+  }
 }
 
 pub spec fn points_at(nodes: [Node], rule: Rule, place: Size) -> Bool {

@@ -1,6 +1,6 @@
 // What a student is owed, in terms of only the written rules and the submitted nodes. hints.stet
 // claims this of each search.
-import ./notation { Binding, Way, is_match_at, node_named, points_at, trace_rule }
+import ./notation { Binding, Way, is_first_match_at, node_named, points_at, trace_rule }
 import ./refinement { refines }
 import ./rule { Phrase, Rule }
 import ./submission { Node }
@@ -13,7 +13,7 @@ pub spec fn is_due(rules: [Rule], nodes: [Node], rule: Int, place: Size) -> Bool
     and not any at, other in rules { refines(rules, at, rule) and points_at(nodes, other, place) }
 }
 
-// Says that a message is a rule's own, with each placeholder replaced by what it matched.
+// Says that a message is a rule's own, with quotes from its first match at a place.
 pub spec fn is_message_for(
   message: Str,
   rule: Rule,
@@ -22,7 +22,7 @@ pub spec fn is_message_for(
   place: Size,
 ) -> Bool {
   any way: Way {
-    is_match_at(nodes, way, rule, place)
+    is_first_match_at(nodes, way, rule, place)
       and message == worded(rule.message, trace_rule(nodes, way, rule).bound, source, nodes)
   }
 }

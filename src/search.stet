@@ -25,6 +25,7 @@ pub spec fn Finding.is_real(self, rules: [CompiledRule], tree: Tree) -> Bool {
   @priority == rule.priority
     and matches_at(tree, rule.forms, @place)
     and @matched.is_real(tree, rule.forms, @place)
+    and @matched.is_first(tree, rule.forms, @place)
 }
 
 pub spec fn includes(findings: [Finding], rule: Size, place: Size) -> Bool {

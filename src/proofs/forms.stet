@@ -152,6 +152,9 @@ proof fn form_reads_alike(
 pub spec fn is_compiled_from(compiled: CompiledRule, rule: Rule, vocabulary: Vocabulary) -> Bool {
   compiled.name == rule.name.text
     and compiled.priority == rule.priority
+    and every j, later in compiled.forms {
+      every i in 0..j { comes_before(compiled.forms[i].choices, later.choices) }
+    }
     and every form in compiled.forms { is_form_of(form, rule, vocabulary) }
     and every way: Way {
       any form in compiled.forms { agrees(way, form.choices.dials) }
@@ -235,6 +238,51 @@ pub proof fn places_agree(subject: Subject, compiled: CompiledRule, rule: Rule, 
     } by {
       rule_match_is_form_match(subject, compiled, rule, at, way, place)
       match_reaches(subject.tree, form, way.nodes, 0)
+    }
+  }
+}
+
+pub proof fn first_match_is_first_way(
+  subject: Subject,
+  compiled: CompiledRule,
+  rule: Rule,
+  found: Match,
+  place: Size,
+) {
+  require subject.is_sound(), is_compiled_from(compiled, rule, subject.vocabulary)
+  require found.is_real(subject.tree, compiled.forms, place),
+    found.is_first(subject.tree, compiled.forms, place)
+
+  spec way = way_for(compiled.forms[found.form].choices.dials, found.chosen)
+  claim is_first_match_at(subject.nodes, way, rule, place)
+
+  form_match_is_rule_match(subject, compiled, rule, found.form, found.chosen)
+  prove every other: Way {
+    if is_match_at(subject.nodes, other, rule, place) { not other.precedes(way) }
+  } by {
+    prove any form in compiled.forms { agrees(other, form.choices.dials) }
+    prove every at, form in compiled.forms {
+      if agrees(other, form.choices.dials) { not other.precedes(way) }
+    } by {
+      rule_match_is_form_match(subject, compiled, rule, at, other, place)
+      unfold found.is_first(subject.tree, compiled.forms, place)
+      if at < found.form {
+        match_reaches(subject.tree, form, other.nodes, 0)
+        prove matches_at(subject.tree, compiled.forms[..found.form], place)
+      } else if at == found.form {
+        prove every slot in 0..other.nodes.size {
+          can_reach(subject.tree, form, other.nodes[..slot] + [other.nodes[slot]], place)
+        } by {
+          match_reaches(subject.tree, form, other.nodes, slot + 1)
+        }
+
+        prove every dial in 0..max(other.picks.size, way.picks.size) {
+          other.pick(dial) >= way.pick(dial)
+        }
+      } else {
+        prove comes_before(compiled.forms[found.form].choices, form.choices)
+        prove is_after(other, compiled.forms[found.form].choices.dials)
+      }
     }
   }
 }

@@ -67,7 +67,13 @@ proof fn finding_is_owed(
     source,
     nodes,
   )
-  prove is_match_at(nodes, way, rule, finding.place)
+  first_match_is_first_way(
+    book.subject(nodes, tree),
+    compiled,
+    rule,
+    finding.matched,
+    finding.place,
+  )
   prove is_message_for(hint.message, rule, source, nodes, finding.place)
 }
 
