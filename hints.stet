@@ -12,18 +12,18 @@ import ./src/compile {
   is_compiled_from, places_agree, quotes_alike,
 }
 import ./src/meaning { matches_at }
-import ./src/notation { Binding, is_match_at, points_at, trace_rule }
+import ./src/notation { Binding, points_at, trace_rule }
 import ./src/outline { Vocabulary, is_outline_of, is_renaming, outline_of, renaming_keeps_outline }
-import ./src/promise { is_due, is_message_for, phrase_text, worded }
+import ./src/promise { is_due, is_message_for, worded }
 import ./src/refinement {
-  find_generals, generals_are_transitive, is_safe_order, lists_generals, refines, search_order,
+  find_generals, generals_are_transitive, is_safe_order, lists_generals, search_order,
 }
 import ./src/rule { Phrase, Rule, has_distinct_names, read_rules }
 import ./src/search { Finding, Outcome, applies, includes }
 import ./src/subject { Subject }
 import ./src/submission
 import ./src/tree { Tree }
-import ./src/wording { fill_in, message_text, piece_text }
+import ./src/wording { fill_in, message_text }
 
 pub type Node = submission.Node
 pub type Label = submission.Label

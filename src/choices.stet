@@ -70,22 +70,6 @@ pub fn Choices.next(self) -> Choices? {
 pub proof fn extending_keeps_order(way: Way, longer: [Dial], dials: [Dial]) {
   require extends(longer, dials)
   claim is_at_or_after(way, longer) == is_at_or_after(way, dials)
-
-  if agrees(way, dials) { first_difference(way, longer, dials.size) }
-}
-
-proof fn first_difference(way: Way, dials: [Dial], from: Int) {
-  require 0 <= from <= dials.size
-  require every at, dial in dials {
-    if at < from { way.option(at, dial.count) == dial.option } else { dial.option == 0 }
-  }
-
-  claim is_at_or_after(way, dials)
-  decreases dials.size - from
-
-  if from < dials.size and way.option(from, dials[from].count) == 0 {
-    first_difference(way, dials, from + 1)
-  }
 }
 
 // Returns a way that takes the dials' alternatives.

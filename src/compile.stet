@@ -4,28 +4,25 @@
 part proofs/compile, proofs/plans, proofs/forms
 
 import ./choices {
-  Choices, comes_before, is_after, Dial, agrees, extending_keeps_order, extends, is_at_or_after,
-  way_for,
+  Choices, agrees, comes_before, extending_keeps_order, extends, is_after, is_at_or_after, way_for,
 }
+import ./matcher { Match }
 import ./meaning {
   Selection, can_complete, can_reach, completion_is_match, edge_at, fits, holds, is_inner_match,
   match_completes, match_reaches, matches_at, reached_place_has_match,
 }
-import ./matcher { Match }
 import ./notation {
-  is_first_match_at, Ban, Binding, Progress, Row, Way, end_of, follow, follow_children,
-  follow_construct, has_kind, is_absent, is_in, is_kept, is_match_at, is_rule_match, node_for,
-  node_named, occurs, points_at, trace, trace_rule,
+  Ban, Binding, Progress, Row, Way, end_of, follow, follow_children, follow_construct, has_kind,
+  is_absent, is_first_match_at, is_in, is_kept, is_match_at, is_rule_match, node_for, node_named,
+  occurs, points_at, trace, trace_rule,
 }
-import ./submission { Node }
-import ./tree { Tree }
 import ./outline { Vocabulary, Word }
 import ./pattern { Construct, Gap, Name, Pattern, here }
 import ./plan { Edge, Plan, Reach, Slot, Step, Test }
 import ./rule { Absence, Phrase, Region, Rule }
-import ./subject {
-  Subject, categories_agree, comparisons_agree, ends_agree, siblings_agree, words_agree,
-}
+import ./subject { Subject, comparisons_agree, ends_agree, words_agree }
+import ./submission { Node }
+import ./tree { Tree }
 
 // Alternatives multiply, so without a limit a few lines could fill the server's memory.
 const max_plans = 1000
@@ -86,18 +83,11 @@ pub fn Compiler.compile(edit self, rule: Rule, generals: [Size]) -> CompiledRule
   var forms = List<Form>()
   for done, draft in drafts {
     invariant keeps_words(@vocabulary, old @vocabulary), forms.size == done
-    invariant every other in drafts { is_draft_of(other, search, Map(), @vocabulary) }
     invariant every at, form in forms {
       form.choices.dials == drafts[at].choices.dials and is_form_of(form, rule, @vocabulary)
     }
 
     forms.push(@finish_form(rule, draft))
-  }
-
-  prove every way: Way {
-    any form in forms { agrees(way, form.choices.dials) }
-  } by {
-    prove covers(drafts, way)
   }
 
   CompiledRule { name: rule.name.text, priority: rule.priority, generals, forms }
@@ -131,14 +121,6 @@ fn Compiler.drafts_for(
 
   var drafts = List<Draft>(), next: Choices? = Choices()
   while next is some(choices) {
-    invariant keeps_words(@vocabulary, old @vocabulary),
-      if next is some(turned) { turned.used == 0 }
-    invariant every draft in drafts {
-      draft.first_slot == first_slot
-        and draft.steps.size > 0
-        and is_draft_of(draft, search, slots, @vocabulary)
-    }
-
     invariant every way: Way {
       covers(drafts, way) or (next is some(turned) and is_at_or_after(way, turned.dials))
     }
@@ -247,9 +229,7 @@ fn Compiler.finish_form(edit self, rule: Rule, take draft: Draft) -> Form {
 // What's forbidden is compiled last, so that it sees every placeholder of the draft, even one
 // that's written after it.
 fn Compiler.finish_plan(edit self, draft: Draft, conditions: [Search]) -> Plan fails Mistake {
-  proved require every search in conditions {
-    is_scoped(search.step, draft.first_slot + draft.steps.size)
-  }
+  proved require every search in conditions { is_scoped(search.step, draft.slot_count()) }
 
   claim if succeeds {
     keeps_words(@vocabulary, old @vocabulary)
@@ -259,7 +239,6 @@ fn Compiler.finish_plan(edit self, draft: Draft, conditions: [Search]) -> Plan f
   var absent = List<Plan>()
   forbidden = draft.gaps + conditions
   for done, search in forbidden {
-    invariant keeps_words(@vocabulary, old @vocabulary)
     invariant every site: Site {
       if site.subject.uses(@vocabulary) and site.chosen.size == draft.slot_count() {
         site.can_match(absent) == not site.lacks(forbidden[..done], draft.slots)
@@ -320,10 +299,6 @@ fn Draft.add_test(edit self, slot: Slot, take test: Test) {
   }
 
   @steps[slot - @first_slot].tests.push(test)
-  prove every scene: Scene {
-    scene.fits(@steps[slot - @first_slot], slot)
-      == (scene.fits((old @steps)[slot - @first_slot], slot) and scene.holds(old test, slot))
-  }
 }
 
 fn Draft.add_step(edit self, take step: Step) -> Slot {
@@ -384,8 +359,6 @@ fn variable_test() -> Test {
           == (scene.subject.nodes.get(scene.node(slot))?.label is some(:variable(_)))
       }
     }
-  } by {
-    categories_agree(scene.subject, scene.node(slot))
   }
 
   :category(:variable)
@@ -401,10 +374,6 @@ fn token_test(text: Text, edit vocabulary: Vocabulary) -> Test {
             and found == text)
       }
     }
-  } by {
-    if result is :one_of(words) {
-      words_agree(scene.subject, :token(text), words[0], scene.node(slot))
-    }
   }
 
   :one_of([vocabulary.add(:token(text))])
@@ -419,7 +388,6 @@ fn kind_test(kinds: [Text], edit vocabulary: Vocabulary) -> Test {
       }
     }
   } by {
-    categories_agree(scene.subject, scene.node(slot))
     if result is :one_of(words) and scene.node(slot) < scene.subject.nodes.size {
       prove every at, kind in kinds {
         (scene.subject.tree.marks[scene.node(slot)].word == words[at])
@@ -435,11 +403,6 @@ fn kind_test(kinds: [Text], edit vocabulary: Vocabulary) -> Test {
   var words = List<Word>()
   for done, kind in kinds {
     invariant words.size == done, keeps_words(vocabulary, old vocabulary)
-    invariant every last: Vocabulary {
-      if vocabulary.is_part_of(last) {
-        every at in 0..done { last.numbers(:kind(kinds[at]), words[at]) }
-      }
-    }
 
     words.push(vocabulary.add(:kind(kind)))
   }
@@ -563,7 +526,6 @@ fn Draft.add_child(edit self, parent: Slot, start: Edge, gap: Gap?) -> Slot {
     }
   } by {
     ends_agree(scene.subject, scene.node(parent))
-    siblings_agree(scene.subject, scene.edge(start), scene.node(result))
   }
 
   reach: Reach = if gap is none { :first } else { :siblings }
@@ -583,9 +545,6 @@ fn Draft.end_row(edit self, parent: Slot, start: Edge, gap: Gap?) {
     }
   } by {
     ends_agree(scene.subject, scene.node(parent))
-    if start is :end_of(last_child) {
-      fitting_node_exists(scene, @first_slot, old @steps, last_child)
-    }
   }
 
   if gap is not none {
@@ -598,8 +557,7 @@ fn Draft.end_row(edit self, parent: Slot, start: Edge, gap: Gap?) {
 }
 
 fn Draft.add_gap(edit self, gap: Gap?, start: Edge, end: Edge) {
-  proved require is_edge_scoped(start, @slot_count()),
-    is_edge_scoped(end, @first_slot + @steps.size)
+  proved require is_edge_scoped(start, @slot_count()), is_edge_scoped(end, @slot_count())
   claim @continues(old self), @steps.size == old @steps.size
   claim every scene: Scene {
     @progress(scene) == (old self).progress(scene).with_gap(gap, scene.edge(start), scene.edge(end))
@@ -614,8 +572,6 @@ fn Draft.add_place(edit self) -> Slot {
   claim @first_slot == 0, @choices.dials == old @choices.dials, @slots.get(here) == result
   claim every scene: Scene {
     @progress(scene) == (old self).progress(scene).with_place(scene.node(0))
-  } by {
-    binding_is_found(old @slots, scene.chosen(), here)
   }
 
   @slots.get_or_insert(here, 0)
@@ -625,9 +581,7 @@ fn Draft.conditions_for(self, absences: [Absence]) -> List<Search> {
   claim if succeeds { are_conditions_of(result, absences, self) }
 
   var conditions = List<Search>()
-  for done, absence in absences {
-    invariant are_conditions_of(conditions, absences[..done], self)
-
+  for absence in absences {
     conditions.push(Search { pattern: absence.pattern, step: @step_for(absence.region) })
   }
 
@@ -647,7 +601,6 @@ fn Draft.step_for(self, region: Region) -> Step {
         and region is :relative(_, name)
         and @slots.get(name.text) is some(slot) {
       binding_is_found(@slots, scene.chosen(), name.text)
-      ends_agree(scene.subject, scene.node(slot))
       fitting_node_exists(scene, 0, @steps, slot)
     }
   }

@@ -2,10 +2,10 @@
 import ./budget { Budget, OutOfSteps }
 import ./compile { Form }
 import ./meaning {
-  can_complete, can_reach, has_earliest_nodes, count_plans, edge_at, fits, holds, is_match,
+  can_complete, can_reach, count_plans, edge_at, fits, has_earliest_nodes, holds, is_match,
   is_outermost, matches_at,
 }
-import ./plan { Edge, Plan, Slot, Step, Test }
+import ./plan { Edge, Plan, Step, Test }
 import ./tree { Tree }
 
 // One match of a rule: which of its forms matched, and the node in each slot.
@@ -128,10 +128,6 @@ fn find_places(
   var from = position_of(tree, step.start, chosen)
   while next_fit(tree, step, chosen, from, edit budget) is some(node) {
     invariant chosen == old chosen, budget.left <= old budget.left
-    invariant every place, found in old matches { matches.get(place) == found }
-    invariant every place, found in matches {
-      (old matches).has(place) or found.is_first_after(tree, forms, form, old chosen, place)
-    }
 
     invariant every tried: Size {
       every place: Size {
@@ -256,7 +252,6 @@ fn next_fit(tree: Tree, step: Step, chosen: [Size], from: Size, edit budget: Bud
   if step.reach is :first { end = min(end, position_of(tree, step.start, chosen) + 1) }
 
   loop {
-    invariant budget.left <= old budget.left
     invariant from <= node, can_resume(tree, step, chosen, node)
     invariant every other: Size {
       if from <= other < node { not fits(tree, step, chosen, other) }

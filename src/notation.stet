@@ -1,8 +1,8 @@
 // What a rule means as the teacher wrote it, in terms of the student's own nodes. It knows nothing
 // of plans, outlines or indexes. The compiler is proved to agree with this, so keep the two apart.
-import ./pattern { Child, Construct, Gap, Pattern, here }
+import ./pattern { Construct, Gap, Pattern, here }
 import ./rule { Absence, Region, Rule }
-import ./submission { Label, Node }
+import ./submission { Node }
 
 // One way in which a pattern might match, as it's read from the left. It picks an alternative for
 // each `|` that it meets. It has a node for the whole pattern, and then one for each child and each
@@ -102,7 +102,8 @@ pub spec fn Progress.with_rest(
   if gap is none { @given(next == end) } else { @with_gap(gap, next, end) }
 }
 
-// Matches a pattern against a node.
+// Matches a pattern against a node. Its claims only say that a misfit is never made good, and that
+// what a gap forbids is a smaller pattern.
 pub spec fn follow(
   nodes: [Node],
   way: Way,

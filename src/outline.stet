@@ -36,22 +36,17 @@ pub fn Vocabulary.add(edit self, label: Label) -> Word {
   @words.get_or_insert(label, @words.size + 1)
 }
 
-pub proof fn word_means_label(vocabulary: Vocabulary, label: Label, word: Word, other: Label) {
-  require vocabulary.numbers(label, word)
-  claim (vocabulary.find(other) == word) == (other == label)
-}
-
 pub fn Vocabulary.kinds(self) -> List<Text> {
   @words.filter_map((label, _) => if label is :kind(kind) { kind } else { none })
 }
 
-pub fn Vocabulary.find(self, label: Label) -> Word {
+fn Vocabulary.find(self, label: Label) -> Word {
   if label is :variable(_) { unknown_word } else { @words.get(label) else unknown_word }
 }
 
 pub type Category = kind | token | variable
 
-pub table category_of(label: Label) -> Category {
+table category_of(label: Label) -> Category {
   :kind(_)     => :kind
   :token(_)    => :token
   :variable(_) => :variable

@@ -43,7 +43,6 @@ pub fn find_generals(rules: [Rule]) -> List<List<Size>> fails Mistake {
   var generals = List<List<Size>>()
   for at, rule in rules {
     invariant generals.size == at
-    invariant every past in 0..at { lists_generals(generals[past], rules, past) }
     invariant every past in 0..at { not refines(rules, past, past) }
 
     reached = reachable_from(at, direct, proof_only(rules))
@@ -96,7 +95,6 @@ fn find_direct_generals(rules: [Rule]) -> List<List<Size>> fails Mistake {
   for at, rule in rules {
     invariant direct.size == at
       and every past in 0..at { lists_direct_generals(direct[past], rules, past) }
-    invariant every past in 0..at { knows_names(rules, rules[past]) }
 
     var row = List<Size>()
     for done, name in rule.refines {
@@ -135,12 +133,6 @@ fn reachable_from(start: Size, direct: [List<Size>], rules: ProofOnly<List<Rule>
   claim every general: Size { result.has(general) == refines(rules, start, general) }
 
   var reached = Set<Size>(), pending = copy direct[start]
-  proof {
-    prove every general in pending { refines(rules, start, general) } by {
-      one_link(rules, start, general)
-    }
-  }
-
   while pending.pop() is some(rule) {
     invariant every general in pending { refines(rules, start, general) }
     invariant every general in reached { refines(rules, start, general) }
@@ -156,7 +148,6 @@ fn reachable_from(start: Size, direct: [List<Size>], rules: ProofOnly<List<Rule>
     pending.extend(direct[rule])
   }
 
-  prove pending.is_empty(), is_closed(rules, start, reached, [])
   prove every length: Length {
     every general: Size {
       if refines_through(rules, start, general, length.links) { reached.has(general) }

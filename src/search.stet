@@ -117,8 +117,6 @@ fn find_all(rules: [CompiledRule], order: [Size], tree: Tree, steps: Size) -> Ou
       is_finished = false
     }
 
-    // A suppressed match has nothing left to suppress, since the rule that refines this one also
-    // refines all of its generals.
     prove every place: Size {
       applies(rules, tree, rule, place)
         == (matches_at(tree, rules[rule].forms, place) and not suppressed.has((rule, place)))
@@ -126,6 +124,8 @@ fn find_all(rules: [CompiledRule], order: [Size], tree: Tree, steps: Size) -> Ou
       specifics_come_first(rules, order, tree, turn, place)
     }
 
+    // A suppressed match has nothing left to suppress, since the rule that refines this one also
+    // refines all of its generals.
     matches.retain((place, _) => not suppressed.has((rule, place)))
     priority = rules[rule].priority
     findings.append(matches.map((place, matched) => Finding { rule, priority, place, matched }))
@@ -191,8 +191,6 @@ fn suppress(
   claim budget.left <= old budget.left, result or budget.left == 0
 
   for place, _ in matches {
-    invariant budget.left == old budget.left - generals.size * (matches.size - _rest.size())
-
     budget.spend(generals.size) catch OutOfSteps(_) { return false }
     suppressed.extend(generals.map(general => (general, place)))
   }

@@ -1,7 +1,7 @@
 // Shows that a prepared tree says the same as the nodes that it was made from. It's all proof code.
 import ./meaning
-import ./notation { are_identical, end_of, is_sibling }
-import ./outline { Vocabulary, Word, category_of, is_outline_of, word_means_label }
+import ./notation { are_identical, end_of }
+import ./outline { Vocabulary, Word, is_outline_of }
 import ./submission { Label, Node }
 import ./tree { Tree }
 
@@ -30,17 +30,6 @@ pub proof fn ends_agree(subject: Subject, node: Int) {
   claim meaning.end_of(subject.tree, node) == end_of(subject.nodes, node)
 }
 
-pub proof fn siblings_agree(subject: Subject, first: Int, node: Int) {
-  require subject.is_sound()
-  claim meaning.is_outermost(subject.tree, first, node) == is_sibling(subject.nodes, first, node)
-
-  prove every earlier in first..node {
-    meaning.end_of(subject.tree, earlier) == end_of(subject.nodes, earlier)
-  } by {
-    ends_agree(subject, earlier)
-  }
-}
-
 pub proof fn comparisons_agree(subject: Subject, a: Int, b: Int) {
   require subject.is_sound()
   claim subject.tree.are_same(a, b) == are_identical(subject.nodes, a, b)
@@ -49,20 +38,9 @@ pub proof fn comparisons_agree(subject: Subject, a: Int, b: Int) {
   ends_agree(subject, b)
 }
 
-pub proof fn categories_agree(subject: Subject, node: Size) {
-  require subject.is_sound()
-  claim if node < subject.nodes.size {
-    subject.tree.marks[node].category == category_of(subject.nodes[node].label)
-  }
-}
-
 pub proof fn words_agree(subject: Subject, label: Label, word: Word, node: Size) {
   require subject.is_sound(), subject.vocabulary.numbers(label, word)
   claim if node < subject.nodes.size {
     (subject.tree.marks[node].word == word) == (subject.nodes[node].label == label)
-  }
-
-  if node < subject.nodes.size {
-    word_means_label(subject.vocabulary, label, word, subject.nodes[node].label)
   }
 }

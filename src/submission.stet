@@ -64,8 +64,6 @@ pub fn check(source: Str, nodes: [Node]) fails InvalidTree {
   }
 
   for node in 0..nodes.size {
-    invariant every at in 0..node { is_sound(source, nodes, at) }
-
     if find_fault(source, nodes, node) is some(fault) { fail InvalidTree { node, fault } }
   }
 }

@@ -34,9 +34,7 @@ pub fn fill_in(pieces: [Piece], chosen: [Size], source: Str, nodes: [Node]) -> T
   claim result == message_text(pieces, chosen, source, nodes)
 
   var message = ""
-  for done, piece in pieces {
-    invariant message == message_text(pieces[..done], chosen, source, nodes)
-
+  for piece in pieces {
     match piece {
       :words(words) => message.add(words)
       :quote(slot) => message.add(quote(nodes[chosen[slot]], source))

@@ -104,13 +104,9 @@ proof fn binding_is_found(slots: Map<Text, Slot>, chosen: [Size], name: Text) {
   } else {
     node_named(bindings(slots, chosen), name) is none
   }
-
-  unfold bindings(slots, chosen)
 }
 
 proof fn fitting_node_exists(scene: Scene, first_slot: Slot, steps: [Step], slot: Slot) {
   require first_slot <= slot < first_slot + steps.size
   claim if all_fit(scene, first_slot, steps) { scene.node(slot) < scene.subject.tree.marks.size }
-
-  prove if all_fit(scene, first_slot, steps) { scene.fits(steps[slot - first_slot], slot) }
 }

@@ -83,11 +83,6 @@ proof fn rule_is_traced(scene: Scene, draft: Draft, rule: Rule, vocabulary: Voca
 
   spec found = trace(scene.subject.nodes, scene.way, rule.pattern, [])
   claim draft.progress(scene).fits == found.fits, if found.fits { draft.progress(scene) == found }
-
-  search = Search { pattern: rule.pattern, step: anywhere }
-  prove scene.traces(draft, search, Map())
-  unfold scene.traces(draft, search, Map())
-  prove bindings(Map(), scene.outer) == []
 }
 
 proof fn condition_is_absence(scene: Scene, search: Search, absence: Absence, draft: Draft) {
@@ -95,12 +90,6 @@ proof fn condition_is_absence(scene: Scene, search: Search, absence: Absence, dr
   require search.pattern == absence.pattern, is_step_for(search.step, absence.region, draft)
   claim is_absent(scene.subject.nodes, absence, draft.progress(scene).bound)
     == not scene.site().has(search, draft.slots)
-
-  unfold scene.site().has(search, draft.slots)
-  prove every node in 0..scene.subject.nodes.size {
-    fits(scene.subject.tree, search.step, scene.chosen(), node)
-      == is_in(scene.subject.nodes, absence.region, draft.progress(scene).bound, node)
-  }
 }
 
 proof fn form_reads_alike(
@@ -133,17 +122,11 @@ proof fn form_reads_alike(
         condition_is_absence(scene, search, rule.absences[at], draft)
       }
 
-      prove scene.matches(draft, conditions) == is_rule_match(nodes, scene.way, rule)
-      binding_is_found(draft.slots, scene.chosen(), here)
       prove every phrase in rule.message {
         if phrase is :placeholder(name) and draft.slots.get(name.text) is some(slot) {
           node_named(found.bound, name.text) == (scene.way.nodes.get(slot) else 0)
         }
-      } by {
-        if phrase is :placeholder(name) { binding_is_found(draft.slots, scene.chosen(), name.text) }
       }
-
-      prove quotes_alike(form.message, rule.message, scene.way.nodes, found.bound)
     }
   }
 }
@@ -181,8 +164,6 @@ pub proof fn form_match_is_rule_match(
 
   scene = Scene { subject, outer: [], way }
   prove scene.subject.uses(subject.vocabulary)
-  prove scene.reads_alike(form, rule)
-  unfold scene.reads_alike(form, rule)
 }
 
 pub proof fn rule_match_is_form_match(
@@ -232,7 +213,6 @@ pub proof fn places_agree(subject: Subject, compiled: CompiledRule, rule: Rule, 
       matches_at(subject.tree, compiled.forms, place)
     }
   } by {
-    prove any form in compiled.forms { agrees(way, form.choices.dials) }
     prove every at, form in compiled.forms {
       if agrees(way, form.choices.dials) { can_reach(subject.tree, form, [], place) }
     } by {
@@ -260,12 +240,10 @@ pub proof fn first_match_is_first_way(
   prove every other: Way {
     if is_match_at(subject.nodes, other, rule, place) { not other.precedes(way) }
   } by {
-    prove any form in compiled.forms { agrees(other, form.choices.dials) }
     prove every at, form in compiled.forms {
       if agrees(other, form.choices.dials) { not other.precedes(way) }
     } by {
       rule_match_is_form_match(subject, compiled, rule, at, other, place)
-      unfold found.is_first(subject.tree, compiled.forms, place)
       if at < found.form {
         match_reaches(subject.tree, form, other.nodes, 0)
         prove matches_at(subject.tree, compiled.forms[..found.form], place)
@@ -280,7 +258,6 @@ pub proof fn first_match_is_first_way(
           other.pick(dial) >= way.pick(dial)
         }
       } else {
-        prove comes_before(compiled.forms[found.form].choices, form.choices)
         prove is_after(other, compiled.forms[found.form].choices.dials)
       }
     }

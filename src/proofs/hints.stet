@@ -15,10 +15,6 @@ proof fn due_hints_apply(book: RuleBook, nodes: [Node], tree: Tree, rule: Size, 
   } by {
     places_agree(book.subject(nodes, tree), compiled, book.written[at], place)
   }
-
-  prove every at, compiled in book.rules {
-    compiled.generals.has(rule) == refines(book.written, at, rule)
-  }
 }
 
 proof fn messages_agree(
@@ -36,8 +32,6 @@ proof fn messages_agree(
   last = pieces.size - 1
   if last >= 0 {
     messages_agree(pieces[..last], phrases[..last], chosen, bound, source, nodes)
-    prove piece_text(pieces[last], chosen, source, nodes)
-      == phrase_text(phrases[last], bound, source, nodes)
   }
 }
 
@@ -74,7 +68,6 @@ proof fn finding_is_owed(
     finding.matched,
     finding.place,
   )
-  prove is_message_for(hint.message, rule, source, nodes, finding.place)
 }
 
 proof fn report_is_owed(

@@ -8,10 +8,7 @@ pub proof fn match_completes(tree: Tree, plan: Plan, outer: [Size], own: [Size],
   claim can_complete(tree, plan, done, outer + own[..done])
   decreases own.size - done
 
-  if done < own.size {
-    match_completes(tree, plan, outer, own, done + 1)
-    prove outer + own[..done] + [own[done]] == outer + own[..done + 1]
-  }
+  if done < own.size { match_completes(tree, plan, outer, own, done + 1) }
 }
 
 pub proof fn completion_is_match(tree: Tree, plan: Plan, outer: [Size], begun: [Size]) {
@@ -58,7 +55,6 @@ pub proof fn match_reaches(tree: Tree, form: Form, chosen: [Size], done: Int) {
     match_completes(tree, form.plan, [], chosen, done)
   } else {
     match_reaches(tree, form, chosen, done + 1)
-    prove chosen[..done] + [chosen[done]] == chosen[..done + 1]
   }
 }
 

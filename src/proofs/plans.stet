@@ -59,10 +59,6 @@ proof fn later_nodes_are_unseen(
 ) {
   require is_scoped(step, chosen.size), chosen.is_prefix_of(longer)
   claim fits(tree, step, longer, node) == fits(tree, step, chosen, node)
-
-  prove every test in step.tests {
-    holds(tree, test, longer, node) == holds(tree, test, chosen, node)
-  }
 }
 
 // `begun` is a new draft with just the search's step, and `draft` has gone on through its pattern.
@@ -96,30 +92,7 @@ proof fn whole_pattern_is_traced(
       scene.chosen(),
       scene.way.node(0),
     )
-    prove scene.node(draft.first_slot) == scene.way.node(0)
     prove bindings(slots, scene.chosen()) == bindings(slots, scene.outer)
-    prove bans(begun.gaps, scene) == []
-    prove begun.progress(scene).fits == scene.fits(search.step, draft.first_slot)
-    prove begun.progress(scene).fits
-      == fits(scene.subject.tree, search.step, scene.outer, scene.way.node(0))
-  }
-}
-
-proof fn gap_is_ban(scene: Scene, draft: Draft, at: Int) {
-  require scene.subject.is_sound(), 0 <= at < draft.gaps.size
-  claim bans(draft.gaps, scene).size == draft.gaps.size
-  claim is_kept(
-    scene.subject.nodes,
-    bans(draft.gaps, scene)[at],
-    bindings(draft.slots, scene.chosen()),
-  ) == not scene.site().has(draft.gaps[at], draft.slots)
-
-  unfold bans(draft.gaps, scene)
-  unfold scene.site().has(draft.gaps[at], draft.slots)
-  gap = draft.gaps[at]
-  prove every node in 0..scene.subject.nodes.size {
-    fits(scene.subject.tree, gap.step, scene.chosen(), node)
-      == (scene.edge(gap.step.start) <= node < scene.edge(gap.step.end))
   }
 }
 
@@ -141,32 +114,15 @@ proof fn plan_matches_as_draft(scene: Scene, plan: Plan, draft: Draft, condition
     prove every at, step in draft.steps {
       scene.fits(step, draft.first_slot + at)
         == fits(scene.subject.tree, step, scene.outer + scene.way.nodes[..at], scene.way.nodes[at])
-    } by {
-      later_nodes_are_unseen(
-        scene.subject.tree,
-        step,
-        scene.outer + scene.way.nodes[..at],
-        scene.chosen(),
-        scene.way.nodes[at],
-      )
     }
 
-    prove all_fit(scene, draft.first_slot, draft.steps) == every at, node in scene.way.nodes {
-      fits(scene.subject.tree, plan.steps[at], scene.outer + scene.way.nodes[..at], node)
-    }
-
-    prove bans(draft.gaps, scene).size == draft.gaps.size
     prove every at, gap in draft.gaps {
       is_kept(
         scene.subject.nodes,
         bans(draft.gaps, scene)[at],
         bindings(draft.slots, scene.chosen()),
       ) == not scene.site().has(gap, draft.slots)
-    } by {
-      gap_is_ban(scene, draft, at)
     }
-
-    unfold scene.site().judges(plan, draft, conditions)
   }
 }
 
@@ -215,9 +171,7 @@ proof fn plan_matches_as_pattern(
       and is_occurrence(site.subject.nodes, way, search.pattern, bindings(slots, site.chosen)))
 
   scene = Scene { subject: site.subject, outer: site.chosen, way }
-  prove scene.traces(draft, search, slots)
   plan_matches_as_draft(scene, plan, draft, [])
-  unfold scene.traces(draft, search, slots)
 }
 
 proof fn plans_find_pattern(
@@ -240,7 +194,6 @@ proof fn plans_find_pattern(
 
   tree = site.subject.tree
   bound = bindings(slots, site.chosen)
-  unfold site.has(search, slots)
 
   // What a plan finds is a match of the pattern.
   prove every at, plan in plans {
@@ -252,7 +205,6 @@ proof fn plans_find_pattern(
     } by {
       way = way_for(drafts[at].choices.dials, own.nodes)
       plan_matches_as_pattern(site, way, plan, drafts[at], search, slots, vocabulary)
-      prove occurs(site.subject.nodes, search.pattern, way.node(0), bound)
     }
   }
 
@@ -263,21 +215,11 @@ proof fn plans_find_pattern(
       site.can_match(plans)
     }
   } by {
-    prove covers(drafts, way)
     prove every at, draft in drafts {
       if agrees(way, draft.choices.dials) { can_complete(tree, plans[at], 0, site.chosen) }
     } by {
       plan_matches_as_pattern(site, way, plans[at], draft, search, slots, vocabulary)
       match_completes(tree, plans[at], site.chosen, way.nodes, 0)
     }
-  }
-
-  prove every node: Size {
-    if fits(tree, search.step, site.chosen, node)
-        and occurs(site.subject.nodes, search.pattern, node, bound) {
-      site.can_match(plans)
-    }
-  } by {
-    unfold occurs(site.subject.nodes, search.pattern, node, bound)
   }
 }

@@ -45,7 +45,6 @@ proof fn refining_is_transitive(rules: [Rule], a: Int, b: Int, c: Int) {
     }
   } by {
     chains_join(rules, a, b, c, first.links, second.links)
-    chain_refines(rules, a, c, Length { links: first.links + second.links })
   }
 }
 

@@ -26,6 +26,4 @@ proof fn one_more_turn(
   claim is_suppressed_by(order[..turn + 1], rules, tree, general, place)
     == (is_suppressed_by(order[..turn], rules, tree, general, place)
       or (rules[order[turn]].generals.has(general) and applies(rules, tree, order[turn], place)))
-
-  specifics_come_first(rules, order, tree, turn, place)
 }
