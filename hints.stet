@@ -117,6 +117,7 @@ export fn RuleBook.search(self, source: Str, nodes: [Node], budget: Size) -> Rep
     fails InvalidTree {
   claim succeeds == submission.is_tree(source, nodes)
   claim if succeeds { @is_report_of(result, @find(nodes, budget), source, nodes) }
+  claim if succeeds and result is :finished(_, steps_used) { steps_used <= budget }
 
   // Every hint is due, and quotes its match, even if the search didn't finish.
   claim if succeeds {
@@ -175,6 +176,10 @@ spec fn accounts_for(report: Report, rule: Str, place: Size) -> Bool {
 }
 
 fn RuleBook.find(self, nodes: [Node], budget: Size) -> Outcome {
+  // The search gets the caller's whole budget, and no more.
+  claim result.steps_used <= budget,
+    result.unfinished_rules.is_empty() or result.steps_used == budget
+
   proof generals_are_transitive(@rules, @written)
   search.search(@rules, @order, Tree(outline_of(nodes, @vocabulary)), budget)
 }
