@@ -236,19 +236,35 @@ fn Compiler.finish_plan(edit self, draft: Draft, conditions: [Search]) -> Plan f
       and is_finished(result, draft, conditions, @vocabulary)
   }
 
-  var absent = List<Plan>()
-  forbidden = draft.gaps + conditions
-  for done, search in forbidden {
+  var absent = @plans_within(draft, draft.gaps)
+  absent.append(@plans_within(draft, conditions))
+  Plan { steps: draft.steps, absent }
+}
+
+// Returns the plans for some searches that run once a draft has all of its nodes.
+fn Compiler.plans_within(edit self, draft: Draft, searches: [Search]) -> List<Plan> fails Mistake {
+  proved require every search in searches { is_scoped(search.step, draft.slot_count()) }
+  claim if succeeds { keeps_words(@vocabulary, old @vocabulary) }
+  claim if succeeds {
+    every site: Site {
+      if site.subject.uses(@vocabulary) and site.chosen.size == draft.slot_count() {
+        site.can_match(result) == not site.lacks(searches, draft.slots)
+      }
+    }
+  }
+
+  var plans = List<Plan>()
+  for done, search in searches {
     invariant every site: Site {
       if site.subject.uses(@vocabulary) and site.chosen.size == draft.slot_count() {
-        site.can_match(absent) == not site.lacks(forbidden[..done], draft.slots)
+        site.can_match(plans) == not site.lacks(searches[..done], draft.slots)
       }
     }
 
-    absent.append(@plans_for(search, draft.next_slot(), draft.slots))
+    plans.append(@plans_for(search, draft.next_slot(), draft.slots))
   }
 
-  Plan { steps: draft.steps, absent }
+  plans
 }
 
 fn Compiler.plans_for(
