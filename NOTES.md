@@ -10,6 +10,9 @@
   wants that writes `unless $a at $b`.
 - **What is "the same variable"?** Here it's the same name in the same scope. The server numbers
   the scopes, since only it knows the students' language.
+- **Should suppressing a hint use the budget?** Here it does, or a book with many refinements could
+  keep a search busy far beyond it. So a book that uses `refines` needs a few more steps than its
+  patterns do.
 
 ## Rules that must always hold
 1. A student gets a hint just where the teacher's pattern fits and nothing that it forbids is
@@ -23,7 +26,7 @@
 
 ## Other rules
 - A rule gives one hint at a place. Its message quotes the first match there: the earliest
-  alternatives, and then the earliest nodes.
+  alternatives, and then the earliest nodes, each as the pattern is read from the left.
 - Hints with the same priority and node are in the order of their rules in the file.
 - The budget goes to rules in order of priority, except that a rule goes before those that it
   refines. A costly rule can use it all. An unfinished report lists rules in that order, so the

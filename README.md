@@ -58,7 +58,8 @@ fn main() -> Result<(), Box<dyn std::error::Error>> {
 - A hint has its rule, priority, message, node and span. **Escape a message before it goes in a
   page,** since it quotes the student's code.
 - A step tries one part of a pattern at one node, or suppresses one rule there. A million take about
-  5 to 40 ms. Reading the tree, and sorting and wording the hints, aren't counted.
+  5 to 100 ms, and longer if a part lists dozens of kinds. Reading the tree, and sorting and wording
+  the hints, aren't counted.
 - The largest budget is `MAX_BUDGET`, which is 2^56. Pass that for no limit, since a larger one such
   as `usize::MAX` is refused as an invalid argument.
 - A misspelled kind never matches, so compare `book.kinds()` with your parser's.
@@ -117,26 +118,38 @@ examples/python.rules has more rules.
 
 ## What's proved, and what's tested
 
-These are proved for every compiled book, tree and budget, of any search that returns a report.
-src/meaning.stet says what it means for a compiled pattern to match.
+The proofs begin with the rules as they were read from their text, and end with the report that
+`search` returns. They hold for every book, tree and budget. src/notation.stet says what a rule
+means, with its gaps, regions and alternatives, and src/promise.stet says which hints are due.
 
-- Each hint is at a place where its compiled pattern matches, with nothing forbidden present, and
-  where no more specific rule matches. That holds even if the search is unfinished.
-- Every such hint is given, unless its rule is reported as unfinished.
-- Wherever a compiled pattern compares two uses of a placeholder, they're the same variable or
-  identical expressions.
+- Each hint is at a place where its rule's pattern matches, with nothing forbidden present, and
+  where no rule matches that refines it, directly or through others. That holds even if the search
+  is unfinished.
+- Every such hint is given, unless its rule is reported as unfinished, and none is given twice.
+- In a match, each later use of a placeholder is the same variable as the first, or an identical
+  expression.
+- A hint has its rule's priority and its node's span. Its message is the rule's, with quotes from
+  the first match at that place: a variable's own name, or else the student's text, cut after 200
+  bytes.
 - Consistently renaming variables changes neither the hints' rules, nodes and order, nor whether the
   search finishes.
 - The steps counted never exceed the budget, and a search is only unfinished once they're used up.
   Matching always ends.
 - Hints are in order of priority, and then of their nodes.
+- A list of nodes is refused just if it isn't one tree whose spans are pieces of the source.
 
-These are only tested: reading and compiling rules, including which uses of a placeholder are
-compared and which rules refine which; recognizing a node as a variable, or as a kind or token that
-a rule names; that a hint isn't repeated; its message and span; which work costs a step; and which
-trees are refused. Thousands of random books and trees are compared with a plain model, and the Rust
-tests run very large ones on a 512 KiB stack.
+These are only tested:
 
-Each time a book is compiled, it's checked that specific rules will be searched before their general
-versions. Some indexes and sums are also checked at run time, and a bug there would reach Rust as an
-error.
+- reading the text of rules, and which books are accepted, with the line and column of a refusal;
+- which work costs a step, how long a step takes, and which rules get the budget first;
+- which node and fault a tree's refusal names;
+- `kinds()`, and passing values to and from Rust.
+
+Thousands of random books and trees are compared with a plain model, which also checks the meaning
+that the proofs use. So are damaged ones, unless they're refused. The Rust tests run very large ones
+on a 512 KiB stack.
+
+Two things are checked each time a book is compiled, and the proofs rely on those checks: that each
+rule is searched once, before its general versions, and that the same choices among alternatives
+lead to the same next set of them. Some indexes and sums are also checked at run time. The proofs
+don't say that these checks pass, and one that failed would reach Rust as an error.
