@@ -21,6 +21,7 @@ pub spec fn applies(rules: [CompiledRule], tree: Tree, rule: Size, place: Size) 
 }
 
 pub spec fn Finding.is_real(self, rules: [CompiledRule], tree: Tree) -> Bool {
+  opaque
   rule = rules.get(@rule) else return false
   @priority == rule.priority
     and matches_at(tree, rule.forms, @place)
@@ -127,8 +128,7 @@ fn find_all(rules: [CompiledRule], order: [Size], tree: Tree, steps: Size) -> Ou
     // A suppressed match has nothing left to suppress, since the rule that refines this one also
     // refines all of its generals.
     matches.retain((place, _) => not suppressed.has((rule, place)))
-    priority = rules[rule].priority
-    findings.append(matches.map((place, matched) => Finding { rule, priority, place, matched }))
+    findings.append(findings_for(rules, rule, matches, proof_only(tree)))
     if not is_finished
         or not suppress(rules[rule].generals, matches, edit suppressed, edit budget) {
       return Outcome { findings, unfinished_rules: order[turn..], steps_used: steps - budget.left }
@@ -145,6 +145,31 @@ fn find_all(rules: [CompiledRule], order: [Size], tree: Tree, steps: Size) -> Ou
   }
 
   Outcome { findings, unfinished_rules: [], steps_used: steps - budget.left }
+}
+
+fn findings_for(
+  rules: [CompiledRule],
+  rule: Size,
+  matches: Matches,
+  tree: ProofOnly<Tree>,
+) -> List<Finding> {
+  proved require rule < rules.size
+  proved require every place, found in matches {
+    applies(rules, tree, rule, place)
+      and found.is_real(tree, rules[rule].forms, place)
+      and found.is_first(tree, rules[rule].forms, place)
+  }
+
+  claim every finding in result {
+    finding.rule == rule
+      and finding.is_real(rules, tree)
+      and applies(rules, tree, rule, finding.place)
+  }
+
+  claim has_no_repeats(result), every place, _ in matches { includes(result, rule, place) }
+
+  priority = rules[rule].priority
+  matches.map((place, matched) => Finding { rule, priority, place, matched })
 }
 
 spec fn has_all(findings: [Finding], rules: [CompiledRule], tree: Tree, rule: Size) -> Bool {
