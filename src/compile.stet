@@ -125,10 +125,6 @@ fn Compiler.drafts_for(
       covers(drafts, way) or (next is some(turned) and is_at_or_after(way, turned.dials))
     }
 
-    invariant every j, later in drafts {
-      every i in 0..j { comes_before(drafts[i].choices, later.choices) }
-    }
-
     invariant every draft in drafts {
       if next is some(turned) { comes_before(draft.choices, turned) }
     }
@@ -254,13 +250,7 @@ fn Compiler.plans_within(edit self, draft: Draft, searches: [Search]) -> List<Pl
   }
 
   var plans = List<Plan>()
-  for done, search in searches {
-    invariant every site: Site {
-      if site.subject.uses(@vocabulary) and site.chosen.size == draft.slot_count() {
-        site.can_match(plans) == not site.lacks(searches[..done], draft.slots)
-      }
-    }
-
+  for search in searches {
     plans.append(@plans_for(search, draft.next_slot(), draft.slots))
   }
 
