@@ -153,6 +153,17 @@ test "running out of steps never lets a general hint through" {
   }
 }
 
+test "a minor rule doesn't take the budget from a major one that refines the same rule" {
+  rules = """
+    rule general priority 90 match (f ...) say "general"
+    rule minor priority 1 refines general match (f ... _ ... _ ... "never") say "minor"
+    rule major priority 90 refines general match (f $x $x ...) say "major"
+    """
+
+  report = report_on("(f" + " x".repeat(200) + ")", rules, budget: 1000)
+  expect report is :unfinished([Hint { rule: "major", .. }], ["minor", "general"])
+}
+
 test "a hint that's given costs a step for each rule that it suppresses" {
   rules = """
     rule a match variable say "a"
