@@ -19,9 +19,9 @@ pub fn random_source(edit rng: Rng, depth: Int = 3) -> Text {
   source + ")"
 }
 
-pub fn random_rules(edit rng: Rng) -> List<Rule> {
+pub fn random_rules(edit rng: Rng, count: Size = 4) -> List<Rule> {
   var rules = List<Rule>()
-  for number in 0..4 {
+  for number in 0..count {
     refines = rules.filter(_ => rng.chance(0.35)).map(rule => rule.name)
     rules.push(random_rule(edit rng, name("r{number}"), refines))
   }

@@ -33,7 +33,7 @@ pub fn Model.hints(self, rules: [Rule]) -> List<Expected> {
   shown.sorted_by(hint => (-hint.priority, hint.node))
 }
 
-fn refines(rules: [Rule], specific: Str, general: Str) -> Bool {
+pub fn refines(rules: [Rule], specific: Str, general: Str) -> Bool {
   rule = rules.first_where(rule => rule.name.text == specific) else panic("an unknown rule")
   rule.refines.any(name => name.text == general or refines(rules, name.text, general))
 }

@@ -4,7 +4,7 @@ import random
 import /src/pattern { Pattern }
 import /src/rule { Rule }
 import ./generate { random_rules, random_source, rules_text }
-import ./model { Expected, Model }
+import ./model { Expected, Model, refines }
 import ./samples { nodes_of }
 
 const plenty = 10_000_000
@@ -136,6 +136,30 @@ test "a search is unfinished just when it lacks steps, and then gives only hints
   for budget in [0, rng.below(needed), rng.below(needed), needed - 1] {
     :unfinished(found, rules) = search(book, source, budget) else panic("it had too few steps")
     expect found == all.filter(hint => found.has(hint) or not rules.has(hint.rule))
+  }
+}
+
+// Names the rules that a search doesn't finish, in the order in which they'd get its steps.
+fn waiting_rules(book: RuleBook, source: Str, budget: Size) -> List<Text> {
+  if search(book, source, budget) is :unfinished(_, names) { names } else { [] }
+}
+
+test "a rule only waits for a less important one that clears the way for one as important" {
+  var rng = random.new(each(0..500))
+  rules = random_rules(edit rng, count: rng.between(2, 8))
+  book = RuleBook.compile(rules_text(rules))
+  source = random_source(edit rng)
+  turns = waiting_rules(book, source, 0)
+  expect turns.sorted() == rules.map(rule => rule.name.text).sorted()
+  expect turns.ends_with(waiting_rules(book, source, rng.below(200)))
+
+  priorities = Map.of(rules, rule => (rule.name.text, rule.priority))
+  for turn, waiting in turns {
+    for earlier in turns[..turn] {
+      expect priorities[earlier] >= priorities[waiting] or turns[..turn + 1].any(general => {
+        refines(rules, earlier, general) and priorities[general] >= priorities[waiting]
+      })
+    }
   }
 }
 
