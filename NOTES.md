@@ -28,9 +28,9 @@
 - A rule gives one hint at a place. Its message quotes the first match there: the earliest
   alternatives, and then the earliest nodes, each as the pattern is read from the left.
 - Hints with the same priority and node are in the order of their rules in the file.
-- The budget goes to rules in order of priority, except that a rule goes before those that it
-  refines. A costly rule can use it all. An unfinished report lists rules in that order, so the
-  first is the one that ran out.
+- The budget goes to rules in order of priority, and then of the file. When a rule's turn comes,
+  those that refine it and are still waiting go just before it, in the same way. A costly rule can
+  use it all. An unfinished report lists rules in that order, so the first is the one that ran out.
 - A hint that's given costs a step for each rule that it refines, directly or through others. If
   the budget runs out there, its rule is reported as unfinished.
 - Comparing two expressions of the same size costs a step for each descendant of one of them.

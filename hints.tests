@@ -164,6 +164,18 @@ test "a minor rule doesn't take the budget from a major one that refines the sam
   expect report is :unfinished([Hint { rule: "major", .. }], ["minor", "general"])
 }
 
+test "rules of the same priority get the budget in the file's order, each after its specific ones" {
+  rules = """
+    rule a priority 5 match _ say ""
+    rule b priority 5 match _ say ""
+    rule c priority 5 match _ say ""
+    rule d priority 1 refines b match _ say ""
+    rule e priority 1 refines c, b match _ say ""
+    """
+
+  expect report_on("x", rules, budget: 0) == :unfinished([], ["a", "d", "e", "b", "c"])
+}
+
 test "a hint that's given costs a step for each rule that it suppresses" {
   rules = """
     rule a match variable say "a"

@@ -172,15 +172,48 @@ pub spec fn is_transitive(rules: [CompiledRule]) -> Bool {
 
 // The budget goes to the most important rules first. But a rule always comes before those that it
 // refines, so a search that stops early can't give a hint that it would have gone on to suppress.
-// The sort ensures that, since a rule is as urgent as any of its generals, and has more generals.
+// The turns are given out from the last, each to the least important rule whose generals all have
+// theirs.
 pub fn search_order(rules: [CompiledRule]) -> List<Size> {
   claim is_safe_order(rules, result)
 
-  keys = rules.map(rule => (urgency(rule, rules), rule.generals.size))
-  var order = List.filled_by(rules.size, at => Size(at))
-  order.sort_with((a, b) => keys[a] > keys[b])
-  if not check_order(rules, order) { panic("a rule is sorted before those that it refines") }
+  specifics = find_specifics(rules)
+  var generals_left = rules.map(rule => rule.generals.size), ready = Heap<Rank>()
+  for at, rule in rules {
+    if rule.generals.is_empty() {
+      ready.push(Rank { priority: rule.priority, rule: at }, is_lower)
+    }
+  }
+
+  var order = List<Size>()
+  while ready.pop(is_lower) is some(lowest) {
+    order.push(lowest.rule)
+    for rule in specifics[lowest.rule] {
+      generals_left[rule] -= 1
+      if generals_left[rule] == 0 {
+        ready.push(Rank { priority: rules[rule].priority, rule }, is_lower)
+      }
+    }
+  }
+
+  order.reverse()
+  if not check_order(rules, order) { panic("a rule has no turn before those that it refines") }
   order
+}
+
+data Rank { priority: Int, rule: Size }
+
+// Of two rules with the same priority, the later one in the file is the less important.
+fn is_lower(a: Rank, b: Rank) -> Bool { (a.priority, b.rule) < (b.priority, a.rule) }
+
+// Returns, for each rule, all the rules that refine it.
+fn find_specifics(rules: [CompiledRule]) -> List<List<Size>> {
+  var specifics = List.filled(rules.size, List<Size>())
+  for at, rule in rules {
+    for general in rule.generals { specifics[general].push(at) }
+  }
+
+  specifics
 }
 
 // Says that every rule has one turn, and that none comes at or after a turn of one of its generals.
@@ -213,10 +246,4 @@ fn check_order(rules: [CompiledRule], order: [Size]) -> Bool {
   }
 
   true
-}
-
-fn urgency(rule: CompiledRule, rules: [CompiledRule]) -> Int {
-  var highest = rule.priority
-  for general in rule.generals { highest = max(highest, rules[general].priority) }
-  highest
 }
