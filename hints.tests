@@ -108,6 +108,10 @@ test "a mistake in the rules is reported with its line and column" {
   }
 }
 
+test "a byte order mark doesn't count as a column" {
+  expect RuleBook.compile("\u{feff}rule a match ?") fails InvalidRules { line: 1, column: 14, .. }
+}
+
 test "a tree that doesn't fit its source is refused" {
   expect RuleBook.compile("").search("", nodes_of("x"), 1) fails InvalidTree {
     node: 0,
