@@ -57,6 +57,18 @@ test "thousands of damaged texts have plenty of each outcome" {
   expect 200 < accepted < 4800
 }
 
+fn refusal_of(text: Str) -> InvalidRules? {
+  _ = RuleBook.compile(text) catch InvalidRules(error) { return error }
+  none
+}
+
+test "a text is refused in the same way, however an editor begins it and ends its lines" {
+  (mark, line_end) = (each("", "\u{feff}"), each("\n", "\r\n"))
+  var rng = random.new(each(0..300))
+  text = damaged_text(edit rng) + "\n"
+  expect refusal_of(mark + text.replace("\n", line_end)) == refusal_of(text)
+}
+
 test "a stray character is reported just where it is" {
   var rng = random.new(each(0..300))
   var words = words_of(random_rules(edit rng))
