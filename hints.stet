@@ -64,17 +64,23 @@ pub type RuleBook {
       and lists_generals(rule.generals, @written, at)
   }
 
+// Some editors begin a file with this, and don't show it.
+const byte_order_mark = "\u{feff}"
+
 // Compiles a text of rules, in the notation that README.md describes.
 export fn RuleBook.compile(text: Str) -> RuleBook fails InvalidRules {
-  claim if succeeds { result.written == read_rules(text) }
+  claim if succeeds {
+    result.written == read_rules(text.trim_prefix(byte_order_mark))
+  }
 
-  compile_book(text) catch error {
+  shown = text.trim_prefix(byte_order_mark)
+  compile_book(shown) catch error {
     (offset, message) = match error {
       scan.ParseError(unreadable) => (unreadable.offset, unreadable.message)
       Mistake(mistake) => (mistake.offset, mistake.message)
     }
 
-    position = scan.position(text, offset)
+    position = scan.position(shown, offset)
     fail InvalidRules { line: position.line, column: position.column, message }
   }
 }

@@ -108,8 +108,9 @@ test "a mistake in the rules is reported with its line and column" {
   }
 }
 
-test "a byte order mark doesn't count as a column" {
+test "a byte order mark is accepted, and doesn't count as a column" {
   expect RuleBook.compile("\u{feff}rule a match ?") fails InvalidRules { line: 1, column: 14, .. }
+  expect messages_on("x", "\u{feff}# A comment.\r\nrule a match _\r\nsay \"hi\"\r\n") == ["hi"]
 }
 
 test "a tree that doesn't fit its source is refused" {

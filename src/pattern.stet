@@ -62,7 +62,8 @@ pub fn Reader.read_name(edit self) -> Name? {
 // Reads the next character between quotes. Returns none after reading the closing quote.
 pub fn Reader.read_quoted_char(edit self) -> Char? {
   offset = @input.offset()
-  match @input.next() {
+  next = if @input.eat("\r\n") { '\n' } else { @input.next() }
+  match next {
     none | some('\n') => fail @input.error_at(offset, "expected a closing quote")
     some('"') => none
     some('\\') => match @input.next() {

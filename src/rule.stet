@@ -35,7 +35,6 @@ pub fn read_rules(text: Str) -> List<Rule> {
   claim if succeeds { has_distinct_names(result) }
 
   var reader = Reader(text), rules = List<Rule>(), names = Set<Text>()
-  _ = reader.input.eat("\u{feff}")  // Some editors begin a file with a byte order mark.
   while reader.input.skip_to_token() is not none {
     invariant has_distinct_names(rules), every earlier in rules { names.has(earlier.name.text) }
 

@@ -1,6 +1,6 @@
 test "each clause of a rule is read" {
   rules = read_rules("""
-    \u{feff}# The first rule.
+    # The first rule.
     rule unused-value
       priority -5
       match (assign $x _)
