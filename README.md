@@ -133,15 +133,16 @@ means, with its gaps, regions and alternatives, and src/promise.stet says which 
   bytes.
 - Consistently renaming variables changes neither the hints' rules, nodes and order, nor whether the
   search finishes.
-- The steps counted never exceed the budget, and a search is only unfinished once they're used up.
-  Matching always ends.
+- The steps counted never exceed the budget, and matching always ends.
 - Hints are in order of priority, and then of their nodes.
 - A list of nodes is refused just if it isn't one tree whose spans are pieces of the source.
 
 These are only tested:
 
 - reading the text of rules, and which books are accepted, with the line and column of a refusal;
-- which work costs a step, how long a step takes, and which rules get the budget first;
+- which work costs a step, and so that a search finishes when its budget is ample. One that spent it
+  all at once, and reported every rule as unfinished, would meet the proofs;
+- how long a step takes, and which rules get the budget first;
 - which node and fault a tree's refusal names;
 - `kinds()`, and passing values to and from Rust.
 

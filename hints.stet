@@ -42,7 +42,7 @@ pub type Report =
   // The budget ran out. These hints all apply, but the rules that are named may have had more.
   | unfinished(hints: List<Hint>, rules: List<Text>)
 
-// The first mistake in a text of rules. Lines and columns count from 1.
+// One mistake in a text of rules, which may have earlier ones. Lines and columns count from 1.
 pub data InvalidRules { line: Int, column: Int, message: Text }
 
 InvalidRules is Shown {
