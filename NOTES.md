@@ -13,6 +13,16 @@
 - **Should suppressing a hint use the budget?** Here it does, or a book with many refinements could
   keep a search busy far beyond it. So a book that uses `refines` needs a few more steps than its
   patterns do.
+- **Should a rule that's probably a slip be refused?** Here it's accepted, and can give wrong hints
+  or none. `$op:"+"|"-"` names only the `+`. A misspelled placeholder in an `unless` matches
+  anything. In `(for|_ ...)`, `_` is a kind's name. Refusing these would refuse some books that
+  compile today.
+- **Can a book come from someone who isn't trusted?** Here it's assumed not to, so a book, a message
+  and a list of kinds can be of any size. 15 KB of the largest rules take 500 MB, and with 10,000
+  kinds in one part a million steps take 4 s. Limits on those would need numbers from the owner.
+- **Should one costly rule be able to use the whole budget?** Here it can, and the rules after it
+  are reported as unfinished. With examples/python.rules, a block of 1,000 assignments uses up a
+  million steps. A share for each rule would reach more rules, but could cut off the most important.
 
 ## Rules that must always hold
 1. A student gets a hint just where the teacher's pattern fits and nothing that it forbids is
@@ -40,7 +50,7 @@
   isn't `b + a`.
 - `before` and `after` go by position in the tree, and not by the order in which code runs.
 - A rule can have 256 parts in its patterns, and its alternatives and conditions can combine in
-  1,000 ways. These protect the server's stack and memory. A tree has no limit.
+  1,000 ways. These bound the stack and the plans that one rule needs. A tree has no limit.
 - A placeholder's name has ASCII letters, digits and `_`. A rule's name or an unquoted kind can also
   have `-`.
 - One bad rule refuses the whole book, with its line and column. That includes a repeated name, a

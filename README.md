@@ -97,6 +97,9 @@ rule set-in-loop
 | `A \| B` | Either one. Group with brackets, as in `contains [A \| B]` |
 | `here A` | A, and the hint points at it. Otherwise a hint points at the whole match |
 
+`$x:`, `here` and `contains` apply only to the first of several alternatives, unless they're in
+brackets. So write `$op:["+" | "-"]`, since `$op:"+" | "-"` doesn't name the `-`.
+
 A rule can have any number of `unless` lines. In these, `$x` is the first node that the match names
 `$x`, and `here` can take its place.
 

@@ -14,6 +14,8 @@ test parse {
   "here _"                  => :named(Name { text: "here", offset: 0 }, :anything)
   "contains _ | variable"   => :either([:contains(:anything), :variable])
   "contains [_ | variable]" => :contains(:either([:anything, :variable]))
+  "here _ | variable"       => :either([:named(Name { text: "here", offset: 0 }, :anything), :variable])
+  "$x:_ | variable"         => :either([:named(Name { text: "$x", offset: 0 }, :anything), :variable])
   "(_)"                     => :construct(Construct { kinds: [], children: [], final_gap: none })
 }
 
