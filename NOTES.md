@@ -1,28 +1,7 @@
 # Notes
 
 ## Open questions
-- **Who decides that one hint is a more general version of another?** Here the teacher does, with
-  `refines`. It isn't inferred, since two patterns can overlap and still teach different things.
-- **What is "the same place"?** Here it's the same node of the tree: the one that the pattern marks
-  with `here`, or else the one that the whole pattern matched. Nodes that only overlap are
-  different places.
-- **Must two different placeholders match different things?** Here they needn't. A teacher who
-  wants that writes `unless $a at $b`.
-- **What is "the same variable"?** Here it's the same name in the same scope. The server numbers
-  the scopes, since only it knows the students' language.
-- **Should suppressing a hint use the budget?** Here it does, or a book with many refinements could
-  keep a search busy far beyond it. So a book that uses `refines` needs a few more steps than its
-  patterns do.
-- **Should a rule that's probably a slip be refused?** Here it's accepted, and can give wrong hints
-  or none. `$op:"+"|"-"` names only the `+`. A misspelled placeholder in an `unless` matches
-  anything. In `(for|_ ...)`, `_` is a kind's name. Refusing these would refuse some books that
-  compile today.
-- **Can a book come from someone who isn't trusted?** Here it's assumed not to, so a book, a message
-  and a list of kinds can be of any size. 15 KB of the largest rules take 500 MB, and with 10,000
-  kinds in one part a million steps take 4 s. Limits on those would need numbers from the owner.
-- **Should one costly rule be able to use the whole budget?** Here it can, and the rules after it
-  are reported as unfinished. With examples/python.rules, a block of 1,000 assignments uses up a
-  million steps. A share for each rule would reach more rules, but could cut off the most important.
+None.
 
 ## Rules that must always hold
 1. A student gets a hint just where the teacher's pattern fits and nothing that it forbids is
@@ -35,14 +14,20 @@
 7. The most important hints come first, and they use the student's own names.
 
 ## Other rules
+- The teacher says which hint is a more general version of another, with `refines`. It's never
+  inferred, since two patterns can overlap and still teach different things.
+- The same place is the same node: the one that the pattern marks with `here`, or else the one that
+  the whole pattern matched. Nodes that only overlap are different places.
+- Different placeholders may match the same thing.
+- The same variable is the same name in the same scope. The server numbers the scopes.
 - A rule gives one hint at a place. Its message quotes the first match there: the earliest
   alternatives, and then the earliest nodes, each as the pattern is read from the left.
 - Hints with the same priority and node are in the order of their rules in the file.
 - The budget goes to rules in order of priority, and then of the file. When a rule's turn comes,
   those that refine it and are still waiting go just before it, in the same way. A costly rule can
   use it all. An unfinished report lists rules in that order, so the first is the one that ran out.
-- A hint that's given costs a step for each rule that it refines, directly or through others. If
-  the budget runs out there, its rule is reported as unfinished.
+- Suppressing uses the budget: a hint that's given costs a step for each rule that it refines,
+  directly or through others. If the budget runs out there, its rule is reported as unfinished.
 - Comparing two expressions of the same size costs a step for each descendant of one of them.
 - A message quotes a variable by its name, and anything else as it's written in the source. A quote
   is cut after 200 bytes, and then ends with "…".
@@ -51,6 +36,7 @@
 - `before` and `after` go by position in the tree, and not by the order in which code runs.
 - A rule can have 256 parts in its patterns, and its alternatives and conditions can combine in
   1,000 ways. These bound the stack and the plans that one rule needs. A tree has no limit.
+- Books are trusted, so a book, a message and a list of kinds can be of any size.
 - A placeholder's name has ASCII letters, digits and `_`. A rule's name or an unquoted kind can also
   have `-`.
 - One bad rule refuses the whole book, with its line and column. That includes a repeated name, a

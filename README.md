@@ -53,6 +53,8 @@ fn main() -> Result<(), Box<dyn std::error::Error>> {
 }
 ```
 
+- **Don't compile a stranger's book.** Books are trusted, and no budget limits compiling. 15 KB of
+  rules can take 500 MB, and a long list of kinds can make every step slow.
 - A label is a `Kind` of construct, which may have children; a `Token` whose spelling matters, such
   as `+`, `0` or a built-in's name; or a `Variable`, for any name that the student chose.
 - A hint has its rule, priority, message, node and span. **Escape a message before it goes in a
