@@ -211,3 +211,31 @@ test "a book lists the kinds that it mentions, even in conditions" {
   book = RuleBook.compile(`rule a match (while|for "0" (for)) unless (brake) in here say ""`)
   expect book.kinds() == ["brake", "for", "while"]
 }
+
+// Returns the line and column at which a book is refused.
+fn refused_at(rules: Str) -> (Int, Int)? {
+  _ = RuleBook.compile(rules) catch InvalidRules(error) { return (error.line, error.column) }
+  none
+}
+
+fn places_on(source: Str, pattern: Str) -> List<Size> {
+  hints_on(source, "rule r match {pattern} say \"x\"").map(hint => hint.node)
+}
+
+test "`$name:`, `here` or `contains` on just the first of two alternatives is refused" {
+  expect refused_at(`rule r match (binary (binary _ $op:"+"|"-" _) $op _) say "x"`) == (1, 39)
+  expect refused_at(`rule r match (block here (a)|(b)) say "x"`) == (1, 29)
+  expect refused_at(`rule r match (block contains (a)|(b)) say "x"`) == (1, 33)
+  expect refused_at(`rule r match (f (a)|$x:(b)|(c)) say "x"`) == (1, 27)
+}
+
+test "alternatives are accepted where it's clear what covers them" {
+  same_operator = `(binary (binary _ $op:["+"|"-"] _) $op _)`
+  expect places_on(`(binary (binary a "-" b) "+" c)`, same_operator).is_empty()
+  expect places_on(`(binary (binary a "-" b) "-" c)`, same_operator) == [0]
+
+  expect places_on("(block (b))", "(block here (a)|here (b))") == [1]
+  expect places_on("(block (b))", "(block [contains (a)]|(b))") == [0]
+  expect places_on("(block (b))", "(block (a)|contains (b))") == [0]
+  expect places_on("(block (b))", "(block $x|(b))") == [0]
+}
