@@ -1,0 +1,45 @@
+// Finds a teacher's slips in one rule, by a plain reading of NOTES.md. It works on the rule's
+// words, and shares nothing with the library's reader. Each function returns the positions of some
+// words.
+
+// Brackets, `|` and `:` are words of their own. No quotes in a random rule have those, or spaces.
+pub fn words_in(rule: Str) -> List<Text> {
+  var spaced: Text = rule
+  for mark in ["(", ")", "[", "]", "|", ":"] { spaced = spaced.replace(mark, " {mark} ") }
+  spaced.words().map(word => "{word}")
+}
+
+// Returns the position just after the `$name:`, `here` or `contains` that begins at a word.
+fn after_prefix(words: [Text], at: Size) -> Size? {
+  match words[at..] {
+    ["here" | "contains", ..] => at + 1
+    [_, ":", ..] => at + 2
+    else => none
+  }
+}
+
+// Returns the position just after the one alternative that begins at a word.
+pub fn after_part(words: [Text], start: Size) -> Size {
+  var at = start, depth = 0
+  while after_prefix(words, at) is some(next) { at = next }
+  loop {
+    depth += Int(words[at] is "(" | "[") - Int(words[at] is ")" | "]")
+    at += 1
+    if depth == 0 { return at }
+  }
+}
+
+// Finds each `|` that ends what `$name:`, `here`, `contains` or `without` covers, unless the next
+// alternative begins with one of the first three. A `without` can't be repeated like that.
+pub fn unclear_bars(words: [Text]) -> List<Size> {
+  var bars = List<Size>()
+  for at, word in words {
+    start = if word == "without" { at + 1 } else { after_prefix(words, at) else continue }
+    end = after_part(words, start)
+    if words[end] == "|" and (word == "without" or after_prefix(words, end + 1) is none) {
+      bars.push(end)
+    }
+  }
+
+  bars
+}

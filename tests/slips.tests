@@ -1,0 +1,46 @@
+// Makes a teacher's slips all over random rules. A book has to be refused just if it has one.
+import hints { InvalidRules, RuleBook }
+import random { Rng }
+import /src/rule { Absence, Rule }
+import ./generate { random_rules, rules_text }
+import ./proofread { after_part, unclear_bars, words_in }
+
+// Neither its message nor its regions name a placeholder, so a slip can't spoil those.
+fn random_words(edit rng: Rng) -> List<Text> {
+  rule = random_rules(edit rng, count: 1)[0]
+  absences = rule.absences.map(absence => Absence { ..absence, region: :anywhere })
+  words_in(rules_text([Rule { ..rule, absences, message: [] }]))
+}
+
+// Returns true if the book was refused. Each word gets a line, so that a refusal says which it was.
+fn is_refused_for(words: [Text], slips: [Size], advice: Str) -> Bool {
+  _ = RuleBook.compile(words.join("\n")) catch InvalidRules(error) {
+    expect slips.has(error.line - 1) and error.column == 1 and error.message.contains(advice)
+    return true
+  }
+
+  expect slips.is_empty()
+  false
+}
+
+test "a rule that has lost some square brackets is refused just if a `|` is now unclear" {
+  var refused = 0, accepted = 0
+  for seed in 0..5000 {
+    var rng = random.new(seed), words = random_words(edit rng)
+    whole_size = words.size
+    for at in reverse 0..words.size {
+      if words[at] == "[" and rng.chance(0.5) {
+        _ = words.remove(after_part(words, at) - 1)
+        _ = words.remove(at)
+      }
+    }
+
+    if is_refused_for(words, unclear_bars(words), "[A | B]") {
+      refused += 1
+    } else if words.size < whole_size {
+      accepted += 1
+    }
+  }
+
+  expect refused > 300 and accepted > 300
+}
