@@ -12,6 +12,8 @@ None.
 5. A search never takes more steps than its budget, and one that didn't finish says so.
 6. An unfinished search never gives a hint that a finished one wouldn't.
 7. The most important hints come first, and they use the student's own names.
+8. A book with one of the slips below is refused wherever the slip is, however deeply nested, with a
+   message that says what to write instead. No other book is refused for them.
 
 ## Other rules
 - The teacher says which hint is a more general version of another, with `refines`. It's never
@@ -42,5 +44,8 @@ None.
 - One bad rule refuses the whole book, with its line and column. That includes a repeated name, a
   `refines` that's unknown or circular, a second `here`, and a message or a region that names a
   placeholder which the match doesn't always bind.
+- It's a slip if an alternative begins with `$name:`, `here` or `contains`, and the next begins with
+  none of those. The `|` between them is refused. An alternative that begins with `[`, or is a bare
+  `$x`, begins with none of them.
 - An empty list of nodes is a valid submission. Any other has to be one tree, with spans that are
   whole characters of the source.

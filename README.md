@@ -99,8 +99,10 @@ rule set-in-loop
 | `A \| B` | Either one. Group with brackets, as in `contains [A \| B]` |
 | `here A` | A, and the hint points at it. Otherwise a hint points at the whole match |
 
-`$x:`, `here` and `contains` apply only to the first of several alternatives, unless they're in
-brackets. So write `$op:["+" | "-"]`, since `$op:"+" | "-"` doesn't name the `-`.
+`$x:`, `here` and `contains` each cover one alternative, so `$op:"+" | "-"` is refused. Write
+`$op:["+" | "-"]` to name either sign, or `[$op:"+"] | "-"` to name just the `+`. No brackets are
+needed if the next alternative also begins with one of the three, as in `here A | here B`.
+Alternatives after a `without` always need them.
 
 A rule can have any number of `unless` lines. In these, `$x` is the first node that the match names
 `$x`, and `here` can take its place.

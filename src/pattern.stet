@@ -85,12 +85,34 @@ fn Reader.read_quoted(edit self) -> Text? {
 
 pub fn Reader.read_pattern(edit self) -> Pattern {
   // allow(may-not-terminate): read_part counts its calls, and fails after max_parts of them.
+  var prefix = @peek_prefix()
   first = @read_part()
   if @input.skip_to_token() != '|' { return first }
 
   var alternatives: List<Pattern> = [first]
-  while @input.eat_token("|") { alternatives.push(@read_part()) }
-  :either(alternatives)
+  loop {
+    bar = @next_offset()
+    if not @input.eat("|") { return :either(alternatives) }
+
+    next_prefix = @peek_prefix()
+    alternatives.push(@read_part())
+    if prefix is some(given) and next_prefix is none {
+      advice = "write `{given}[A | B]` to cover both alternatives, or `[{given}A] | B` for just one"
+      fail @input.error_at(bar, advice)
+    }
+
+    prefix = next_prefix
+  }
+}
+
+// Returns the `$name:`, `here ` or `contains ` that comes next, without reading it. A Pattern can't
+// tell, since it has no brackets, and `$x` and `$x:_` are the same one.
+fn Reader.peek_prefix(self) -> Text? {
+  var ahead = copy self
+  if ahead.eat_keyword("contains") { return "contains " }
+  name = try ahead.read_name()
+  if name.text == here { return "here " }
+  if ahead.input.eat_token(":") { "{name.text}:" } else { none }
 }
 
 fn Reader.read_part(edit self) -> Pattern {
@@ -137,5 +159,12 @@ fn Reader.read_kind(edit self) -> Text { @read_quoted() else @read_word("a kind 
 
 fn Reader.read_gap(edit self) -> Gap? {
   if not @input.eat_token("...") { return none }
-  Gap { without: if @eat_keyword("without") { @read_part() } else { none } }
+  if not @eat_keyword("without") { return Gap { without: none } }
+
+  forbidden = @read_part()
+  if @input.skip_to_token() == '|' {
+    fail @input.error("write `[A | B]` for alternatives after `without`")
+  }
+
+  Gap { without: forbidden }
 }

@@ -12,10 +12,10 @@ test parse {
   " $x"                     => :named(Name { text: "$x", offset: 1 }, :anything)
   "$x:variable"             => :named(Name { text: "$x", offset: 0 }, :variable)
   "here _"                  => :named(Name { text: "here", offset: 0 }, :anything)
-  "contains _ | variable"   => :either([:contains(:anything), :variable])
+  "[contains _] | variable" => :either([:contains(:anything), :variable])
   "contains [_ | variable]" => :contains(:either([:anything, :variable]))
-  "here _ | variable"       => :either([:named(Name { text: "here", offset: 0 }, :anything), :variable])
-  "$x:_ | variable"         => :either([:named(Name { text: "$x", offset: 0 }, :anything), :variable])
+  "[here _] | variable"     => :either([:named(Name { text: "here", offset: 1 }, :anything), :variable])
+  "$x | variable"           => :either([:named(Name { text: "$x", offset: 0 }, :anything), :variable])
   "(_)"                     => :construct(Construct { kinds: [], children: [], final_gap: none })
 }
 
@@ -43,6 +43,16 @@ test complaint {
   "$ x"         => "2: expected a name after $"
   `"abc`        => "5: expected a closing quote"
   `"a\q"`       => `3: expected n, ", \ or $ after a backslash`
+}
+
+test "an unclear `|` is refused with what to write instead" {
+  expect complaint("$op:_|_")
+    == "6: write `$op:[A | B]` to cover both alternatives, or `[$op:A] | B` for just one"
+  expect complaint("here _ | $x")
+    == "8: write `here [A | B]` to cover both alternatives, or `[here A] | B` for just one"
+  expect complaint("contains _ | [contains _]").starts_with("12: write `contains [A | B]`")
+  expect complaint("(f ... without contains _ | _)")
+    == "27: write `[A | B]` for alternatives after `without`"
 }
 
 test "a pattern's size is limited" {

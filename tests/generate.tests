@@ -156,7 +156,7 @@ fn pattern_text(pattern: Pattern) -> Text {
     :named(given, :anything) => given.text
     :named(given, inner) => "{given.text}:{pattern_text(inner)}"
     :contains(inner) => "contains {pattern_text(inner)}"
-    :either(options) => "[{options.map(pattern_text).join(" | ")}]"
+    :either(options) => "[{alternatives_text(options)}]"
     :construct(construct) => {
       var text = if construct.kinds.is_empty() { "(_" } else { "({construct.kinds.join("|")}" }
       for child in construct.children {
@@ -166,6 +166,24 @@ fn pattern_text(pattern: Pattern) -> Text {
       "{text}{gap_text(construct.final_gap)})"
     }
   }
+}
+
+// An alternative gets brackets of its own only where the `|` after it would be unclear.
+fn alternatives_text(options: [Pattern]) -> Text {
+  texts = options.map(pattern_text)
+  var text = texts[texts.size - 1]
+  for option in reverse texts[..texts.size - 1] {
+    is_unclear = has_prefix(option) and not has_prefix(text)
+    text = if is_unclear { "[{option}] | {text}" } else { "{option} | {text}" }
+  }
+
+  text
+}
+
+fn has_prefix(text: Str) -> Bool {
+  text.starts_with("here ")
+    or text.starts_with("contains ")
+    or placeholders.any(placeholder => text.starts_with("{placeholder}:"))
 }
 
 fn gap_text(gap: Gap?) -> Text {
