@@ -239,3 +239,20 @@ test "alternatives are accepted where it's clear what covers them" {
   expect places_on("(block (b))", "(block (a)|contains (b))") == [0]
   expect places_on("(block (b))", "(block $x|(b))") == [0]
 }
+
+test "a placeholder that's written once, and only in a condition, is refused" {
+  expect refused_at(
+    `rule r match (while $counter $body) unless (assign $countr _) in $body say "x"`
+  ) == (1, 52)
+  expect refused_at(
+    `rule r match (block (assign $name _) ... without $nmae (assign $name _)) say "x"`
+  ) == (1, 50)
+}
+
+test "a condition can repeat a placeholder of its own, or use one that the match names later" {
+  no_self_assignment = "(while _ $body) unless (assign $y $y) in $body"
+  expect places_on("(while i (block (assign j k)))", no_self_assignment) == [0]
+  expect places_on("(while i (block (assign j j)))", no_self_assignment).is_empty()
+  expect places_on("(block (pass) (assign j k))", "(block ... without $name (assign $name _))")
+    == [0]
+}
