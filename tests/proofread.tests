@@ -43,3 +43,32 @@ pub fn unclear_bars(words: [Text]) -> List<Size> {
 
   bars
 }
+
+// Gives each word the position of the outermost `without` or `unless` that it's in, or else 0.
+fn conditions_of(words: [Text]) -> List<Size> {
+  var conditions = List<Size>()
+  while words.get(conditions.size) is some(word) {
+    at = conditions.size
+    match word {
+      "without" => conditions.grow_to(after_part(words, at + 1), at)
+      "unless" => {
+        conditions.push(at)
+        while words[conditions.size] is not "unless" | "say" { conditions.push(at) }
+      }
+      else => conditions.push(0)
+    }
+  }
+
+  conditions
+}
+
+// Finds each placeholder in a condition that's neither in the match, nor again in that condition.
+pub fn lone_placeholders(words: [Text]) -> List<Size> {
+  conditions = conditions_of(words)
+  uses = List.filled_by(words.size, at => Size(at)).filter(at => words[at].starts_with("$"))
+  uses.filter(
+    at => conditions[at] != 0 and not uses.any(other => {
+      other != at and words[other] == words[at] and [0, conditions[at]].has(conditions[other])
+    })
+  )
+}

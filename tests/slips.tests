@@ -2,8 +2,8 @@
 import hints { InvalidRules, RuleBook }
 import random { Rng }
 import /src/rule { Absence, Rule }
-import ./generate { random_rules, rules_text }
-import ./proofread { after_part, unclear_bars, words_in }
+import ./generate { pick, random_rules, rules_text }
+import ./proofread { after_part, lone_placeholders, unclear_bars, words_in }
 
 // Neither its message nor its regions name a placeholder, so a slip can't spoil those.
 fn random_words(edit rng: Rng) -> List<Text> {
@@ -38,6 +38,24 @@ test "a rule that has lost some square brackets is refused just if a `|` is now 
     if is_refused_for(words, unclear_bars(words), "[A | B]") {
       refused += 1
     } else if words.size < whole_size {
+      accepted += 1
+    }
+  }
+
+  expect refused > 300 and accepted > 300
+}
+
+test "a rule with some other placeholders is refused just if a condition now has a lone one" {
+  var refused = 0, accepted = 0
+  for seed in 0..5000 {
+    var rng = random.new(seed), words = random_words(edit rng)
+    for edit word in words {
+      if word.starts_with("$") and rng.chance(0.4) { word = pick(edit rng, ["$x", "$xx", "$X"]) }
+    }
+
+    if is_refused_for(words, lone_placeholders(words), "write `_`") {
+      refused += 1
+    } else if words.has("unless") or words.has("without") {
       accepted += 1
     }
   }
