@@ -47,5 +47,8 @@ None.
 - It's a slip if an alternative begins with `$name:`, `here` or `contains`, and the next begins with
   none of those. The `|` between them is refused. An alternative that begins with `[`, or is a bare
   `$x`, begins with none of them.
+- It's a slip if a placeholder that the match doesn't name, outside its `without`s, is written only
+  once in an `unless` line or in a `without` of the match. It's refused at its `$`. All that's nested
+  in that line or `without` counts with it, and a name in any one alternative counts as the match's.
 - An empty list of nodes is a valid submission. Any other has to be one tree, with spans that are
   whole characters of the source.

@@ -116,8 +116,10 @@ A rule can have any number of `unless` lines. In these, `$x` is the first node t
 | `unless A before $x`, `unless A after $x` | wholly before or after it in the tree |
 | `unless A anywhere` | in the submission |
 
-An `unless` or a `without` sees all of the match's placeholders. Any other one is its own, and can
-be anything.
+An `unless` or a `without` sees all of the match's placeholders. Any other one is its own, and has to
+be written there at least twice, as in `unless (assign $y $y) in $body`. Otherwise it's refused as a
+misspelling, so write `_` for anything. **A misspelling in the match itself isn't caught:**
+`(assign $total $totl)` is accepted, and matches any assignment.
 
 A rule that matches suppresses those that it `refines`, directly or through others, at the same node.
 So put their `here` on the same thing. In quotes, write `\"`, `\\`, `\n` and `\$`.

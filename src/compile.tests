@@ -39,8 +39,8 @@ test "a message or a region can only name what's always bound" {
   clauses = each(
     `_ say "$x"`,
     `(f $x) | (g) say "$x"`,
-    `(f ... without $x) say "$x"`,
-    `_ unless $x anywhere say "$x"`,
+    `(f ... without (g $x $x)) say "$x"`,
+    `_ unless (g $x $x) anywhere say "$x"`,
     `_ unless $x in $x say ""`,
   )
 

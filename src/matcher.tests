@@ -69,10 +69,10 @@ test "each region is where its word says" {
 }
 
 test "each condition has its own new placeholders" {
-  pattern = "(f) unless (g $x $x) anywhere unless (h $x) anywhere"
+  pattern = "(f) unless (g $x $x) anywhere unless (h $x $x) anywhere"
   expect places(pattern, "(all (f) (g a b))") == [1]
   expect places(pattern, "(all (f) (g a a))").is_empty()
-  expect places(pattern, "(all (f) (g a b) (h c))").is_empty()
+  expect places(pattern, "(all (f) (g a b) (h c c))").is_empty()
 }
 
 test "nodes that a pattern can't start at cost nothing" {

@@ -84,8 +84,9 @@ fn Reader.read_quoted(edit self) -> Text? {
 }
 
 pub fn Reader.read_pattern(edit self) -> Pattern {
-  // allow(may-not-terminate): read_part counts its calls, and fails after max_parts of them.
   var prefix = @peek_prefix()
+
+  // allow(may-not-terminate): read_part counts its calls, and fails after max_parts of them.
   first = @read_part()
   if @input.skip_to_token() != '|' { return first }
 

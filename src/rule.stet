@@ -1,5 +1,6 @@
 // A teacher's rule as it was written, and how a file of them is read.
 import ./pattern { Name, Pattern, Reader, name_bytes }
+import ./placeholders { find_lone_placeholder }
 
 pub data Rule {
   name: Name,
@@ -65,6 +66,11 @@ fn read_rule(edit reader: Reader) -> Rule {
   }
 
   expect_keyword(edit reader, "say")
+  if find_lone_placeholder(pattern, absences) is some(lone) {
+    advice = "{lone.text} isn't in the match, so check its spelling, or write `_` for anything"
+    fail reader.input.error_at(lone.offset, advice)
+  }
+
   Rule { name, priority, refines, pattern, absences, message: read_message(edit reader) }
 }
 

@@ -37,6 +37,22 @@ test complaint {
   `rule a match _ say "" rule a match _ say ""` => "28: there's already a rule named a"
 }
 
+fn complaint_about(clauses: Str) -> Text { complaint("rule a match {clauses} say \"\"") }
+
+test "a lone placeholder is refused with what to write instead" {
+  expect complaint_about("_ unless $y:variable anywhere")
+    == "23: $y isn't in the match, so check its spelling, or write `_` for anything"
+}
+
+test "a placeholder is counted in one whole condition, with all that's nested there" {
+  expect complaint_about("(f ... without (g $y ... without $y))") == "accepted"
+  expect complaint_about("_ unless (g ... without $y _ ... without $y) anywhere") == "accepted"
+  expect complaint_about("(f $y) | (g) unless $y anywhere") == "accepted"
+  expect complaint_about("(f ... without $y _ ... without $y)").starts_with("29: $y")
+  expect complaint_about("_ unless $y anywhere unless $y anywhere").starts_with("23: $y")
+  expect complaint_about("(f ... without (g $y $y)) unless $y anywhere").starts_with("47: $y")
+}
+
 test "the limit on parts is for each rule, and not for the file" {
   text = List.filled_by(300, n => "rule r{n} match _ say \"\"").join("\n")
   expect read_rules(text).size == 300

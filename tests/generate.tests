@@ -2,6 +2,7 @@
 import random { Rng }
 import /src/pattern { Child, Construct, Gap, Name, Pattern }
 import /src/rule { Absence, Phrase, Region, Relation, Rule }
+import ./proofread { lone_placeholders, words_in }
 
 pub fn pick<T: Copy>(edit rng: Rng, items: [T]) -> T { items[rng.below(items.size)] }
 
@@ -136,7 +137,21 @@ fn rule_text(rule: Rule) -> Text {
     :placeholder(placeholder) => placeholder.text
   })
 
-  text + " say \"{phrases.join("")}\""
+  repeat_lone_placeholders(text + " say \"{phrases.join("")}\"")
+}
+
+// A lone `$x` in a condition would be refused, so it's written as `$x:$x`, which means the same.
+fn repeat_lone_placeholders(rule: Str) -> Text {
+  var words = words_in(rule)
+  lone = lone_placeholders(words)
+  if lone.is_empty() { return rule }
+
+  for at in lone {
+    twice = "{words[at]}:{words[at]}"
+    words[at] = if words[at + 1] == ":" { twice } else { "[{twice}]" }
+  }
+
+  words.join(" ")
 }
 
 fn region_text(region: Region) -> Text {

@@ -1,0 +1,63 @@
+// Finds a placeholder that's probably misspelled, since it ties its condition to nothing.
+import ./pattern { Gap, Name, Pattern, here }
+import ./rule { Absence }
+
+// Returns a placeholder that the match doesn't name, and that's written only once in one of the
+// match's `without`s or in an `unless` line.
+pub fn find_lone_placeholder(pattern: Pattern, absences: [Absence]) -> Name? {
+  uses = Uses(pattern)
+  for written in uses.by_gap {
+    if written.first_where(name => is_lone(name, uses.named, written)) is some(name) { return name }
+  }
+
+  for absence in absences {
+    written = Uses(absence.pattern).all()
+
+    // A region's placeholder counts as a use. If the match doesn't name it, the compiler says so.
+    var line = copy written
+    if absence.region is :relative(_, anchor) { line.push(anchor) }
+    if written.first_where(name => is_lone(name, uses.named, line)) is some(name) { return name }
+  }
+
+  none
+}
+
+fn is_lone(name: Name, in_match: [Name], in_condition: [Name]) -> Bool {
+  not in_match.any(other => other.text == name.text)
+    and in_condition.count(other => other.text == name.text) == 1
+}
+
+// A pattern's placeholders: those outside its `without`s, and those in each one, at any depth.
+type Uses { named: List<Name> = [], by_gap: List<List<Name>> = [] }
+
+fn Uses.new(pattern: Pattern) -> Uses {
+  var uses = Uses {}
+  uses.add(pattern)
+  uses
+}
+
+fn Uses.all(self) -> List<Name> { @named + @by_gap.join([]) }
+
+fn Uses.add(edit self, pattern: Pattern) {
+  match pattern {
+    :anything | :variable | :token(_) => {}
+    :contains(inner) => @add(inner)
+    :either(options) => for option in options { @add(option) }
+    :named(name, inner) => {
+      if name.text != here { @named.push(name) }
+      @add(inner)
+    }
+    :construct(construct) => {
+      for child in construct.children {
+        @add_gap(child.gap_before)
+        @add(child.pattern)
+      }
+
+      @add_gap(construct.final_gap)
+    }
+  }
+}
+
+fn Uses.add_gap(edit self, gap: Gap?) {
+  if gap?.without is some(pattern) { @by_gap.push(Uses(pattern).all()) }
+}
