@@ -256,3 +256,9 @@ test "a condition can repeat a placeholder of its own, or use one that the match
   expect places_on("(block (pass) (assign j k))", "(block ... without $name (assign $name _))")
     == [0]
 }
+
+test "`_` in a list of kinds is refused, unless it's in quotes or part of a name" {
+  expect refused_at(`rule r match (for|_ ...) say "x"`) == (1, 19)
+  expect places_on("(all (_) (while) (_loop))", `(for|"_" ...)`) == [1]
+  expect places_on("(all (_) (while) (_loop))", "(for|_loop ...)") == [3]
+}
