@@ -74,3 +74,18 @@ pub fn lone_placeholders(words: [Text]) -> List<Size> {
       and seen.count(other => words[other] == words[at]) == 1
   })
 }
+
+// Finds each `_` that's joined by `|` to the kind that follows a `(`.
+pub fn wildcards_among_kinds(words: [Text]) -> List<Size> {
+  var wildcards = List<Size>()
+  for open, word in words {
+    if word != "(" { continue }
+    var at = open + 1
+    while words[at + 1] == "|" {
+      at += 2
+      if words[at] == "_" { wildcards.push(at) }
+    }
+  }
+
+  wildcards
+}

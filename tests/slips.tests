@@ -3,7 +3,7 @@ import hints { InvalidRules, RuleBook }
 import random { Rng }
 import /src/rule { Absence, Rule }
 import ./generate { pick, random_rules, rules_text }
-import ./proofread { after_part, lone_placeholders, unclear_bars, words_in }
+import ./proofread { after_part, lone_placeholders, unclear_bars, wildcards_among_kinds, words_in }
 
 // Neither its message nor its regions name a placeholder, so a slip can't spoil those.
 fn random_words(edit rng: Rng) -> List<Text> {
@@ -56,6 +56,28 @@ test "a rule with some other placeholders is refused just if a condition now has
     if is_refused_for(words, lone_placeholders(words), "write `_`") {
       refused += 1
     } else if words.has("unless") or words.has("without") {
+      accepted += 1
+    }
+  }
+
+  expect refused > 300 and accepted > 300
+}
+
+test "a rule with more kinds is refused just if one of them is a bare `_`" {
+  var refused = 0, accepted = 0
+  for seed in 0..5000 {
+    var rng = random.new(seed), words = random_words(edit rng)
+    whole_size = words.size
+    for at in reverse 0..words.size {
+      while words[at] is "f" | "g" and rng.chance(0.3) {
+        words.insert(at + 1, pick(edit rng, ["_", `"_"`, "_f", "f_", "__", "_-"]))
+        words.insert(at + 1, "|")
+      }
+    }
+
+    if is_refused_for(words, wildcards_among_kinds(words), "write `(_ ...)`") {
+      refused += 1
+    } else if words.size > whole_size {
       accepted += 1
     }
   }
