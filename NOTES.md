@@ -50,5 +50,7 @@ None.
 - It's a slip if a placeholder that the match doesn't name, outside its `without`s, is written only
   once in an `unless` line or in a `without` of the match. It's refused at its `$`. All that's nested
   in that line or `without` counts with it, and a name in any one alternative counts as the match's.
+- It's a slip if an unquoted `_` follows a `|` in a list of kinds. It's refused at the `_`. The quoted
+  `"_"` is a kind's name.
 - An empty list of nodes is a valid submission. Any other has to be one tree, with spans that are
   whole characters of the source.

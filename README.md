@@ -102,7 +102,8 @@ rule set-in-loop
 `$x:`, `here` and `contains` each cover one alternative, so `$op:"+" | "-"` is refused. Write
 `$op:["+" | "-"]` to name either sign, or `[$op:"+"] | "-"` to name just the `+`. No brackets are
 needed if the next alternative also begins with one of the three, as in `here A | here B`.
-Alternatives after a `without` always need them.
+Alternatives after a `without` always need them. `_` means any kind only by itself, so `(for|_ ...)`
+is refused too.
 
 A rule can have any number of `unless` lines. In these, `$x` is the first node that the match names
 `$x`, and `here` can take its place.

@@ -152,7 +152,15 @@ fn Reader.read_construct(edit self) -> Construct {
 fn Reader.read_kinds(edit self) -> List<Text> {
   if @eat_keyword("_") { return [] }
   var kinds: List<Text> = [@read_kind()]
-  while @input.eat_token("|") { kinds.push(@read_kind()) }
+  while @input.eat_token("|") {
+    offset = @next_offset()
+    if @eat_keyword("_") {
+      fail @input.error_at(offset, "write `(_ ...)` for any kind, or `\"_\"` for a kind named _")
+    }
+
+    kinds.push(@read_kind())
+  }
+
   kinds
 }
 
