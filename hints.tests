@@ -262,3 +262,9 @@ test "`_` in a list of kinds is refused, unless it's in quotes or part of a name
   expect places_on("(all (_) (while) (_loop))", `(for|"_" ...)`) == [1]
   expect places_on("(all (_) (while) (_loop))", "(for|_loop ...)") == [3]
 }
+
+test "a lone CR ends a line" {
+  expect messages_on("a", "# mistakes\rrule r\r  match _\r  say \"x\"\r") == ["x"]
+  expect refused_at("rule r\r  match ]") == (2, 9)
+  expect refused_at("rule r match _ say \"a\rb\"") == (1, 22)
+}
