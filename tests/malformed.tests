@@ -1,6 +1,6 @@
 // Damages random rule books and trees. Each has to be refused for the right reason, or else still
 // give the model's hints.
-import hints { InvalidRules, InvalidTree, Label, Node, RuleBook, TreeFault, Variable }
+import hints { InvalidRules, InvalidTree, Label, Node, RuleBook, TreeFault, Variable, max_budget }
 import random { Rng }
 import /src/pattern { Pattern }
 import /src/rule { Absence, Rule, read_rules }
@@ -63,10 +63,58 @@ fn refusal_of(text: Str) -> InvalidRules? {
 }
 
 test "a text is refused in the same way, however an editor begins it and ends its lines" {
-  (mark, line_end) = (each("", "\u{feff}"), each("\n", "\r\n"))
+  (mark, line_end) = (each("", "\u{feff}"), each("\n", "\r\n", "\r"))
   var rng = random.new(each(0..300))
   text = damaged_text(edit rng) + "\n"
   expect refusal_of(mark + text.replace("\n", line_end)) == refusal_of(text)
+}
+
+// Breaks a book into lines, with comments and empty ones. A few breaks fall in a word or in quotes.
+fn random_lines(edit rng: Rng) -> List<Text> {
+  var text = if rng.chance(0.5) { "# mistakes\n" } else { "" }
+  for word in words_of(random_rules(edit rng)) {
+    text.add(word + pick(edit rng, [" ", " ", "\n", "\n\n", " # say \"so\n"]))
+  }
+
+  if rng.chance(0.5) { text.insert(rng.below(text.size), "\n") }
+  text.lines().map(line => "{line}")
+}
+
+// Ends each line in any of the three ways, except that an LF never makes a CR LF of the CR before.
+fn with_mixed_ends(edit rng: Rng, lines: [Text]) -> Text {
+  var text = ""
+  for line in lines {
+    text.add(line)
+    end = pick(edit rng, ["\n", "\r\n", "\r"])
+    text.add(if end == "\n" and text.ends_with("\r") { "\r\n" } else { end })
+  }
+
+  text
+}
+
+test "a book gives the same hints in the same steps, or the same refusal, however its lines end" {
+  var refused = 0, accepted = 0
+  for seed in 0..500 {
+    var rng = random.new(seed)
+    (lines, source) = (random_lines(edit rng), random_source(edit rng))
+    plain = lines.join("\n") + "\n"
+    refusal = refusal_of(plain)
+    if refusal is none { accepted += 1 } else { refused += 1 }
+
+    for text in [
+      plain.replace("\n", "\r\n"),
+      plain.replace("\n", "\r"),
+      with_mixed_ends(edit rng, lines),
+    ] {
+      expect refusal_of(text) == refusal
+      if refusal is none {
+        expect RuleBook.compile(text).search(source, nodes_of(source), max_budget)
+          == RuleBook.compile(plain).search(source, nodes_of(source), max_budget)
+      }
+    }
+  }
+
+  expect refused > 100 and accepted > 100
 }
 
 test "a stray character is reported just where it is" {
