@@ -14,6 +14,7 @@ None.
 7. The most important hints come first, and they use the student's own names.
 8. A book with one of the slips below is refused wherever the slip is, however deeply nested, with a
    message that says what to write instead. No other book is refused for them.
+9. A book gives the same hints, or the same refusal, whether its lines end with LF, CR LF or CR.
 
 ## Other rules
 - The teacher says which hint is a more general version of another, with `refines`. It's never

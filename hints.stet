@@ -67,13 +67,17 @@ pub type RuleBook {
 // Some editors begin a file with this, and don't show it.
 const byte_order_mark = "\u{feff}"
 
+// Returns a text as an editor shows it. Every line then ends with LF, which is the only line end
+// that the reader knows.
+fn as_shown(text: Str) -> Text {
+  text.trim_prefix(byte_order_mark).replace("\r\n", "\n").replace("\r", "\n")
+}
+
 // Compiles a text of rules, in the notation that README.md describes.
 export fn RuleBook.compile(text: Str) -> RuleBook fails InvalidRules {
-  claim if succeeds {
-    result.written == read_rules(text.trim_prefix(byte_order_mark))
-  }
+  claim if succeeds { result.written == read_rules(as_shown(text)) }
 
-  shown = text.trim_prefix(byte_order_mark)
+  shown = as_shown(text)
   compile_book(shown) catch error {
     (offset, message) = match error {
       scan.ParseError(unreadable) => (unreadable.offset, unreadable.message)

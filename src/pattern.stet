@@ -62,8 +62,7 @@ pub fn Reader.read_name(edit self) -> Name? {
 // Reads the next character between quotes. Returns none after reading the closing quote.
 pub fn Reader.read_quoted_char(edit self) -> Char? {
   offset = @input.offset()
-  next = if @input.eat("\r\n") { '\n' } else { @input.next() }
-  match next {
+  match @input.next() {
     none | some('\n') => fail @input.error_at(offset, "expected a closing quote")
     some('"') => none
     some('\\') => match @input.next() {
