@@ -31,3 +31,40 @@ fn a_loop_can_continue_until_it_returns() {
     let mistaken = source.replace("if n % 2 == 1:\n            continue", "print(n)");
     assert_eq!(rules_for(&mistaken), ["4: return-in-loop"]);
 }
+
+fn indented(block: &str) -> String {
+    block.lines().map(|line| format!(" {line}\n")).collect()
+}
+
+/// Returns a statement by itself, and inside each nest of up to three other statements.
+fn nestings(statement: &str) -> Vec<String> {
+    let heads = ["if p:", "if p:\n pass\nelse:", "while p:", "for q in qs:"];
+    let (mut all, mut deepest) = (Vec::new(), vec![format!("{statement}\n")]);
+    for _ in 0..=3 {
+        all.extend(deepest.clone());
+        let nest = |block: &String| heads.map(|head| format!("{head}\n{}", indented(block)));
+        deepest = deepest.iter().flat_map(nest).collect();
+    }
+    all
+}
+
+fn expect_hint(source: &str, rule: &str, is_due: bool) {
+    let count = hints_for(source).iter().filter(|hint| hint.rule == rule).count();
+    assert_eq!(count, usize::from(is_due), "{rule} on\n{source}");
+}
+
+#[test]
+fn just_an_earlier_continue_in_the_loop_excuses_a_return() {
+    for statement in ["continue", "break", "pass", "continued", "print('continue')"] {
+        for block in nestings(statement) {
+            let inner = indented(&block);
+            let earlier = format!("for n in ns:\n print(n)\n{inner} print(n)\n return n");
+            expect_hint(&earlier, "return-in-loop", statement != "continue");
+
+            let later = format!("for n in ns:\n return n\n{inner}");
+            expect_hint(&later, "return-in-loop", true);
+            let outside = format!("for m in ms:\n{inner} for n in ns:\n  return n");
+            expect_hint(&outside, "return-in-loop", true);
+        }
+    }
+}
