@@ -55,3 +55,5 @@ None.
   `"_"` is a kind's name.
 - An empty list of nodes is a valid submission. Any other has to be one tree, with spans that are
   whole characters of the source.
+- In examples/python.rules, `return-in-loop` is silent when a `continue` comes earlier in the loop's
+  body, at any depth.

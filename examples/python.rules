@@ -23,9 +23,11 @@ rule endless-loop
   unless (assign|update|for $counter ...) | (break) | (return ...) in $body
   say "Nothing in this loop changes $counter, so once $test is true, it stays true."
 
+# Any earlier `continue` in the body keeps this silent, even one that belongs to an inner loop or
+# can never run. So it misses some real mistakes.
 rule return-in-loop
   priority 70
-  match (for $item $items (block ... here (return ...) ...))
+  match (for $item $items (block ... without (continue) here (return ...) ...))
   say "This returns on the first $item, so the rest of $items is skipped. Check its indentation."
 
 rule compared-with-itself

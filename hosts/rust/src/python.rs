@@ -1,5 +1,5 @@
 //! Stands in for the school's parser. It reads a small part of Python: assignments, `if`, `else`,
-//! `for`, `while`, `def`, `return`, `break`, `pass`, calls and binary operators.
+//! `for`, `while`, `def`, `return`, `break`, `continue`, `pass`, calls and binary operators.
 use stet_hints::Span;
 
 /// A construct with its children, or a "name" or "text" whose spelling is at its span.
@@ -120,7 +120,7 @@ impl<'a> Parser<'a> {
 
     fn statement(&mut self, indent: usize) -> Result<Syntax, String> {
         let first = self.at;
-        let keywords = ["if", "while", "for", "def", "return", "break", "pass"];
+        let keywords = ["if", "while", "for", "def", "return", "break", "continue", "pass"];
         let Some(keyword) = keywords.into_iter().find(|keyword| self.eat(keyword)) else {
             return self.simple_statement();
         };
