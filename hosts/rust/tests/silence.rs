@@ -19,6 +19,12 @@ fn rules_for(source: &str) -> Vec<String> {
     hints_for(source).iter().map(show).collect()
 }
 
+/// Returns each hint's line and message.
+fn messages_for(source: &str) -> Vec<String> {
+    let show = |hint: &Hint| format!("{}: {}", line_of(hint, source), hint.message);
+    hints_for(source).iter().map(show).collect()
+}
+
 #[test]
 fn a_loop_can_continue_until_it_returns() {
     let source = "def first_even(numbers):
@@ -67,4 +73,13 @@ fn just_an_earlier_continue_in_the_loop_excuses_a_return() {
             expect_hint(&outside, "return-in-loop", true);
         }
     }
+}
+
+#[test]
+fn two_inputs_can_be_compared() {
+    let source = "if input() == input():\n    print(\"same\")";
+    assert_eq!(rules_for(source), [""; 0]);
+
+    let mistaken = source.replace("input()", "len(a)");
+    assert_eq!(messages_for(&mistaken), ["1: You're comparing len(a) with itself."]);
 }
