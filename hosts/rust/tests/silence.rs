@@ -83,3 +83,31 @@ fn two_inputs_can_be_compared() {
     let mistaken = source.replace("input()", "len(a)");
     assert_eq!(messages_for(&mistaken), ["1: You're comparing len(a) with itself."]);
 }
+
+const BUILT_INS: [&str; 9] =
+    ["True", "False", "None", "input", "int", "len", "print", "range", "sum"];
+
+/// Returns expressions with a call somewhere in them, each with what it calls.
+fn calls() -> Vec<(String, &'static str)> {
+    let others = ["roll", "inputs", "(a or b)", "(len(a))", "3"];
+    let settings = ["@()", "@(a, 2)", "1 + @(a)", "len(@())", "sum(a, int(2 * @(a)) - 1)"];
+    let calls_of = |callee| settings.map(|setting| (setting.replace('@', callee), callee));
+    BUILT_INS.into_iter().chain(others).flat_map(calls_of).collect()
+}
+
+#[test]
+fn a_value_can_differ_from_itself_just_if_it_calls_input_or_no_built_in() {
+    let rule = "compared-with-itself";
+    for (value, callee) in calls() {
+        for operator in ["==", "!=", "<", "<=", ">", ">="] {
+            let comparison = format!("{value} {operator} {value}");
+            expect_hint(&comparison, rule, callee != "input" && BUILT_INS.contains(&callee));
+        }
+
+        // A call outside the value excuses nothing, and nor does a function that isn't called.
+        expect_hint(&format!("check({value}, len({callee}) == len({callee}))"), rule, true);
+        if BUILT_INS.contains(&callee) {
+            expect_hint(&format!("def {callee}():\n pass\n{value} == {value}"), rule, false);
+        }
+    }
+}
