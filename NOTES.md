@@ -57,3 +57,5 @@ None.
   whole characters of the source.
 - In examples/python.rules, `return-in-loop` is silent when a `continue` comes earlier in the loop's
   body, at any depth.
+- `compared-with-itself` is silent when the value has a call of `input`, or of anything that isn't
+  one of the sample caller's built-ins. A name that the student has defined isn't a built-in.

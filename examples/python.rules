@@ -30,9 +30,13 @@ rule return-in-loop
   match (for $item $items (block ... without (continue) here (return ...) ...))
   say "This returns on the first $item, so the rest of $items is skipped. Check its indentation."
 
+# A tree doesn't say what a call returns, so this is silent if the value calls `input`, or anything
+# but a built-in. It misses `double(n) == double(n)`. The caller makes each built-in a token, so
+# `variable | (_ ...)` is anything else.
 rule compared-with-itself
   priority 60
   match (binary $value "=="|"!="|"<"|"<="|">"|">=" $value)
+  unless (call ["input" | variable | (_ ...)] _) in $value
   say "You're comparing $value with itself."
 
 rule overwritten-value

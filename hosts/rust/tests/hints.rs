@@ -39,7 +39,7 @@ fn each_rule_finds_its_mistake() {
         ("for n in ns:\n rate = 2\n print(n * rate)", "constant-set-in-loop"),
         ("while i < 10:\n j += 1", "endless-loop"),
         ("for n in ns:\n return n", "return-in-loop"),
-        ("print(f(a + 1) == f( a+1 ))", "compared-with-itself"),
+        ("print(int(a + 1) == int( a+1 ))", "compared-with-itself"),
         ("x = 1\ny = 2\nx = 3", "overwritten-value"),
         ("if done == True:\n pass", "compared-with-true"),
     ] {
@@ -57,6 +57,7 @@ fn correct_programs_get_no_hints() {
         "while i < 10:\n if ok:\n  break",
         "for n in ns:\n if n > 0:\n  return n",
         "print(f(a + 1) == f(b + 1))",
+        "print(int(a + 1) == int(b + 1))",
         "x = 1\nprint(x)\nx = 3\nx = x + 1",
     ] {
         assert_eq!(rules_for(source), [""; 0], "{source}");
