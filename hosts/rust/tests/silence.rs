@@ -111,3 +111,15 @@ fn a_value_can_differ_from_itself_just_if_it_calls_input_or_no_built_in() {
         }
     }
 }
+
+#[test]
+fn a_function_can_use_a_value_before_it_changes() {
+    let source = "def show():\n    print(level)\nlevel = 1\nshow()\nlevel = 2\nshow()";
+    assert_eq!(rules_for(source), [""; 0]);
+
+    let mistaken = source.replace("1\nshow()", "1\nprint(\"hi\")");
+    assert_eq!(
+        messages_for(&mistaken),
+        ["3: level is set to 1, but changes to 2 before it's used."]
+    );
+}
