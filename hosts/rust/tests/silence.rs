@@ -123,3 +123,25 @@ fn a_function_can_use_a_value_before_it_changes() {
         ["3: level is set to 1, but changes to 2 before it's used."]
     );
 }
+
+#[test]
+fn a_value_may_be_used_just_if_no_built_in_is_called_before_it_changes() {
+    let rule = "overwritten-value";
+    for (call, callee) in calls() {
+        let is_built_in = BUILT_INS.contains(&callee);
+        expect_hint(&format!("x = 1\nx = {call}"), rule, is_built_in);
+        expect_hint(&format!("x = 1\npass\ny = {call}\npass\nx = 2"), rule, is_built_in);
+
+        // A call before the first value is set, or after the second is, can't use the first.
+        expect_hint(&format!("{call}\nx = {call}\nx = 2\n{call}"), rule, true);
+        if is_built_in {
+            expect_hint(&format!("def {callee}():\n pass\nx = 1\n{call}\nx = 2"), rule, false);
+        }
+    }
+
+    for (call, is_built_in) in [("show()", false), ("print()", true)] {
+        for block in nestings(call) {
+            expect_hint(&format!("x = 1\n{block}x = 2"), rule, is_built_in);
+        }
+    }
+}
