@@ -59,3 +59,5 @@ None.
   body, at any depth.
 - `compared-with-itself` is silent when the value has a call of `input`, or of anything that isn't
   one of the sample caller's built-ins. A name that the student has defined isn't a built-in.
+- `overwritten-value` is silent when anything but a built-in is called between the two assignments,
+  or in the second value. Every call that's written there counts, even in a `def`.

@@ -124,7 +124,7 @@ misspelling, so write `_` for anything. **A misspelling in the match itself isn'
 
 A rule that matches suppresses those that it `refines`, directly or through others, at the same node.
 So put their `here` on the same thing. In quotes, write `\"`, `\\`, `\n` and `\$`.
-examples/python.rules has more rules.
+examples/python.rules has more rules. Its comments say where they keep silent to be safe.
 
 ## What's proved, and what's tested
 
@@ -149,16 +149,19 @@ means, with its gaps, regions and alternatives, and src/promise.stet says which 
 
 These are only tested:
 
-- reading the text of rules, and which books are accepted, with the line and column of a refusal;
+- reading the text of rules, whether its lines end with LF, CR LF or CR;
+- which books are accepted, and so which slips are caught, with the line and column of a refusal;
 - which work costs a step, and so that a search finishes when its budget is ample. One that spent it
   all at once, and reported every rule as unfinished, would meet the proofs;
 - how long a step takes, and which rules get the budget first;
 - which node and fault a tree's refusal names;
+- that the rules in examples/python.rules describe real mistakes;
 - `kinds()`, and passing values to and from Rust.
 
 Thousands of random books and trees are compared with a plain model, which also checks the meaning
-that the proofs use. So are damaged ones, unless they're refused. The Rust tests run very large ones
-on a 512 KiB stack.
+that the proofs use. So are damaged ones, unless they're refused. Thousands more are given
+slips, and have to be refused just where a plain proofreader finds one. The Rust tests run very large
+books and trees on a 512 KiB stack.
 
 Two things are checked each time a book is compiled, and the proofs rely on those checks: that each
 rule is searched once, before its general versions, and that the same choices among alternatives

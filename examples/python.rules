@@ -39,10 +39,18 @@ rule compared-with-itself
   unless (call ["input" | variable | (_ ...)] _) in $value
   say "You're comparing $value with itself."
 
+# A function may read the variable, so this is silent if anything but a built-in is called between
+# the assignments, or in the second value. It misses real mistakes where that function doesn't read
+# it, or where the call is in a `def` and doesn't run yet.
 rule overwritten-value
   priority 40
-  match (block ... here (assign $name $first) ... without $name (assign $name $second) ...)
-  unless $name in $second
+  match (block
+          ...
+          here (assign $name $first)
+          ... without [$name | (call [variable | (_ ...)] _)]
+          (assign $name $second)
+          ...)
+  unless $name | (call [variable | (_ ...)] _) in $second
   say "$name is set to $first, but changes to $second before it's used."
 
 rule compared-with-true
