@@ -83,7 +83,7 @@ fn Reader.read_quoted(edit self) -> Text? {
 }
 
 pub fn Reader.read_pattern(edit self) -> Pattern {
-  var prefix = @peek_prefix()
+  var start = @next_offset()
 
   // allow(may-not-terminate): read_part counts its calls, and fails after max_parts of them.
   first = @read_part()
@@ -93,26 +93,29 @@ pub fn Reader.read_pattern(edit self) -> Pattern {
   loop {
     bar = @next_offset()
     if not @input.eat("|") { return :either(alternatives) }
-
-    next_prefix = @peek_prefix()
     alternatives.push(@read_part())
-    if prefix is some(given) and next_prefix is none {
-      advice = "write `{given}[A | B]` to cover both alternatives, or `[{given}A] | B` for just one"
-      fail @input.error_at(bar, advice)
-    }
-
-    prefix = next_prefix
+    @check_bar(start, bar)
+    start = bar + 1
   }
 }
 
-// Returns the `$name:`, `here ` or `contains ` that comes next, without reading it. A Pattern can't
-// tell, since it has no brackets, and `$x` and `$x:_` are the same one.
-fn Reader.peek_prefix(self) -> Text? {
-  var ahead = copy self
-  if ahead.eat_keyword("contains") { return "contains " }
-  name = try ahead.read_name()
+// Refuses a `|` if the alternative at `start` has a prefix, and the one after the `|` has none. It
+// looks at the text, since a Pattern has no brackets, and `$x` and `$x:_` are the same Pattern.
+fn Reader.check_bar(self, start: Size, bar: Size) {
+  prefix = prefix_of(@input.text[start..]) else return
+  if prefix_of(@input.text[bar + 1..]) is none {
+    advice = "write `{prefix}[A | B]` to cover both alternatives, or `[{prefix}A] | B` for just one"
+    fail @input.error_at(bar, advice)
+  }
+}
+
+// Returns the `$name:`, `here ` or `contains ` that an alternative begins with.
+fn prefix_of(alternative: Str) -> Text? {
+  var reader = Reader(alternative)
+  if reader.eat_keyword("contains") { return "contains " }
+  name = try reader.read_name()
   if name.text == here { return "here " }
-  if ahead.input.eat_token(":") { "{name.text}:" } else { none }
+  if reader.input.eat_token(":") { "{name.text}:" } else { none }
 }
 
 fn Reader.read_part(edit self) -> Pattern {
