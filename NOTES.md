@@ -49,10 +49,10 @@ None.
   none of those. The `|` between them is refused. An alternative that begins with `[`, or is a bare
   `$x`, begins with none of them.
 - It's a slip if a placeholder that the match doesn't name, outside its `without`s, is written only
-  once in an `unless` line or in a `without` of the match. It's refused at its `$`. All that's nested
-  in that line or `without` counts with it, and a name in any one alternative counts as the match's.
-- It's a slip if an unquoted `_` follows a `|` in a list of kinds. It's refused at the `_`. The quoted
-  `"_"` is a kind's name.
+  once in an `unless` line or in a `without` of the match. It's refused at its `$`. All that's
+  nested there counts with it, and a name in any one alternative counts as the match's.
+- It's a slip if an unquoted `_` follows a `|` in a list of kinds. It's refused at the `_`. The
+  quoted `"_"` is a kind's name.
 - An empty list of nodes is a valid submission. Any other has to be one tree, with spans that are
   whole characters of the source.
 - In examples/python.rules, `return-in-loop` is silent when a `continue` comes earlier in the loop's

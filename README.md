@@ -117,9 +117,9 @@ A rule can have any number of `unless` lines. In these, `$x` is the first node t
 | `unless A before $x`, `unless A after $x` | wholly before or after it in the tree |
 | `unless A anywhere` | in the submission |
 
-An `unless` or a `without` sees all of the match's placeholders. Any other one is its own, and has to
-be written there at least twice, as in `unless (assign $y $y) in $body`. Otherwise it's refused as a
-misspelling, so write `_` for anything. **A misspelling in the match itself isn't caught:**
+An `unless` or a `without` sees all of the match's placeholders. Any other one is its own, and has
+to be written there at least twice, as in `unless (assign $y $y) in $body`. Otherwise it's refused
+as a misspelling, so write `_` for anything. **A misspelling in the match itself isn't caught:**
 `(assign $total $totl)` is accepted, and matches any assignment.
 
 A rule that matches suppresses those that it `refines`, directly or through others, at the same node.
@@ -159,9 +159,9 @@ These are only tested:
 - `kinds()`, and passing values to and from Rust.
 
 Thousands of random books and trees are compared with a plain model, which also checks the meaning
-that the proofs use. So are damaged ones, unless they're refused. Thousands more are given
-slips, and have to be refused just where a plain proofreader finds one. The Rust tests run very large
-books and trees on a 512 KiB stack.
+that the proofs use. So are damaged ones, unless they're refused. Thousands more books are given
+slips, and have to be refused just where a plain proofreader finds one. The Rust tests run very
+large books and trees on a 512 KiB stack.
 
 Two things are checked each time a book is compiled, and the proofs rely on those checks: that each
 rule is searched once, before its general versions, and that the same choices among alternatives

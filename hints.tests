@@ -263,6 +263,14 @@ test "`_` in a list of kinds is refused, unless it's in quotes or part of a name
   expect places_on("(all (_) (while) (_loop))", "(for|_loop ...)") == [3]
 }
 
+test "a slip is refused at the bottom of the deepest patterns" {
+  (before, after) = each(("contains _", "|_"), ("(f ... without ", "$x)"), ("(f|", "_)"))
+  (open, close) = each(("(f ", ")"), ("[", "]"))
+  start = "rule r match " + each("", "_ unless ") + open.repeat(250) + before
+  end = after + close.repeat(250) + if start.contains("unless") { " anywhere" } else { "" }
+  expect refused_at(start + end + ` say ""`) == (1, start.size + 1)
+}
+
 test "a lone CR ends a line" {
   expect messages_on("a", "# mistakes\rrule r\r  match _\r  say \"x\"\r") == ["x"]
   expect refused_at("rule r\r  match ]") == (2, 9)
