@@ -19,7 +19,7 @@ import ./notation {
 import ./outline { Vocabulary, Word }
 import ./pattern { Construct, Gap, Name, Pattern, here }
 import ./plan { Edge, Plan, Reach, Slot, Step, Test }
-import ./rule { Absence, Phrase, Region, Rule }
+import ./rule { Condition, Phrase, Region, Rule }
 import ./subject { Subject, comparisons_agree, ends_agree, words_agree }
 import ./submission { Node }
 import ./tree { Tree }
@@ -583,7 +583,7 @@ fn Draft.add_place(edit self) -> Slot {
   @slots.get_or_insert(here, 0)
 }
 
-fn Draft.conditions_for(self, absences: [Absence]) -> List<Search> {
+fn Draft.conditions_for(self, absences: [Condition]) -> List<Search> {
   claim if succeeds { are_conditions_of(result, absences, self) }
 
   var conditions = List<Search>()

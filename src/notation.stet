@@ -1,7 +1,7 @@
 // What a rule means as the teacher wrote it, in terms of the student's own nodes. It knows nothing
 // of plans, outlines or indexes. The compiler is proved to agree with this, so keep the two apart.
 import ./pattern { Construct, Gap, Pattern, here }
-import ./rule { Absence, Region, Rule }
+import ./rule { Condition, Region, Rule }
 import ./submission { Node }
 
 // One way in which a pattern might match, as it's read from the left. It picks an alternative for
@@ -232,7 +232,7 @@ pub spec fn points_at(nodes: [Node], rule: Rule, place: Size) -> Bool {
   any way: Way { is_match_at(nodes, way, rule, place) }
 }
 
-pub spec fn is_absent(nodes: [Node], absence: Absence, bound: [Binding]) -> Bool {
+pub spec fn is_absent(nodes: [Node], absence: Condition, bound: [Binding]) -> Bool {
   every node in 0..nodes.size {
     not (is_in(nodes, absence.region, bound, node) and occurs(nodes, absence.pattern, node, bound))
   }

@@ -1,10 +1,10 @@
 // Finds a placeholder that's probably misspelled, since it ties its condition to nothing.
 import ./pattern { Gap, Name, Pattern, here }
-import ./rule { Absence }
+import ./rule { Condition }
 
 // Returns a placeholder that the match doesn't name, and that's written only once in one of the
 // match's `without`s or in an `unless` line.
-pub fn find_lone_placeholder(pattern: Pattern, absences: [Absence]) -> Name? {
+pub fn find_lone_placeholder(pattern: Pattern, absences: [Condition]) -> Name? {
   uses = Uses(pattern)
   for written in uses.by_gap {
     if written.first_where(name => is_lone(name, uses.named, written)) is some(name) { return name }

@@ -7,12 +7,12 @@ pub data Rule {
   priority: Int,
   refines: List<Name>,
   pattern: Pattern,
-  absences: List<Absence>,
+  absences: List<Condition>,
   message: List<Phrase>,
 }
 
 // An `unless` line, which says what mustn't be found, and where.
-pub data Absence { pattern: Pattern, region: Region }
+pub data Condition { pattern: Pattern, region: Region }
 pub type Region = anywhere | relative(Relation, Name)
 
 pub table Relation | keyword: Str {
@@ -60,9 +60,9 @@ fn read_rule(edit reader: Reader) -> Rule {
   expect_keyword(edit reader, "match")
   pattern = reader.read_pattern()
 
-  var absences = List<Absence>()
+  var absences = List<Condition>()
   while reader.eat_keyword("unless") {
-    absences.push(Absence { pattern: reader.read_pattern(), region: read_region(edit reader) })
+    absences.push(Condition { pattern: reader.read_pattern(), region: read_region(edit reader) })
   }
 
   expect_keyword(edit reader, "say")

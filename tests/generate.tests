@@ -1,7 +1,7 @@
 // Makes random submissions and rules, from so few words that they often match.
 import random { Rng }
 import /src/pattern { Child, Construct, Gap, Name, Pattern }
-import /src/rule { Absence, Phrase, Region, Relation, Rule }
+import /src/rule { Condition, Phrase, Region, Relation, Rule }
 import ./proofread { lone_placeholders, words_in }
 
 pub fn pick<T: Copy>(edit rng: Rng, items: [T]) -> T { items[rng.below(items.size)] }
@@ -41,10 +41,10 @@ fn random_rule(edit rng: Rng, rule_name: Name, refines: [Name]) -> Rule {
   bound = ["here"].map(name)
     + placeholders.filter(text => always_binds(pattern, text)).map(text => name(text))
 
-  var absences = List<Absence>()
+  var absences = List<Condition>()
   while rng.chance(0.4) {
     region = Region.relative(pick(edit rng, Relation.all), pick(edit rng, bound))
-    absences.push(Absence {
+    absences.push(Condition {
       pattern: random_forbidden(edit rng, 2),
       region: if rng.chance(0.1) { :anywhere } else { region },
     })

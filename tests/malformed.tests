@@ -3,7 +3,7 @@
 import hints { InvalidRules, InvalidTree, Label, Node, RuleBook, TreeFault, Variable, max_budget }
 import random { Rng }
 import /src/pattern { Pattern }
-import /src/rule { Absence, Rule, read_rules }
+import /src/rule { Condition, Rule, read_rules }
 import ./generate { always_binds, name, pick, random_rules, random_source, rules_text }
 import ./properties { compare_with_model }
 import ./samples { nodes_of }
@@ -149,7 +149,7 @@ test "a message or a region can name a placeholder just if every match binds it"
   if each(true, false) {
     rules[0].message.push(:placeholder(placeholder))
   } else {
-    rules[0].absences.push(Absence { pattern: :anything, region: :relative(:below, placeholder) })
+    rules[0].absences.push(Condition { pattern: :anything, region: :relative(:below, placeholder) })
   }
 
   expect verdict_on(rules)

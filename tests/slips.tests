@@ -1,14 +1,14 @@
 // Makes a teacher's slips all over random rules. A book has to be refused just if it has one.
 import hints { InvalidRules, RuleBook }
 import random { Rng }
-import /src/rule { Absence, Rule }
+import /src/rule { Condition, Rule }
 import ./generate { pick, random_rules, rules_text }
 import ./proofread { after_part, lone_placeholders, unclear_bars, wildcards_among_kinds, words_in }
 
 // Neither its message nor its regions name a placeholder, so a slip can't spoil those.
 fn random_words(edit rng: Rng) -> List<Text> {
   rule = random_rules(edit rng, count: 1)[0]
-  absences = rule.absences.map(absence => Absence { ..absence, region: :anywhere })
+  absences = rule.absences.map(absence => Condition { ..absence, region: :anywhere })
   words_in(rules_text([Rule { ..rule, absences, message: [] }]))
 }
 

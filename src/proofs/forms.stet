@@ -59,7 +59,7 @@ spec fn Scene.chooses_region(self, step: Step, region: Region, draft: Draft, nod
     == (node < @subject.nodes.size and is_in(@subject.nodes, region, found.bound, node))
 }
 
-spec fn are_conditions_of(conditions: [Search], absences: [Absence], draft: Draft) -> Bool {
+spec fn are_conditions_of(conditions: [Search], absences: [Condition], draft: Draft) -> Bool {
   conditions.size == absences.size and every at, search in conditions {
     search.pattern == absences[at].pattern and is_step_for(search.step, absences[at].region, draft)
   }
@@ -85,7 +85,7 @@ proof fn rule_is_traced(scene: Scene, draft: Draft, rule: Rule, vocabulary: Voca
   claim draft.progress(scene).fits == found.fits, if found.fits { draft.progress(scene) == found }
 }
 
-proof fn condition_is_absence(scene: Scene, search: Search, absence: Absence, draft: Draft) {
+proof fn condition_is_absence(scene: Scene, search: Search, absence: Condition, draft: Draft) {
   require scene.subject.is_sound(), draft.first_slot == 0, draft.progress(scene).fits
   require search.pattern == absence.pattern, is_step_for(search.step, absence.region, draft)
   claim is_absent(scene.subject.nodes, absence, draft.progress(scene).bound)
