@@ -276,3 +276,24 @@ test "a lone CR ends a line" {
   expect refused_at("rule r\r  match ]") == (2, 9)
   expect refused_at("rule r match _ say \"a\rb\"") == (1, 22)
 }
+
+fn hints_and_steps(clauses: Str) -> (Size, Size) {
+  source = "(all (f a) (g (f (f a)) b (f b)) (f a b) (g (f a) (f a)))"
+  report = report_on(source, "rule r match {clauses} say \"\"")
+  :finished(hints, steps) = report else panic("the search should finish")
+  (hints.size, steps)
+}
+
+// A server's budget is chosen for its book, so additions to the notation mustn't change these.
+test hints_and_steps {
+  "(f $x)"                                => (6, 16)
+  "(g ... here (f $x) ... contains $x)"   => (1, 27)
+  "(_ ... without $x (f $x) ...) | (f _)" => (9, 59)
+  "(f $x) unless variable at $x"          => (1, 28)
+  "(f $x) unless (f _) in $x"             => (5, 24)
+  "(f $x) unless (f _) below here"        => (5, 24)
+  "(f $x) unless (g ...) around here"     => (1, 29)
+  "(f $x) unless $x before here"          => (1, 28)
+  "(f $x) unless $x after here"           => (1, 31)
+  "(f $x) unless (f _ $x) anywhere"       => (5, 186)
+}
