@@ -19,7 +19,7 @@ import ./notation {
 import ./outline { Vocabulary, Word }
 import ./pattern { Construct, Gap, Name, Pattern, here }
 import ./plan { Edge, Plan, Reach, Slot, Step, Test }
-import ./rule { Condition, Phrase, Region, Rule }
+import ./rule { Condition, Phrase, Region, Relation, Rule }
 import ./subject { Subject, comparisons_agree, ends_agree, words_agree }
 import ./submission { Node }
 import ./tree { Tree }
@@ -611,8 +611,18 @@ fn Draft.step_for(self, region: Region) -> Step {
     }
   }
 
-  :relative(relation, name) = region else return anywhere
-  anchor = @slot_of(name)
+  match region {
+    :anywhere => anywhere
+    :relative(relation, name) => step_relative_to(@slot_of(name), relation)
+    :between(first, last) => step_between(@slot_of(first), @slot_of(last))
+  }
+}
+
+fn step_between(first: Slot, last: Slot) -> Step {
+  Step { start: :end_of(first), end: :start_of(last), tests: [:ends_before(last)] }
+}
+
+fn step_relative_to(anchor: Slot, relation: Relation) -> Step {
   match relation {
     :at => Step { start: :start_of(anchor), end: :end_of(anchor), reach: :first }
     :at_or_below => Step { start: :start_of(anchor), end: :end_of(anchor) }

@@ -42,6 +42,8 @@ test "a message or a region can only name what's always bound" {
     `(f ... without (g $x $x)) say "$x"`,
     `_ unless (g $x $x) anywhere say "$x"`,
     `_ unless $x in $x say ""`,
+    `_ unless $x between $x and here say ""`,
+    `_ unless $x between here and $x say ""`,
   )
 
   expect complaint(clauses) == "the match doesn't always say what $x is"

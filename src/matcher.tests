@@ -68,6 +68,22 @@ test "each region is where its word says" {
   expect places("_ unless (g ...) anywhere", source).is_empty()
 }
 
+test "`between` has what's wholly after one node and wholly before another" {
+  pattern =
+    "(all ... contains $a:(a ...) ... contains $b:(b ...) ...) unless (g ...) between $a and $b"
+  expect places(pattern, "(all (a) (g) (b))").is_empty()
+  expect places(pattern, "(all (f (a) (g)) (b))").is_empty()
+  expect places(pattern, "(all (a) (f (g) (b)))").is_empty()
+  expect places(pattern, "(all (g) (g (a (g))) (g (b (g))) (g))") == [0]
+}
+
+test "`between` is empty if its ends are the same, nested or the wrong way around" {
+  ends = each("here and here", "here and $b", "$a and here", "$b and $a")
+  expect places("(all $a _ $b) unless _ between {ends}", "(all x y z)") == [0]
+  expect places("(all $a here _ $b _) unless _ between here and $b", "(all w x y z)") == [2]
+  expect places("(all $a _ here _) unless _ between $a and here", "(all x y z)").is_empty()
+}
+
 test "each condition has its own new placeholders" {
   pattern = "(f) unless (g $x $x) anywhere unless (h $x $x) anywhere"
   expect places(pattern, "(all (f) (g a b))") == [1]

@@ -1,7 +1,7 @@
 // What a rule means as the teacher wrote it, in terms of the student's own nodes. It knows nothing
 // of plans, outlines or indexes. The compiler is proved to agree with this, so keep the two apart.
-import ./pattern { Construct, Gap, Pattern, here }
-import ./rule { Condition, Region, Rule }
+import ./pattern { Construct, Gap, Name, Pattern, here }
+import ./rule { Condition, Region, Relation, Rule }
 import ./submission { Node }
 
 // One way in which a pattern might match, as it's read from the left. It picks an alternative for
@@ -239,7 +239,21 @@ pub spec fn is_absent(nodes: [Node], absence: Condition, bound: [Binding]) -> Bo
 }
 
 pub spec fn is_in(nodes: [Node], region: Region, bound: [Binding], node: Int) -> Bool {
-  :relative(relation, name) = region else return true
+  match region {
+    :anywhere => true
+    :relative(relation, name) => is_related(nodes, relation, name, bound, node)
+    :between(first, last) => is_related(nodes, :after, first, bound, node)
+      and is_related(nodes, :before, last, bound, node)
+  }
+}
+
+spec fn is_related(
+  nodes: [Node],
+  relation: Relation,
+  name: Name,
+  bound: [Binding],
+  node: Int,
+) -> Bool {
   anchor = node_named(bound, name.text) else return false
   match relation {
     :at => node == anchor

@@ -1,6 +1,6 @@
 // Finds a placeholder that's probably misspelled, since it ties its condition to nothing.
 import ./pattern { Gap, Name, Pattern, here }
-import ./rule { Condition }
+import ./rule { Condition, Region }
 
 // Returns a placeholder that the match doesn't name, and that's written only once in one of the
 // match's `without`s or in an `unless` line.
@@ -13,13 +13,20 @@ pub fn find_lone_placeholder(pattern: Pattern, absences: [Condition]) -> Name? {
   for absence in absences {
     written = Uses(absence.pattern).all()
 
-    // A region's placeholder counts as a use. If the match doesn't name it, the compiler says so.
-    var line = copy written
-    if absence.region is :relative(_, anchor) { line.push(anchor) }
+    // A region's placeholders count as uses. If the match doesn't name one, the compiler says so.
+    line = written + anchors_of(absence.region)
     if written.first_where(name => is_lone(name, uses.named, line)) is some(name) { return name }
   }
 
   none
+}
+
+fn anchors_of(region: Region) -> List<Name> {
+  match region {
+    :anywhere => []
+    :relative(_, anchor) => [anchor]
+    :between(first, last) => [first, last]
+  }
 }
 
 fn is_lone(name: Name, in_match: [Name], in_condition: [Name]) -> Bool {

@@ -13,7 +13,7 @@ pub data Rule {
 
 // An `unless` line, which says what mustn't be found, and where.
 pub data Condition { pattern: Pattern, region: Region }
-pub type Region = anywhere | relative(Relation, Name)
+pub type Region = anywhere | relative(Relation, Name) | between(Name, Name)
 
 pub table Relation | keyword: Str {
   at               | "at"
@@ -97,14 +97,22 @@ fn read_priority(edit reader: Reader) -> Int {
 
 fn read_region(edit reader: Reader) -> Region {
   if reader.eat_keyword("anywhere") { return :anywhere }
+  if reader.eat_keyword("between") {
+    first = read_anchor(edit reader)
+    expect_keyword(edit reader, "and")
+    return :between(first, read_anchor(edit reader))
+  }
+
   for relation in Relation.all {
-    if not reader.eat_keyword(relation.keyword) { continue }
-    anchor = reader.read_name() else fail reader.input.error("expected a placeholder or `here`")
-    return :relative(relation, anchor)
+    if reader.eat_keyword(relation.keyword) { return :relative(relation, read_anchor(edit reader)) }
   }
 
   keywords = Relation.all.map(relation => relation.keyword).join(", ")
-  fail reader.input.error("expected {keywords} or anywhere")
+  fail reader.input.error("expected {keywords}, between or anywhere")
+}
+
+fn read_anchor(edit reader: Reader) -> Name {
+  reader.read_name() else fail reader.input.error("expected a placeholder or `here`")
 }
 
 // Reads one or more texts in quotes, and joins them.

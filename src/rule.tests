@@ -26,14 +26,16 @@ fn complaint(text: Str) -> Text {
 }
 
 test complaint {
-  ""                                     => "accepted"
-  "match _"                              => "1: expected `rule`"
-  "rule a priority high"                 => "17: expected a whole number"
-  "rule a priority 99999999999999999999" => "17: expected a whole number"
-  "rule a match _"                       => "15: expected `say`"
-  "rule a match _ say"                   => "19: expected a message in quotes"
-  "rule a match _ unless _ say"          => "25: expected at, in, below, around, before, after or anywhere"
-  "rule a match _ unless _ in x"         => "28: expected a placeholder or `here`"
+  ""                                         => "accepted"
+  "match _"                                  => "1: expected `rule`"
+  "rule a priority high"                     => "17: expected a whole number"
+  "rule a priority 99999999999999999999"     => "17: expected a whole number"
+  "rule a match _"                           => "15: expected `say`"
+  "rule a match _ say"                       => "19: expected a message in quotes"
+  "rule a match _ unless _ say"              => "25: expected at, in, below, around, before, after, between or anywhere"
+  "rule a match _ unless _ in x"             => "28: expected a placeholder or `here`"
+  "rule a match _ unless _ between here here" => "38: expected `and`"
+  "rule a match _ unless _ between here and" => "41: expected a placeholder or `here`"
   `rule a match _ say "" rule a match _ say ""` => "28: there's already a rule named a"
 }
 

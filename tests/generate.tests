@@ -43,15 +43,22 @@ fn random_rule(edit rng: Rng, rule_name: Name, refines: [Name]) -> Rule {
 
   var absences = List<Condition>()
   while rng.chance(0.4) {
-    region = Region.relative(pick(edit rng, Relation.all), pick(edit rng, bound))
     absences.push(Condition {
       pattern: random_forbidden(edit rng, 2),
-      region: if rng.chance(0.1) { :anywhere } else { region },
+      region: random_region(edit rng, bound),
     })
   }
 
   message = bound[1..].flat_map(placeholder => quoted(placeholder))
   Rule { name: rule_name, priority: rng.below(3), refines, pattern, absences, message }
+}
+
+fn random_region(edit rng: Rng, bound: [Name]) -> Region {
+  match rng.below(10) {
+    0 => :anywhere
+    1 | 2 => :between(pick(edit rng, bound), pick(edit rng, bound))
+    else => :relative(pick(edit rng, Relation.all), pick(edit rng, bound))
+  }
 }
 
 fn quoted(placeholder: Name) -> List<Phrase> {
@@ -155,10 +162,10 @@ fn repeat_lone_placeholders(rule: Str) -> Text {
 }
 
 fn region_text(region: Region) -> Text {
-  if region is :relative(relation, anchor) {
-    "{relation.keyword} {anchor.text}"
-  } else {
-    "anywhere"
+  match region {
+    :anywhere => "anywhere"
+    :relative(relation, anchor) => "{relation.keyword} {anchor.text}"
+    :between(first, last) => "between {first.text} and {last.text}"
   }
 }
 

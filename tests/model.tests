@@ -126,6 +126,11 @@ fn Model.gap_ways(self, gap: Gap?, skipped: [Size], way: Way) -> List<Way> {
 }
 
 fn Model.region(self, region: Region, way: Way) -> List<Size> {
+  if region is :between(first, last) {
+    earlier = @region(:relative(:before, last), way)
+    return @region(:relative(:after, first), way).filter(node => earlier.has(node))
+  }
+
   :relative(relation, name) = region else return @subtree(0)
   anchor = way.node(name.text)
   @subtree(0).filter(node => match relation {

@@ -63,14 +63,14 @@ fn conditions_of(words: [Text]) -> List<Size> {
 }
 
 // Finds each placeholder in a condition's pattern that's neither in the match, nor again in that
-// condition. One that ends an `unless` line is its region's.
+// condition. One that ends an `unless` line, or comes before `and`, is its region's.
 pub fn lone_placeholders(words: [Text]) -> List<Size> {
   conditions = conditions_of(words)
   uses = List.filled_by(words.size, at => Size(at)).filter(at => words[at].starts_with("$"))
   uses.filter(at => {
     seen = uses.filter(other => conditions[other] == 0 or conditions[other] == conditions[at])
     conditions[at] != 0
-      and words[at + 1] is not "unless" | "say"
+      and words[at + 1] is not "and" | "unless" | "say"
       and seen.count(other => words[other] == words[at]) == 1
   })
 }
