@@ -297,3 +297,100 @@ test hints_and_steps {
   "(f $x) unless $x after here"           => (1, 31)
   "(f $x) unless (f _ $x) anywhere"       => (5, 186)
 }
+
+// Returns each hint's message and node.
+fn placed_messages(source: Str, rules: Str) -> List<Text> {
+  hints_on(source, rules).map(hint => "{hint.message} at {hint.node}")
+}
+
+fn printed_assignments(region: Str) -> Text {
+  source = `(block (print a) (assign a "1") (assign b "2") (print b) (print b))`
+  rules = "rule r match (assign $x _) provided (print $x) {region} say \"$x\""
+  placed_messages(source, rules).join(", ")
+}
+
+test printed_assignments {
+  "after here"  => "b at 6"
+  "before here" => "a at 3"
+  "anywhere"    => "a at 3, b at 6"
+  "in here"     => ""
+}
+
+test "if one piece of evidence fails a condition, the others are still tried" {
+  rules = """
+    rule r match (set $x) provided (use $x $y) after here unless (skip $y) anywhere
+      say "$x with $y"
+    """
+
+  expect placed_messages("(block (set a) (use a p) (use a q) (use a s) (skip p))", rules)
+    == ["a with q at 1"]
+  expect placed_messages("(block (set a) (use a p) (skip p))", rules).is_empty()
+}
+
+fn unflushed_writes(source: Str) -> List<Text> {
+  placed_messages(source, """
+    rule r
+      match (open $f)
+      provided $end:(close $f) after here
+      provided (write $f $v) between here and $end
+      unless (flush ...) between here and $end
+      say "$v"
+    """)
+}
+
+test unflushed_writes {
+  "(block (open a) (if (write a p)) (close a))"      => ["p at 1"]
+  "(block (open a) (write a p) (flush (close a)))"   => ["p at 1"]
+  "(block (open a) (close a) (write a p))"           => []
+  "(block (open a) (write a p) (flush) (close a))"   => []
+  "(block (open a) (close a) (write a p) (close a))" => ["p at 1"]
+}
+
+test "the first match is read through the match, and then the evidence" {
+  expect placed_messages(
+    "(block (h p) (f) (g q) (g s))",
+    `rule r match (f) provided (g $y) | (h $y) anywhere say "$y"`,
+  ) == ["q at 3"]
+
+  expect placed_messages(
+    "(block (g q) (g p) (f s p q))",
+    `rule r match (f ... $y ...) provided (g $y) anywhere say "$y"`,
+  ) == ["p at 5"]
+
+  // An alternative of the evidence still counts for more than a node of the match.
+  expect placed_messages(
+    "(block (g q) (h p) (f p q))",
+    `rule r match (f ... $y ...) provided (g $y) | (h $y) anywhere say "$y"`,
+  ) == ["q at 5"]
+}
+
+test "a `without` sees the placeholders of later evidence" {
+  pattern = "(f ... without $y) provided (g $y) anywhere"
+  expect places_on("(all (f a) (g a))", pattern).is_empty()
+  expect places_on("(all (f a) (g a) (g b))", pattern) == [1]
+}
+
+test "a rule suppresses its general version only where it has its evidence" {
+  rules = """
+    rule general match (set $x) say "g"
+    rule special refines general match (set $x) provided (use $x) after here say "s"
+    """
+
+  source = "(block (set a) (set b) (use b))"
+  expect placed_messages(source, rules) == ["g at 1", "s at 3"]
+  if report_on(source, rules, budget: each(0..20)) is :unfinished(hints, _) {
+    expect hints.all(hint => (hint.message[..], hint.node) is ("g", 1) | ("s", 3))
+  }
+}
+
+test "looking for evidence costs steps" {
+  rules = `rule r match (f) provided (g "never") anywhere say ""`
+  expect report_on("(all (f)" + " (g x)".repeat(100) + ")", rules, budget: 100)
+    == :unfinished([], ["r"])
+}
+
+test "evidence comes before `unless`, and its region can't name what's found later" {
+  expect refused_at(`rule r match (f) provided (g) after $y provided (h $y) anywhere say "x"`)
+    == (1, 37)
+  expect refused_at(`rule r match (f) unless (g) anywhere provided (h) anywhere say "x"`) == (1, 38)
+}

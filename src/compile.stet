@@ -66,6 +66,10 @@ type Draft {
 // A pattern, and the step that says where to look for it.
 type Search { pattern: Pattern, step: Step }
 
+// What's drafted: a rule's match with its evidence, or something that's forbidden. The second
+// begins at a slot, and sees the placeholders of the plans around it.
+type Goal = rule(Rule) | forbidden(Search, Slot, Map<Text, Slot>)
+
 const anywhere = Step { start: :tree_start, end: :tree_end }
 
 pub fn Compiler.new() -> Compiler { Compiler { vocabulary: Vocabulary() } }
@@ -78,8 +82,7 @@ pub fn Compiler.compile(edit self, rule: Rule, generals: [Size]) -> CompiledRule
   claim if succeeds { is_compiled_from(result, rule, @vocabulary) }
 
   (@rule_offset, @plan_count) = (rule.name.offset, 0)
-  search = Search { pattern: rule.pattern, step: anywhere }
-  drafts = @drafts_for(search, 0, Map())
+  drafts = @drafts_for(:rule(rule))
   var forms = List<Form>()
   for done, draft in drafts {
     invariant keeps_words(@vocabulary, old @vocabulary), forms.size == done
@@ -93,19 +96,14 @@ pub fn Compiler.compile(edit self, rule: Rule, generals: [Size]) -> CompiledRule
   CompiledRule { name: rule.name.text, priority: rule.priority, generals, forms }
 }
 
-fn Compiler.drafts_for(
-  edit self,
-  search: Search,
-  first_slot: Slot,
-  slots: Map<Text, Slot>,
-) -> List<Draft> {
-  proved require can_begin(search, first_slot, slots)
+fn Compiler.drafts_for(edit self, goal: Goal) -> List<Draft> {
+  proved require if goal is :forbidden(search, first_slot, slots) {
+    can_begin(search, first_slot, slots)
+  }
+
   claim if succeeds {
-    keeps_words(@vocabulary, old @vocabulary) and every draft in result {
-      draft.first_slot == first_slot
-        and draft.steps.size > 0
-        and is_draft_of(draft, search, slots, @vocabulary)
-    }
+    keeps_words(@vocabulary, old @vocabulary)
+      and every draft in result { is_draft_for(draft, goal, @vocabulary) }
   }
 
   // No combination of alternatives is left out, and they're in order.
@@ -130,7 +128,12 @@ fn Compiler.drafts_for(
     }
 
     @count_plan()
-    draft = draft_for(search, choices, first_slot, slots, edit @vocabulary)
+    draft = match goal {
+      :rule(rule) => draft_rule(rule, choices, edit @vocabulary)
+      :forbidden(search, first_slot, slots) =>
+        draft_for(search, choices, first_slot, slots, edit @vocabulary)
+    }
+
     next = draft.choices.next()
     drafts.push(draft)
   }
@@ -174,6 +177,16 @@ fn draft_for(
   draft
 }
 
+// The place is settled before the evidence, which can refer to it but never moves it.
+fn draft_rule(rule: Rule, choices: Choices, edit vocabulary: Vocabulary) -> Draft {
+  search = Search { pattern: rule.pattern, step: anywhere }
+  var draft = draft_for(search, choices, 0, Map(), edit vocabulary)
+  draft.add_place()
+  for line in rule.evidence { draft.add_evidence(line, edit vocabulary) }
+
+  draft
+}
+
 fn Compiler.count_plan(edit self) {
   if @plan_count >= max_plans {
     message = "this rule's alternatives combine in more than {max_plans} ways"
@@ -183,32 +196,18 @@ fn Compiler.count_plan(edit self) {
   @plan_count += 1
 }
 
-fn Compiler.finish_form(edit self, rule: Rule, take draft: Draft) -> Form {
-  proved require draft.first_slot == 0, draft.steps.size > 0
-  proved require is_draft_of(
-    draft,
-    Search { pattern: rule.pattern, step: anywhere },
-    Map(),
-    @vocabulary,
-  )
+fn Compiler.finish_form(edit self, rule: Rule, draft: Draft) -> Form {
+  proved require is_placed_draft_of(draft, rule, @vocabulary)
   claim if succeeds { keeps_words(@vocabulary, old @vocabulary) }
   claim if succeeds {
     result.choices.dials == draft.choices.dials and is_form_of(result, rule, @vocabulary)
-  }
-
-  spec unplaced = draft
-  place = draft.add_place()
-  prove every scene: Scene {
-    if scene.suits(draft, @vocabulary) { scene.traces_rule(draft, rule) }
-  } by {
-    rule_is_traced(scene, unplaced, rule, @vocabulary)
   }
 
   conditions = draft.conditions_for(rule.absences)
   message = draft.pieces_for(rule.message)
   form = Form {
     plan: @finish_plan(draft, conditions),
-    place,
+    place: draft.slots[here],
     message,
     choices: proof_only(draft.choices),
   }
@@ -273,7 +272,7 @@ fn Compiler.plans_for(
     }
   }
 
-  drafts = @drafts_for(search, first_slot, slots)
+  drafts = @drafts_for(:forbidden(search, first_slot, slots))
   var plans = List<Plan>()
   for done, draft in drafts {
     invariant keeps_words(@vocabulary, old @vocabulary), plans.size == done
@@ -572,15 +571,21 @@ fn Draft.add_gap(edit self, gap: Gap?, start: Edge, end: Edge) {
   if gap?.without is some(pattern) { @gaps.push(Search { pattern, step: Step { start, end } }) }
 }
 
-// Returns the slot that `here` marks, or else marks the whole match.
-fn Draft.add_place(edit self) -> Slot {
+// If `here` hasn't marked a slot, it marks the whole match.
+fn Draft.add_place(edit self) {
   proved require @first_slot == 0, @steps.size > 0
-  claim @first_slot == 0, @choices.dials == old @choices.dials, @slots.get(here) == result
+  claim @first_slot == 0, @choices.dials == old @choices.dials, @slots.has(here)
   claim every scene: Scene {
     @progress(scene) == (old self).progress(scene).with_place(scene.node(0))
   }
 
-  @slots.get_or_insert(here, 0)
+  if not @slots.has(here) { @slots[here] = 0 }
+}
+
+// Adds the steps that find a node for a `provided` line.
+fn Draft.add_evidence(edit self, line: Condition, edit vocabulary: Vocabulary) fails Mistake {
+  step = @step_for(line.region)
+  @add_pattern(@add_step(step), line.pattern, edit vocabulary)
 }
 
 fn Draft.conditions_for(self, absences: [Condition]) -> List<Search> {

@@ -61,4 +61,6 @@ test "alternatives can't multiply without limit, even through conditions" {
   expect complaint("(f {ten} {ten} {ten}) say \"\"") == "accepted"
   expect complaint("(f {ten} {ten} {ten}) | _ say \"\"") == too_many
   expect complaint("(f {ten} {ten}) unless {ten} anywhere say \"\"") == too_many
+  expect complaint("(f {ten} {ten}) provided {ten} anywhere say \"\"") == "accepted"
+  expect complaint("(f {ten} {ten}) provided {ten}|_ anywhere say \"\"") == too_many
 }

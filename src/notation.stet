@@ -6,7 +6,7 @@ import ./submission { Node }
 
 // One way in which a pattern might match, as it's read from the left. It picks an alternative for
 // each `|` that it meets. It has a node for the whole pattern, and then one for each child and each
-// `contains`.
+// `contains`. A rule's way goes on through its `provided` lines, which each begin with a node too.
 pub data Way { picks: List<Size>, nodes: List<Size> }
 
 // A pick that's past the last alternative means the last one.
@@ -196,7 +196,26 @@ pub spec fn trace(nodes: [Node], way: Way, pattern: Pattern, bound: [Binding]) -
 }
 
 pub spec fn trace_rule(nodes: [Node], way: Way, rule: Rule) -> Progress {
-  trace(nodes, way, rule.pattern, []).with_place(way.node(0))
+  matched = trace(nodes, way, rule.pattern, []).with_place(way.node(0))
+  follow_evidence(nodes, way, rule.evidence, matched)
+}
+
+// Matches some `provided` lines in order.
+pub spec fn follow_evidence(
+  nodes: [Node],
+  way: Way,
+  lines: [Condition],
+  so_far: Progress,
+) -> Progress {
+  line = lines.last() else return so_far
+  follow_line(nodes, way, line, follow_evidence(nodes, way, lines[..lines.size - 1], so_far))
+}
+
+// The way's next node has to be in the line's region, and match its pattern.
+pub spec fn follow_line(nodes: [Node], way: Way, line: Condition, so_far: Progress) -> Progress {
+  node = way.node(so_far.nodes_used)
+  is_placed = node < nodes.size and is_in(nodes, line.region, so_far.bound, node)
+  follow(nodes, way, line.pattern, node, so_far.with_node(is_placed))
 }
 
 // If a pattern has no `here`, that stands for the whole match.
@@ -204,7 +223,7 @@ pub spec fn Progress.with_place(self, whole: Size) -> Progress {
   if node_named(@bound, here) is none { @with_binding(here, whole) } else { self }
 }
 
-// Says that a rule's pattern fits in this way, and that nothing which it forbids is present.
+// Says that a rule's pattern and evidence fit in this way, with nothing forbidden present.
 pub spec fn is_rule_match(nodes: [Node], way: Way, rule: Rule) -> Bool {
   opaque
   found = trace_rule(nodes, way, rule)

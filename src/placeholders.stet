@@ -3,9 +3,15 @@ import ./pattern { Gap, Name, Pattern, here }
 import ./rule { Condition, Region }
 
 // Returns a placeholder that the match doesn't name, and that's written only once in one of the
-// match's `without`s or in an `unless` line.
-pub fn find_lone_placeholder(pattern: Pattern, absences: [Condition]) -> Name? {
-  uses = Uses(pattern)
+// match's `without`s or in an `unless` line. The evidence counts as part of the match.
+pub fn find_lone_placeholder(
+  pattern: Pattern,
+  evidence: [Condition],
+  absences: [Condition],
+) -> Name? {
+  var uses = Uses(pattern)
+  for line in evidence { uses.add(line.pattern) }
+
   for written in uses.by_gap {
     if written.first_where(name => is_lone(name, uses.named, written)) is some(name) { return name }
   }

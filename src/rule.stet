@@ -7,11 +7,12 @@ pub data Rule {
   priority: Int,
   refines: List<Name>,
   pattern: Pattern,
+  evidence: List<Condition>,
   absences: List<Condition>,
   message: List<Phrase>,
 }
 
-// An `unless` line, which says what mustn't be found, and where.
+// A `provided` or `unless` line, which says what must or mustn't be found, and where.
 pub data Condition { pattern: Pattern, region: Region }
 pub type Region = anywhere | relative(Relation, Name) | between(Name, Name)
 
@@ -59,19 +60,16 @@ fn read_rule(edit reader: Reader) -> Rule {
   refines = if reader.eat_keyword("refines") { read_rule_names(edit reader) } else { [] }
   expect_keyword(edit reader, "match")
   pattern = reader.read_pattern()
-
-  var absences = List<Condition>()
-  while reader.eat_keyword("unless") {
-    absences.push(Condition { pattern: reader.read_pattern(), region: read_region(edit reader) })
-  }
+  evidence = read_conditions(edit reader, "provided")
+  absences = read_conditions(edit reader, "unless")
 
   expect_keyword(edit reader, "say")
-  if find_lone_placeholder(pattern, absences) is some(lone) {
+  if find_lone_placeholder(pattern, evidence, absences) is some(lone) {
     advice = "{lone.text} isn't in the match, so check its spelling, or write `_` for anything"
     fail reader.input.error_at(lone.offset, advice)
   }
 
-  Rule { name, priority, refines, pattern, absences, message: read_message(edit reader) }
+  Rule { name, priority, refines, pattern, evidence, absences, message: read_message(edit reader) }
 }
 
 fn expect_keyword(edit reader: Reader, keyword: Str) {
@@ -93,6 +91,15 @@ fn read_priority(edit reader: Reader) -> Int {
   offset = reader.next_offset()
   digits = reader.read_word("a whole number")
   digits.to_int() else fail reader.input.error_at(offset, "expected a whole number")
+}
+
+fn read_conditions(edit reader: Reader, keyword: Str) -> List<Condition> {
+  var conditions = List<Condition>()
+  while reader.eat_keyword(keyword) {
+    conditions.push(Condition { pattern: reader.read_pattern(), region: read_region(edit reader) })
+  }
+
+  conditions
 }
 
 fn read_region(edit reader: Reader) -> Region {

@@ -59,3 +59,8 @@ test "the limit on parts is for each rule, and not for the file" {
   text = List.filled_by(300, n => "rule r{n} match _ say \"\"").join("\n")
   expect read_rules(text).size == 300
 }
+
+test "a rule's evidence counts toward its parts" {
+  expect complaint_about("_" + " provided _ anywhere".repeat(255)) == "accepted"
+  expect complaint_about("_" + " provided _ anywhere".repeat(256)).ends_with("at most 256 parts")
+}

@@ -38,19 +38,24 @@ const placeholders: List<Text> = ["$x", "$y"]
 fn random_rule(edit rng: Rng, rule_name: Name, refines: [Name]) -> Rule {
   var may_mark = true
   pattern = random_pattern(edit rng, 3, edit may_mark)
-  bound = ["here"].map(name)
-    + placeholders.filter(text => always_binds(pattern, text)).map(text => name(text))
+  var bound = [name("here")] + always_bound(pattern), evidence = List<Condition>()
+  while evidence.size < 2 and rng.chance(0.3) {
+    var sought = random_unmarked(edit rng, rng.between(1, 2))
+    if rng.chance(0.3) { sought = :named(name("$found"), sought) }
+    evidence.push(Condition { pattern: sought, region: random_region(edit rng, bound) })
+    for placeholder in always_bound(sought) { _ = bound.push_unique(placeholder) }
+  }
 
   var absences = List<Condition>()
   while rng.chance(0.4) {
     absences.push(Condition {
-      pattern: random_forbidden(edit rng, 2),
+      pattern: random_unmarked(edit rng, 2),
       region: random_region(edit rng, bound),
     })
   }
 
   message = bound[1..].flat_map(placeholder => quoted(placeholder))
-  Rule { name: rule_name, priority: rng.below(3), refines, pattern, absences, message }
+  Rule { name: rule_name, priority: rng.below(3), refines, pattern, evidence, absences, message }
 }
 
 fn random_region(edit rng: Rng, bound: [Name]) -> Region {
@@ -65,6 +70,10 @@ fn quoted(placeholder: Name) -> List<Phrase> {
   [:words("<"), :placeholder(placeholder), :words(">")]
 }
 
+fn always_bound(pattern: Pattern) -> List<Name> {
+  (placeholders + ["$found"]).filter(text => always_binds(pattern, text)).map(text => name(text))
+}
+
 pub fn always_binds(pattern: Pattern, text: Str) -> Bool {
   match pattern {
     :anything | :variable | :token(_) => false
@@ -75,7 +84,7 @@ pub fn always_binds(pattern: Pattern, text: Str) -> Bool {
   }
 }
 
-fn random_forbidden(edit rng: Rng, depth: Int) -> Pattern {
+fn random_unmarked(edit rng: Rng, depth: Int) -> Pattern {
   var may_mark = false
   random_pattern(edit rng, depth, edit may_mark)
 }
@@ -123,7 +132,7 @@ fn random_construct(edit rng: Rng, depth: Int, edit may_mark: Bool) -> Construct
 
 fn random_gap(edit rng: Rng, depth: Int) -> Gap? {
   if rng.chance(0.3) { return none }
-  Gap { without: if rng.chance(0.2) { random_forbidden(edit rng, min(depth, 1)) } else { none } }
+  Gap { without: if rng.chance(0.2) { random_unmarked(edit rng, min(depth, 1)) } else { none } }
 }
 
 pub fn rules_text(rules: [Rule]) -> Text { rules.map(rule_text).join("\n") }
@@ -135,9 +144,8 @@ fn rule_text(rule: Rule) -> Text {
   }
 
   text.add(" match {pattern_text(rule.pattern)}")
-  for absence in rule.absences {
-    text.add(" unless {pattern_text(absence.pattern)} {region_text(absence.region)}")
-  }
+  for line in rule.evidence { text.add(" provided {condition_text(line)}") }
+  for line in rule.absences { text.add(" unless {condition_text(line)}") }
 
   phrases = rule.message.map(phrase => match phrase {
     :words(words) => words
@@ -159,6 +167,10 @@ fn repeat_lone_placeholders(rule: Str) -> Text {
   }
 
   words.join(" ")
+}
+
+fn condition_text(line: Condition) -> Text {
+  "{pattern_text(line.pattern)} {region_text(line.region)}"
 }
 
 fn region_text(region: Region) -> Text {

@@ -3,7 +3,7 @@
 import hints { InvalidRules, InvalidTree, Label, Node, RuleBook, TreeFault, Variable, max_budget }
 import random { Rng }
 import /src/pattern { Pattern }
-import /src/rule { Condition, Rule, read_rules }
+import /src/rule { Condition, Region, Rule, read_rules }
 import ./generate { always_binds, name, pick, random_rules, random_source, rules_text }
 import ./properties { compare_with_model }
 import ./samples { nodes_of }
@@ -12,6 +12,7 @@ fn words_of(rules: [Rule]) -> List<Text> { rules_text(rules).words().map(word =>
 
 const stray_words =
   `( ) (f [ ] | ... without contains here _ $ $x $z : " \ # , é rule refines r0 unless in say -1`
+    + " provided between and"
 
 fn damaged_text(edit rng: Rng) -> Text {
   var words = words_of(random_rules(edit rng))
@@ -153,17 +154,30 @@ test "a message or a region can name a placeholder just if every match binds it"
   }
 
   expect verdict_on(rules)
-    == if always_binds(rules[0].pattern, placeholder.text) {
-      "accepted"
-    } else {
-      "the match doesn't always say what {placeholder.text} is"
-    }
+    == verdict_on_naming(placeholder.text, rules[0].pattern, rules[0].evidence)
+}
+
+fn verdict_on_naming(placeholder: Str, pattern: Pattern, evidence: [Condition]) -> Text {
+  is_bound = always_binds(pattern, placeholder)
+    or evidence.any(line => always_binds(line.pattern, placeholder))
+  if is_bound { "accepted" } else { "the match doesn't always say what {placeholder} is" }
+}
+
+test "the region of a `provided` can name a placeholder just if it's always bound by then" {
+  var rng = random.new(each(0..500))
+  var rule = random_rules(edit rng, count: 1)[0]
+  placeholder = name(pick(edit rng, ["$x", "$y", "$found"]))
+  at = rng.below(rule.evidence.size + 1)
+  region = Region.between(name("here"), placeholder)
+  rule.evidence.insert(at, Condition { pattern: :named(placeholder, :anything), region })
+  expect verdict_on([rule])
+    == verdict_on_naming(placeholder.text, rule.pattern, rule.evidence[..at])
 }
 
 test "a second `here` is refused" {
   var rng = random.new(each(0..200))
   var rules = random_rules(edit rng)
-  was_marked = rules_text([Rule { ..rules[0], absences: [] }]).contains("here")
+  was_marked = rules_text([Rule { ..rules[0], evidence: [], absences: [] }]).contains("here")
   rules[0].pattern = Pattern.named(name("here"), rules[0].pattern)
   expect verdict_on(rules)
     .starts_with(if was_marked { "a match can have only" } else { "accepted" })

@@ -39,11 +39,20 @@ pub fn refines(rules: [Rule], specific: Str, general: Str) -> Bool {
 }
 
 fn Model.hints_of(self, rule: Rule) -> List<Expected> {
-  all = @subtree(0).flat_map(root => @ways(rule.pattern, root, Way { bound: Map(), nodes: [root] }))
+  var all =
+    @subtree(0).flat_map(root => @ways(rule.pattern, root, Way { bound: Map(), nodes: [root] }))
+  for edit way in all { _ = way.bound.get_or_insert("here", way.nodes[0]) }
+
+  for line in rule.evidence {
+    all = all.flat_map(way => {
+      @region(line.region, way).flat_map(node => @ways(line.pattern, node, way.with_node(node)))
+    })
+  }
+
   var messages = Map<Size, List<Text>>()
   for found in all.sorted_by(way => (way.alternatives[..], way.nodes[..])) {
     var way = copy found
-    place = copy way.bound.get_or_insert("here", found.nodes[0])
+    place = found.node("here")
     for absence in rule.absences {
       way.forbidden.push((absence.pattern, @region(absence.region, way)))
     }

@@ -56,7 +56,7 @@ fn count_marks(pattern: Pattern) -> Int {
 }
 
 test "the hints are the model's in thousands of cases, which have plenty of each sort" {
-  var total = 0, with_several_messages = 0, with_several_marks = 0
+  var total = 0, with_several_messages = 0, with_several_marks = 0, with_evidence = 0
   for seed in 0..3000 {
     var rng = random.new(seed)
     (rules, source) = (random_rules(edit rng), random_source(edit rng))
@@ -64,13 +64,14 @@ test "the hints are the model's in thousands of cases, which have plenty of each
     for hint in compare_with_model(book, rules, source, nodes_of(source)) {
       total += 1
       with_several_messages += Int(Set.of(hint.messages).size > 1)
-      with_several_marks += rules.count(
-        rule => rule.name.text == hint.rule and count_marks(rule.pattern) > 1
-      )
+      rule = rules.first_where(rule => rule.name.text == hint.rule) else panic("an unknown rule")
+      with_several_marks += Int(count_marks(rule.pattern) > 1)
+      with_evidence += Int(not rule.evidence.is_empty())
     }
   }
 
   expect total > 10_000 and with_several_messages > 500 and with_several_marks > 100
+  expect with_evidence > 1000
 }
 
 // The new names swap with the old ones, differ in length, and are spelled like kinds and tokens.

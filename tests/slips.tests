@@ -8,9 +8,11 @@ import ./proofread { after_part, lone_placeholders, unclear_bars, wildcards_amon
 // Neither its message nor its regions name a placeholder, so a slip can't spoil those.
 fn random_words(edit rng: Rng) -> List<Text> {
   rule = random_rules(edit rng, count: 1)[0]
-  absences = rule.absences.map(absence => Condition { ..absence, region: :anywhere })
-  words_in(rules_text([Rule { ..rule, absences, message: [] }]))
+  (evidence, absences) = (rule.evidence.map(unanchored), rule.absences.map(unanchored))
+  words_in(rules_text([Rule { ..rule, evidence, absences, message: [] }]))
 }
+
+fn unanchored(line: Condition) -> Condition { Condition { ..line, region: :anywhere } }
 
 // Returns true if the book was refused. Each word gets a line, so that a refusal says which it was.
 fn is_refused_for(words: [Text], slips: [Size], advice: Str) -> Bool {

@@ -65,7 +65,15 @@ spec fn are_conditions_of(conditions: [Search], absences: [Condition], draft: Dr
   }
 }
 
-// Says that a draft has followed all of a rule's pattern, and has given `here` its node.
+spec fn is_draft_for(draft: Draft, goal: Goal, vocabulary: Vocabulary) -> Bool {
+  match goal {
+    :rule(rule) => is_placed_draft_of(draft, rule, vocabulary)
+    :forbidden(search, first_slot, slots) =>
+      draft.first_slot == first_slot and is_draft_of(draft, search, slots, vocabulary)
+  }
+}
+
+// Says that a draft has followed all of a rule's pattern and evidence, and `here` has its node.
 spec fn is_placed_draft_of(draft: Draft, rule: Rule, vocabulary: Vocabulary) -> Bool {
   draft.first_slot == 0 and every scene: Scene {
     if scene.suits(draft, vocabulary) { scene.traces_rule(draft, rule) }
