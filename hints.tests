@@ -394,3 +394,20 @@ test "evidence comes before `unless`, and its region can't name what's found lat
     == (1, 37)
   expect refused_at(`rule r match (f) unless (g) anywhere provided (h) anywhere say "x"`) == (1, 38)
 }
+
+test "a placeholder that's written once, and in the evidence, is refused" {
+  expect refused_at(`rule r match (set $total) provided (use $totl) after here say "x"`) == (1, 41)
+}
+
+test "`here` is refused anywhere in the pattern of a `provided`" {
+  expect RuleBook.compile(
+    `rule r match (f) provided here (g) anywhere say "x"`
+  ) fails InvalidRules {
+    line: 1,
+    column: 27,
+    message: "evidence can't move a hint, so put `here` in the match",
+  }
+
+  start = "rule r match {each("(f)", "(f here _)")} provided {each("(g _|", "(g ... without ")}"
+  expect refused_at(start + `here _) anywhere say "x"`) == (1, start.size + 1)
+}

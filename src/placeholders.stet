@@ -1,6 +1,7 @@
-// Finds a placeholder that's probably misspelled, since it ties its condition to nothing.
+// Finds a placeholder that's probably misspelled, since it ties its condition to nothing, and a
+// `here` that's out of place.
 import ./pattern { Gap, Name, Pattern, here }
-import ./rule { Condition, Region }
+import ./rule { Condition, Phrase, Region, Rule }
 
 // Returns a placeholder that the match doesn't name, and that's written only once in one of the
 // match's `without`s or in an `unless` line. The evidence counts as part of the match.
@@ -27,6 +28,28 @@ pub fn find_lone_placeholder(
   none
 }
 
+// Returns a placeholder of a `provided` pattern that's written nowhere else in its rule.
+pub fn find_lone_in_evidence(rule: Rule) -> Name? {
+  if rule.evidence.is_empty() { return none }
+
+  var written = Uses(rule.pattern).all() + quoted_in(rule.message)
+  for line in rule.evidence + rule.absences {
+    written.append(Uses(line.pattern).all() + anchors_of(line.region))
+  }
+
+  sought = rule.evidence.flat_map(line => Uses(line.pattern).all())
+  sought.first_where(name => written.count(other => other.text == name.text) == 1)
+}
+
+// Returns a `here` in some lines' patterns. The compiler refuses one that's in a `without`.
+pub fn find_mark(lines: [Condition]) -> Name? {
+  lines.filter_map(line => Uses(line.pattern).mark).first()
+}
+
+fn quoted_in(message: [Phrase]) -> List<Name> {
+  message.filter_map(phrase => if phrase is :placeholder(name) { name } else { none })
+}
+
 fn anchors_of(region: Region) -> List<Name> {
   match region {
     :anywhere => []
@@ -41,7 +64,8 @@ fn is_lone(name: Name, in_match: [Name], in_condition: [Name]) -> Bool {
 }
 
 // A pattern's placeholders: those outside its `without`s, and those in each one, at any depth.
-type Uses { named: List<Name> = [], by_gap: List<List<Name>> = [] }
+// `mark` is its first `here` outside those.
+type Uses { named: List<Name> = [], by_gap: List<List<Name>> = [], mark: Name? = none }
 
 fn Uses.new(pattern: Pattern) -> Uses {
   var uses = Uses {}
@@ -57,7 +81,7 @@ fn Uses.add(edit self, pattern: Pattern) {
     :contains(inner) => @add(inner)
     :either(options) => for option in options { @add(option) }
     :named(name, inner) => {
-      if name.text != here { @named.push(name) }
+      if name.text != here { @named.push(name) } else if @mark is none { @mark = name }
       @add(inner)
     }
     :construct(construct) => {

@@ -1,6 +1,6 @@
 // A teacher's rule as it was written, and how a file of them is read.
 import ./pattern { Name, Pattern, Reader, name_bytes }
-import ./placeholders { find_lone_placeholder }
+import ./placeholders { find_lone_in_evidence, find_lone_placeholder, find_mark }
 
 pub data Rule {
   name: Name,
@@ -69,7 +69,24 @@ fn read_rule(edit reader: Reader) -> Rule {
     fail reader.input.error_at(lone.offset, advice)
   }
 
-  Rule { name, priority, refines, pattern, evidence, absences, message: read_message(edit reader) }
+  message = read_message(edit reader)
+  rule = Rule { name, priority, refines, pattern, evidence, absences, message }
+  check_evidence(reader, rule)
+  rule
+}
+
+fn check_evidence(reader: Reader, rule: Rule) {
+  if find_mark(rule.evidence) is some(mark) {
+    fail reader.input.error_at(
+      mark.offset,
+      "evidence can't move a hint, so put `here` in the match",
+    )
+  }
+
+  if find_lone_in_evidence(rule) is some(lone) {
+    advice = "{lone.text} is used only once, so check its spelling, or write `_` for anything"
+    fail reader.input.error_at(lone.offset, advice)
+  }
 }
 
 fn expect_keyword(edit reader: Reader, keyword: Str) {

@@ -64,3 +64,27 @@ test "a rule's evidence counts toward its parts" {
   expect complaint_about("_" + " provided _ anywhere".repeat(255)) == "accepted"
   expect complaint_about("_" + " provided _ anywhere".repeat(256)).ends_with("at most 256 parts")
 }
+
+test "a placeholder of the evidence has to be used again, anywhere in its rule" {
+  evidence = "rule a match (f) provided (g $y) anywhere"
+  expect complaint(evidence + ` say ""`)
+    == "30: $y is used only once, so check its spelling, or write `_` for anything"
+
+  rest = each(
+    `say "$y"`,
+    `provided $y anywhere say ""`,
+    `provided _ after $y say ""`,
+    `provided (h ... without $y) anywhere say ""`,
+    `unless $y anywhere say ""`,
+    `unless _ between $y and here say ""`,
+    `unless _ between here and $y say ""`,
+  )
+
+  expect complaint("{evidence} {rest}") == "accepted"
+  expect complaint("{evidence} provided $z anywhere {rest}").starts_with("52: $z")
+}
+
+test "a `without` in the evidence is judged as one in the match is" {
+  expect complaint_about("_ provided (g ... without $y) anywhere unless (h $y $y) anywhere")
+    .starts_with("40: $y isn't in the match")
+}

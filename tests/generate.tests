@@ -2,7 +2,7 @@
 import random { Rng }
 import /src/pattern { Child, Construct, Gap, Name, Pattern }
 import /src/rule { Condition, Phrase, Region, Relation, Rule }
-import ./proofread { lone_placeholders, words_in }
+import ./proofread { lone_in_evidence, lone_placeholders, words_in }
 
 pub fn pick<T: Copy>(edit rng: Rng, items: [T]) -> T { items[rng.below(items.size)] }
 
@@ -158,7 +158,7 @@ fn rule_text(rule: Rule) -> Text {
 // A lone `$x` in a condition would be refused, so it's written as `$x:$x`, which means the same.
 fn repeat_lone_placeholders(rule: Str) -> Text {
   var words = words_in(rule)
-  lone = lone_placeholders(words)
+  lone = Set.of(lone_placeholders(words) + lone_in_evidence(words))
   if lone.is_empty() { return rule }
 
   for at in lone {

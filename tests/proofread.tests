@@ -75,6 +75,23 @@ pub fn lone_placeholders(words: [Text]) -> List<Size> {
   })
 }
 
+// Finds each placeholder in a `provided` pattern that's nowhere else in the rule. One that follows
+// a region's word isn't in a pattern, and a random message has its own in angle brackets.
+pub fn lone_in_evidence(words: [Text]) -> List<Size> {
+  var lone = List<Size>(), is_in_pattern = false
+  for at, word in words {
+    if word == "provided" { is_in_pattern = true }
+    if word is "at" | "in" | "below" | "around" | "before" | "after" | "between" | "anywhere" {
+      is_in_pattern = false
+    }
+
+    uses = words.count(other => other == word or other.contains("<{word}>"))
+    if is_in_pattern and word.starts_with("$") and uses == 1 { lone.push(at) }
+  }
+
+  lone
+}
+
 // Finds each `_` that's joined by `|` to the kind that follows a `(`.
 pub fn wildcards_among_kinds(words: [Text]) -> List<Size> {
   var wildcards = List<Size>()

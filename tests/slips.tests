@@ -3,7 +3,9 @@ import hints { InvalidRules, RuleBook }
 import random { Rng }
 import /src/rule { Condition, Rule }
 import ./generate { pick, random_rules, rules_text }
-import ./proofread { after_part, lone_placeholders, unclear_bars, wildcards_among_kinds, words_in }
+import ./proofread {
+  after_part, lone_in_evidence, lone_placeholders, unclear_bars, wildcards_among_kinds, words_in,
+}
 
 // Neither its message nor its regions name a placeholder, so a slip can't spoil those.
 fn random_words(edit rng: Rng) -> List<Text> {
@@ -55,9 +57,26 @@ test "a rule with some other placeholders is refused just if a condition now has
       if word.starts_with("$") and rng.chance(0.4) { word = pick(edit rng, ["$x", "$xx", "$X"]) }
     }
 
-    if is_refused_for(words, lone_placeholders(words), "write `_`") {
+    if is_refused_for(words, lone_placeholders(words) + lone_in_evidence(words), "write `_`") {
       refused += 1
     } else if words.has("unless") or words.has("without") {
+      accepted += 1
+    }
+  }
+
+  expect refused > 300 and accepted > 300
+}
+
+test "a rule with one more `provided` is refused just if its placeholder is nowhere else" {
+  var refused = 0, accepted = 0
+  for seed in 0..2000 {
+    var rng = random.new(seed), words = words_in(rules_text(random_rules(edit rng, count: 1)))
+    at = words.find_where(word => word is "unless" | "say") else panic("a rule has a message")
+    line = words_in("provided (f ... contains {pick(edit rng, ["$x", "$y", "$found"])}) anywhere")
+    words = words[..at] + line + words[at..]
+    if is_refused_for(words, lone_in_evidence(words), "write `_`") {
+      refused += 1
+    } else {
       accepted += 1
     }
   }
