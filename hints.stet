@@ -8,8 +8,8 @@ part src/proofs/hints
 import scan
 import ./src/choices { way_for }
 import ./src/compile {
-  CompiledRule, Compiler, Mistake, Piece, first_match_is_first_way, form_match_is_rule_match,
-  is_compiled_from, places_agree, quotes_alike,
+  CompiledRule, Compiler, Mistake, Piece, Pointer, first_match_is_first_way,
+  form_match_is_rule_match, is_compiled_from, places_agree, quotes_alike,
 }
 import ./src/meaning { matches_at }
 import ./src/notation { Binding, points_at, trace_rule }
@@ -34,7 +34,17 @@ pub type TreeFault = submission.TreeFault
 
 // Advice about one place in a submission. `node` is that place's position in the list of nodes. The
 // message is plain text that quotes the student's code, so escape it before it goes in a page.
-pub data Hint { rule: Text, priority: Int, message: Text, node: Size, span: Span }
+pub data Hint {
+  rule: Text,
+  priority: Int,
+  message: Text,
+  node: Size,
+  span: Span,
+  related: List<RelatedPlace>,
+}
+
+// Another node of a hint's match, from one of its rule's `see` lines. The text needs escaping too.
+pub data RelatedPlace { text: Text, node: Size, span: Span }
 
 // The hints are in order of priority, highest first, and then in the order of their nodes.
 pub type Report =
@@ -245,18 +255,21 @@ fn RuleBook.hint_for(self, finding: Finding, source: Str, nodes: [Node]) -> Hint
   claim @is_hint_for(result, finding, source, nodes)
 
   rule = @rules[finding.rule]
+  form = rule.forms[finding.matched.form]
+  chosen = finding.matched.chosen
   Hint {
     rule: rule.name,
     priority: finding.priority,
-    message: fill_in(
-      rule.forms[finding.matched.form].message,
-      finding.matched.chosen,
-      source,
-      nodes,
-    ),
+    message: fill_in(form.message, chosen, source, nodes),
     node: finding.place,
     span: nodes[finding.place].span,
+    related: form.pointers.map(pointer => place_for(pointer, chosen, source, nodes)),
   }
+}
+
+fn place_for(pointer: Pointer, chosen: [Size], source: Str, nodes: [Node]) -> RelatedPlace {
+  node = chosen[pointer.slot]
+  RelatedPlace { text: fill_in(pointer.text, chosen, source, nodes), node, span: nodes[node].span }
 }
 
 // Renaming variables changes neither the hints, nor their order, nor whether the search finishes.

@@ -31,6 +31,7 @@ test "a hint points at the mistake, and quotes the student" {
       message: `süm goes back to (number "0") before you add (neg n).`,
       node: 4,
       span: Span { start: 24, end: 52 },
+      related: [],
     },
   ]
 }
@@ -298,9 +299,12 @@ test hints_and_steps {
   "(f $x) unless (f _ $x) anywhere"       => (5, 186)
 }
 
-// Returns each hint's message and node.
+// Returns each hint's message and node, and then those of its related places.
 fn placed_messages(source: Str, rules: Str) -> List<Text> {
-  hints_on(source, rules).map(hint => "{hint.message} at {hint.node}")
+  hints_on(source, rules).map(hint => {
+    related = hint.related.map(place => ", see {place.text} at {place.node}")
+    "{hint.message} at {hint.node}{related.join("")}"
+  })
 }
 
 fn printed_assignments(region: Str) -> Text {
@@ -318,12 +322,17 @@ test printed_assignments {
 
 test "if one piece of evidence fails a condition, the others are still tried" {
   rules = """
-    rule r match (set $x) provided (use $x $y) after here unless (skip $y) anywhere
+    rule r
+      match (set $x)
+      provided $use:(use $x $y) after here
+      unless (skip $y) anywhere
       say "$x with $y"
+      see $use "$y is here"
+      see $x "set"
     """
 
   expect placed_messages("(block (set a) (use a p) (use a q) (use a s) (skip p))", rules)
-    == ["a with q at 1"]
+    == ["a with q at 1, see q is here at 6, see set at 2"]
   expect placed_messages("(block (set a) (use a p) (skip p))", rules).is_empty()
 }
 
@@ -373,11 +382,11 @@ test "a `without` sees the placeholders of later evidence" {
 test "a rule suppresses its general version only where it has its evidence" {
   rules = """
     rule general match (set $x) say "g"
-    rule special refines general match (set $x) provided (use $x) after here say "s"
+    rule special refines general match (set $x) provided $u:(use $x) after here say "s" see $u "u"
     """
 
   source = "(block (set a) (set b) (use b))"
-  expect placed_messages(source, rules) == ["g at 1", "s at 3"]
+  expect placed_messages(source, rules) == ["g at 1", "s at 3, see u at 5"]
   if report_on(source, rules, budget: each(0..20)) is :unfinished(hints, _) {
     expect hints.all(hint => (hint.message[..], hint.node) is ("g", 1) | ("s", 3))
   }
@@ -410,4 +419,28 @@ test "`here` is refused anywhere in the pattern of a `provided`" {
 
   start = "rule r match {each("(f)", "(f here _)")} provided {each("(g _|", "(g ... without ")}"
   expect refused_at(start + `here _) anywhere say "x"`) == (1, start.size + 1)
+}
+
+test "related places come as they're written, even at one node, and are worded as messages are" {
+  rules = `rule r match (f $x $x) say "" see $x "it's " "$x, for \$5" see here "all" see $x "again"`
+  long = "é".repeat(101)
+  first_use = Span { start: 3, end: 205 }
+  expect hints_on("(f {long} {long})", rules)[0].related == [
+    RelatedPlace { text: "it's {"é".repeat(100)}…, for $5", node: 1, span: first_use },
+    RelatedPlace { text: "all", node: 0, span: Span { start: 0, end: 409 } },
+    RelatedPlace { text: "again", node: 1, span: first_use },
+  ]
+}
+
+test "a `see` can only name what's always bound" {
+  expect refused_at(`rule r match (f) provided (g $y) | (h) anywhere say "x" see $y "y"`) == (1, 61)
+}
+
+test "the newer keywords can still name rules, kinds and placeholders" {
+  rules = """
+    rule see match (provided|between $and) say "$and"
+    rule provided refines see match (see) say ""
+    """
+
+  expect placed_messages("(between a)", rules) == ["a at 0"]
 }

@@ -19,7 +19,7 @@ import ./notation {
 import ./outline { Vocabulary, Word }
 import ./pattern { Construct, Gap, Name, Pattern, here }
 import ./plan { Edge, Plan, Reach, Slot, Step, Test }
-import ./rule { Condition, Phrase, Region, Relation, Rule }
+import ./rule { Condition, Phrase, Reference, Region, Relation, Rule }
 import ./subject { Subject, comparisons_agree, ends_agree, words_agree }
 import ./submission { Node }
 import ./tree { Tree }
@@ -32,8 +32,18 @@ pub data CompiledRule { name: Text, priority: Int, generals: List<Size>, forms: 
 
 // One form that a mistake can take. `place` chooses the node that the hint points at, and `choices`
 // has the alternatives that it took.
-pub data Form { plan: Plan, place: Slot, message: List<Piece>, choices: ProofOnly<Choices> }
+pub data Form {
+  plan: Plan,
+  place: Slot,
+  message: List<Piece>,
+  pointers: List<Pointer>,
+  choices: ProofOnly<Choices>,
+}
+
 pub type Piece = words(Text) | quote(Slot)
+
+// What a `see` line is compiled to. It isn't in the plan, so it can't affect the search.
+pub data Pointer { slot: Slot, text: List<Piece> }
 
 // Something that's wrong with a rule that could be read. `offset` is in the text of the rules.
 pub data Mistake { offset: Size, message: Text }
@@ -205,10 +215,12 @@ fn Compiler.finish_form(edit self, rule: Rule, draft: Draft) -> Form {
 
   conditions = draft.conditions_for(rule.absences)
   message = draft.pieces_for(rule.message)
+  pointers = draft.pointers_for(rule.references)
   form = Form {
     plan: @finish_plan(draft, conditions),
     place: draft.slots[here],
     message,
+    pointers,
     choices: proof_only(draft.choices),
   }
 
@@ -657,6 +669,15 @@ fn Draft.pieces_for(self, phrases: [Phrase]) -> List<Piece> {
   }
 
   pieces
+}
+
+fn Draft.pointers_for(self, references: [Reference]) -> List<Pointer> {
+  var pointers = List<Pointer>()
+  for line in references {
+    pointers.push(Pointer { slot: @slot_of(line.anchor), text: @pieces_for(line.text) })
+  }
+
+  pointers
 }
 
 fn Draft.slot_of(self, name: Name) -> Slot {

@@ -37,6 +37,8 @@ pub fn find_lone_in_evidence(rule: Rule) -> Name? {
     written.append(Uses(line.pattern).all() + anchors_of(line.region))
   }
 
+  for line in rule.references { written.append([line.anchor] + quoted_in(line.text)) }
+
   sought = rule.evidence.flat_map(line => Uses(line.pattern).all())
   sought.first_where(name => written.count(other => other.text == name.text) == 1)
 }

@@ -10,6 +10,7 @@ pub data Rule {
   evidence: List<Condition>,
   absences: List<Condition>,
   message: List<Phrase>,
+  references: List<Reference>,
 }
 
 // A `provided` or `unless` line, which says what must or mustn't be found, and where.
@@ -26,6 +27,9 @@ pub table Relation | keyword: Str {
 }
 
 pub type Phrase = words(Text) | placeholder(Name)
+
+// A `see` line, which shows the student another node of the match.
+pub data Reference { anchor: Name, text: List<Phrase> }
 
 pub spec fn has_distinct_names(rules: [Rule]) -> Bool {
   every j, later in rules {
@@ -70,7 +74,12 @@ fn read_rule(edit reader: Reader) -> Rule {
   }
 
   message = read_message(edit reader)
-  rule = Rule { name, priority, refines, pattern, evidence, absences, message }
+  var references = List<Reference>()
+  while reader.eat_keyword("see") {
+    references.push(Reference { anchor: read_anchor(edit reader), text: read_message(edit reader) })
+  }
+
+  rule = Rule { name, priority, refines, pattern, evidence, absences, message, references }
   check_evidence(reader, rule)
   rule
 }

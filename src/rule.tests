@@ -36,6 +36,9 @@ test complaint {
   "rule a match _ unless _ in x"             => "28: expected a placeholder or `here`"
   "rule a match _ unless _ between here here" => "38: expected `and`"
   "rule a match _ unless _ between here and" => "41: expected a placeholder or `here`"
+  `rule a match _ say "" see "x"`            => "27: expected a placeholder or `here`"
+  `rule a match _ say "" see here`           => "31: expected a message in quotes"
+  `rule a match _ see here "" say ""`        => "16: expected `say`"
   `rule a match _ say "" rule a match _ say ""` => "28: there's already a rule named a"
 }
 
@@ -72,6 +75,8 @@ test "a placeholder of the evidence has to be used again, anywhere in its rule" 
 
   rest = each(
     `say "$y"`,
+    `say "" see $y ""`,
+    `say "" see here "$y"`,
     `provided $y anywhere say ""`,
     `provided _ after $y say ""`,
     `provided (h ... without $y) anywhere say ""`,

@@ -1,7 +1,7 @@
 // Makes random submissions and rules, from so few words that they often match.
 import random { Rng }
 import /src/pattern { Child, Construct, Gap, Name, Pattern }
-import /src/rule { Condition, Phrase, Region, Relation, Rule }
+import /src/rule { Condition, Phrase, Reference, Region, Relation, Rule }
 import ./proofread { lone_in_evidence, lone_placeholders, words_in }
 
 pub fn pick<T: Copy>(edit rng: Rng, items: [T]) -> T { items[rng.below(items.size)] }
@@ -55,7 +55,14 @@ fn random_rule(edit rng: Rng, rule_name: Name, refines: [Name]) -> Rule {
   }
 
   message = bound[1..].flat_map(placeholder => quoted(placeholder))
-  Rule { name: rule_name, priority: rng.below(3), refines, pattern, evidence, absences, message }
+  var references = List<Reference>()
+  while rng.chance(0.5) {
+    text = bound[1..].filter(_ => rng.chance(0.5)).flat_map(placeholder => quoted(placeholder))
+    references.push(Reference { anchor: pick(edit rng, bound), text })
+  }
+
+  priority = rng.below(3)
+  Rule { name: rule_name, priority, refines, pattern, evidence, absences, message, references }
 }
 
 fn random_region(edit rng: Rng, bound: [Name]) -> Region {
@@ -146,13 +153,21 @@ fn rule_text(rule: Rule) -> Text {
   text.add(" match {pattern_text(rule.pattern)}")
   for line in rule.evidence { text.add(" provided {condition_text(line)}") }
   for line in rule.absences { text.add(" unless {condition_text(line)}") }
+  text.add(" say {message_text(rule.message)}")
+  for line in rule.references {
+    text.add(" see {line.anchor.text} {message_text(line.text)}")
+  }
 
-  phrases = rule.message.map(phrase => match phrase {
+  repeat_lone_placeholders(text)
+}
+
+fn message_text(message: [Phrase]) -> Text {
+  phrases = message.map(phrase => match phrase {
     :words(words) => words
     :placeholder(placeholder) => placeholder.text
   })
 
-  repeat_lone_placeholders(text + " say \"{phrases.join("")}\"")
+  "\"{phrases.join("")}\""
 }
 
 // A lone `$x` in a condition would be refused, so it's written as `$x:$x`, which means the same.

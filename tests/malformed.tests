@@ -3,7 +3,7 @@
 import hints { InvalidRules, InvalidTree, Label, Node, RuleBook, TreeFault, Variable, max_budget }
 import random { Rng }
 import /src/pattern { Pattern }
-import /src/rule { Condition, Region, Rule, read_rules }
+import /src/rule { Condition, Reference, Region, Rule, read_rules }
 import ./generate { always_binds, name, pick, random_rules, random_source, rules_text }
 import ./properties { compare_with_model }
 import ./samples { nodes_of }
@@ -12,7 +12,7 @@ fn words_of(rules: [Rule]) -> List<Text> { rules_text(rules).words().map(word =>
 
 const stray_words =
   `( ) (f [ ] | ... without contains here _ $ $x $z : " \ # , é rule refines r0 unless in say -1`
-    + " provided between and"
+    + " provided between and see"
 
 fn damaged_text(edit rng: Rng) -> Text {
   var words = words_of(random_rules(edit rng))
@@ -143,14 +143,21 @@ fn verdict_on(rules: [Rule]) -> Text {
   "accepted"
 }
 
-test "a message or a region can name a placeholder just if every match binds it" {
+test "a message, a `see` or a region can name a placeholder just if every match binds it" {
   var rng = random.new(each(0..300))
   var rules = random_rules(edit rng)
   placeholder = name(pick(edit rng, ["$x", "$y"]))
-  if each(true, false) {
-    rules[0].message.push(:placeholder(placeholder))
-  } else {
-    rules[0].absences.push(Condition { pattern: :anything, region: :relative(:below, placeholder) })
+  match each(0..4) {
+    0 => rules[0].message.push(:placeholder(placeholder))
+    1 => rules[0].references.push(Reference { anchor: placeholder, text: [] })
+    2 => rules[0].references.push(Reference {
+      anchor: name("here"),
+      text: [:placeholder(placeholder)],
+    })
+    else => rules[0].absences.push(Condition {
+      pattern: :anything,
+      region: :relative(:below, placeholder),
+    })
   }
 
   expect verdict_on(rules)
@@ -177,7 +184,8 @@ test "the region of a `provided` can name a placeholder just if it's always boun
 test "a second `here` is refused" {
   var rng = random.new(each(0..200))
   var rules = random_rules(edit rng)
-  was_marked = rules_text([Rule { ..rules[0], evidence: [], absences: [] }]).contains("here")
+  was_marked =
+    rules_text([Rule { ..rules[0], evidence: [], absences: [], references: [] }]).contains("here")
   rules[0].pattern = Pattern.named(name("here"), rules[0].pattern)
   expect verdict_on(rules)
     .starts_with(if was_marked { "a match can have only" } else { "accepted" })

@@ -1,11 +1,19 @@
 // A slow and plain reading of README.md. It lists every way in which a pattern matches, with no
 // plans, indexes or budget. It shares the library's types, but none of its functions.
+import hints { RelatedPlace }
 import /src/pattern { Child, Gap, Pattern }
-import /src/rule { Region, Rule }
+import /src/rule { Phrase, Region, Rule }
 import /src/submission { Node }
 
 // A hint that has to be given, with the message of each match at its place, from first to last.
-pub data Expected { rule: Text, priority: Int, node: Size, messages: List<Text> }
+// Its related places are those of the first.
+pub data Expected {
+  rule: Text,
+  priority: Int,
+  node: Size,
+  messages: List<Text>,
+  related: List<RelatedPlace>,
+}
 
 // One way to match: the node for each name, and the patterns that mustn't match at certain nodes.
 // It also has the alternatives and the nodes that it took, as the pattern is read from the left.
@@ -49,7 +57,7 @@ fn Model.hints_of(self, rule: Rule) -> List<Expected> {
     })
   }
 
-  var messages = Map<Size, List<Text>>()
+  var matches = Map<Size, List<Way>>()
   for found in all.sorted_by(way => (way.alternatives[..], way.nodes[..])) {
     var way = copy found
     place = found.node("here")
@@ -57,18 +65,25 @@ fn Model.hints_of(self, rule: Rule) -> List<Expected> {
       way.forbidden.push((absence.pattern, @region(absence.region, way)))
     }
 
-    if @is_allowed(way) { messages.get_or_insert(place, []).push(@message(rule, way)) }
+    if @is_allowed(way) { matches.get_or_insert(place, []).push(way) }
   }
 
-  messages.map((node, texts) => {
-    Expected { rule: rule.name.text, priority: rule.priority, node, messages: texts }
+  matches.map((node, ways) => Expected {
+    rule: rule.name.text,
+    priority: rule.priority,
+    node,
+    messages: ways.map(way => @message(rule.message, way)),
+    related: rule.references.map(line => {
+      shown = ways[0].node(line.anchor.text)
+      RelatedPlace { text: @message(line.text, ways[0]), node: shown, span: @nodes[shown].span }
+    }),
   })
 }
 
 fn Way.node(self, name: Str) -> Size { @bound.get(name) else panic("an unbound name") }
 
-fn Model.message(self, rule: Rule, way: Way) -> Text {
-  phrases = rule.message.map(phrase => match phrase {
+fn Model.message(self, written: [Phrase], way: Way) -> Text {
+  phrases = written.map(phrase => match phrase {
     :words(words) => words
     :placeholder(name) => @text(@nodes[way.node(name.text)])
   })

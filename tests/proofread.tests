@@ -44,10 +44,11 @@ pub fn unclear_bars(words: [Text]) -> List<Size> {
   bars
 }
 
-// Gives each word the position of the outermost `without` or `unless` that it's in, or else 0.
+// Gives each word the position of the outermost `without` or `unless` that it's in, or else 0. It
+// stops at `say`, since what follows isn't part of the match.
 fn conditions_of(words: [Text]) -> List<Size> {
   var conditions = List<Size>()
-  while words.get(conditions.size) is some(word) {
+  while words.get(conditions.size) is some(word) and word != "say" {
     at = conditions.size
     match word {
       "without" => conditions.grow_to(after_part(words, at + 1), at)
@@ -66,7 +67,7 @@ fn conditions_of(words: [Text]) -> List<Size> {
 // condition. One that ends an `unless` line, or comes before `and`, is its region's.
 pub fn lone_placeholders(words: [Text]) -> List<Size> {
   conditions = conditions_of(words)
-  uses = List.filled_by(words.size, at => Size(at)).filter(at => words[at].starts_with("$"))
+  uses = List.filled_by(conditions.size, at => Size(at)).filter(at => words[at].starts_with("$"))
   uses.filter(at => {
     seen = uses.filter(other => conditions[other] == 0 or conditions[other] == conditions[at])
     conditions[at] != 0

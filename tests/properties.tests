@@ -1,5 +1,5 @@
 // Tries the rules of NOTES.md on random rule books and submissions.
-import hints { Hint, Node, Report, RuleBook, Span }
+import hints { Hint, Node, RelatedPlace, Report, RuleBook, Span }
 import random
 import /src/pattern { Pattern }
 import /src/rule { Rule }
@@ -34,6 +34,7 @@ pub fn compare_with_model(
     message: hint.messages[0],
     node: hint.node,
     span: nodes[hint.node].span,
+    related: hint.related,
   })
 
   expected
@@ -56,7 +57,7 @@ fn count_marks(pattern: Pattern) -> Int {
 }
 
 test "the hints are the model's in thousands of cases, which have plenty of each sort" {
-  var total = 0, with_several_messages = 0, with_several_marks = 0, with_evidence = 0
+  var total = 0, with_several_messages = 0, with_several_marks = 0, with_evidence = 0, shown = 0
   for seed in 0..3000 {
     var rng = random.new(seed)
     (rules, source) = (random_rules(edit rng), random_source(edit rng))
@@ -67,11 +68,12 @@ test "the hints are the model's in thousands of cases, which have plenty of each
       rule = rules.first_where(rule => rule.name.text == hint.rule) else panic("an unknown rule")
       with_several_marks += Int(count_marks(rule.pattern) > 1)
       with_evidence += Int(not rule.evidence.is_empty())
+      shown += hint.related.count(place => place.node != hint.node)
     }
   }
 
   expect total > 10_000 and with_several_messages > 500 and with_several_marks > 100
-  expect with_evidence > 1000
+  expect with_evidence > 1000 and shown > 1000
 }
 
 // The new names swap with the old ones, differ in length, and are spelled like kinds and tokens.
@@ -104,10 +106,17 @@ fn search_with_full_names(book: RuleBook, source: Str, budget: Size) -> Report {
 }
 
 // A random rule's message has each of its quotes in angle brackets.
+fn renamed_message(message: Str) -> Text {
+  quotes = message.split('>').filter_map(part => part.strip_prefix("<"))
+  quotes.map(quote => "<{renamed_source(quote)}>").join("")
+}
+
 fn renamed_hint(hint: Hint, nodes: [Node]) -> Hint {
-  quotes = hint.message.split('>').filter_map(part => part.strip_prefix("<"))
-  message = quotes.map(quote => "<{renamed_source(quote)}>").join("")
-  Hint { ..hint, message, span: nodes[hint.node].span }
+  related = hint.related.map(place => {
+    RelatedPlace { ..place, text: renamed_message(place.text), span: nodes[place.node].span }
+  })
+
+  Hint { ..hint, message: renamed_message(hint.message), span: nodes[hint.node].span, related }
 }
 
 test "renaming variables renames them in the messages and changes no hint, whatever the budget" {
@@ -137,6 +146,23 @@ test "a search is unfinished just when it lacks steps, and then gives only hints
   for budget in [0, rng.below(needed), rng.below(needed), needed - 1] {
     :unfinished(found, rules) = search(book, source, budget) else panic("it had too few steps")
     expect found == all.filter(hint => found.has(hint) or not rules.has(hint.rule))
+  }
+}
+
+test "`see` lines add related places to a report and change nothing else, whatever the budget" {
+  var rng = random.new(each(0..500))
+  (rules, source) = (random_rules(edit rng), random_source(edit rng))
+  book = RuleBook.compile(rules_text(rules))
+  plain_book = RuleBook.compile(rules_text(rules.map(rule => Rule { ..rule, references: [] })))
+
+  for budget in [rng.below(200), plenty] {
+    expected: Report = match search(book, source, budget) {
+      :finished(found, steps) => :finished(found.map(hint => Hint { ..hint, related: [] }), steps)
+      :unfinished(found, names) =>
+        :unfinished(found.map(hint => Hint { ..hint, related: [] }), names)
+    }
+
+    expect search(plain_book, source, budget) == expected
   }
 }
 

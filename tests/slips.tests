@@ -7,11 +7,11 @@ import ./proofread {
   after_part, lone_in_evidence, lone_placeholders, unclear_bars, wildcards_among_kinds, words_in,
 }
 
-// Neither its message nor its regions name a placeholder, so a slip can't spoil those.
+// Only its patterns name placeholders, so a slip can't spoil a region, a message or a `see`.
 fn random_words(edit rng: Rng) -> List<Text> {
   rule = random_rules(edit rng, count: 1)[0]
   (evidence, absences) = (rule.evidence.map(unanchored), rule.absences.map(unanchored))
-  words_in(rules_text([Rule { ..rule, evidence, absences, message: [] }]))
+  words_in(rules_text([Rule { ..rule, evidence, absences, message: [], references: [] }]))
 }
 
 fn unanchored(line: Condition) -> Condition { Condition { ..line, region: :anywhere } }
