@@ -12,9 +12,18 @@ rule total-reset-in-loop
   unless (for|while ... contains $total) in $addition
   say "$total goes back to $start each time around the loop. Set it once, before the loop."
 
+# This is silent when three statements of the body, in order, set the variable, change it and mention
+# it, as a subtotal's do. The last two may do so at any depth, so it misses a real mistake where the
+# loop prints a running total, or just adds to it twice. It still asks about a subtotal that's
+# changed and used within one statement, such as an `if`.
 rule constant-set-in-loop
   priority 10
-  match (for|while ... (block ... here (assign $name $value:(number _)) ... without (for|while ...)))
+  match (for|while ... $body:(block
+          ... here (assign $name $value:(number _)) ... without (for|while ...)))
+  unless (block
+          ... (assign $name _)
+          ... contains (assign|update|for $name ...)
+          ... contains $name ...) at $body
   say "$name is set to $value each time around the loop. Did you mean to set it just once?"
 
 rule endless-loop

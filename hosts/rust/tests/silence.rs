@@ -145,3 +145,28 @@ fn a_value_may_be_used_just_if_no_built_in_is_called_before_it_changes() {
         }
     }
 }
+
+#[test]
+fn just_a_change_and_then_a_mention_excuse_setting_a_constant() {
+    let rule = "constant-set-in-loop";
+    let expect_in_loop = |body: String, is_due| {
+        expect_hint(&format!("for n in ns:\n{}", indented(&body)), rule, is_due);
+    };
+
+    for change in ["x *= n\n", "x = n\n", "if p:\n if q:\n  x -= 1\n"] {
+        for mention in ["print(x)\n", "x *= 2\n", "if p:\n if q:\n  y = 1 + x\n"] {
+            expect_in_loop(format!("x = 1\npass\n{change}pass\n{mention}pass"), false);
+            expect_in_loop(format!("{mention}x = 1\n{change}"), true);
+        }
+
+        expect_in_loop(format!("x = 1\nprint(x)\n{change}"), true);
+        expect_in_loop(format!("x = 1\n{change}print(y)"), true);
+        expect_in_loop(format!("x = 1\nif p:\n{}", indented(&format!("{change}print(x)"))), true);
+    }
+
+    expect_in_loop("x = 1\ny *= n\nprint(x)\nprint(x)".into(), true);
+
+    // The three statements needn't include the one that sets the constant.
+    expect_in_loop("x = n\nx *= 2\nprint(x)\nx = 1".into(), false);
+    expect_in_loop("x = n\nfor x in xs:\n pass\nprint(x)\nx = 1".into(), false);
+}
