@@ -1,16 +1,24 @@
 # Common mistakes in Python, for the trees that hosts/rust makes.
 
+# A total that's only used inside the loop may be a subtotal. So this needs a mention after the loop,
+# and the first one mustn't be inside an `=` to the total. It goes by the order of the text. So it
+# misses a total that's next read by `t = t + 1`, after an `=` that may not run, or just by earlier
+# code, such as the loop's own test. Any other mention counts as a use, even a `for` over that name.
 rule total-reset-in-loop
   priority 90
   refines constant-set-in-loop
-  match (for|while ... (block
+  match $loop:(for|while ... (block
           ...
           here (assign $total $start:(number _))
           ... without (for|while ... contains $total)  # An inner loop may need a fresh total.
           $addition:contains [(update $total "+=" _) | (assign $total (binary $total "+" _))]
           ...))
+  provided $use:$total after $loop
+  unless $total between $loop and $use
   unless (for|while ... contains $total) in $addition
+  unless (assign $total _) around $use
   say "$total goes back to $start each time around the loop. Set it once, before the loop."
+  see $use "$total is used here, after the loop."
 
 # This is silent when three statements of the body, in order, set the variable, change it and mention
 # it, as a subtotal's do. The last two may do so at any depth, so it misses a real mistake where the

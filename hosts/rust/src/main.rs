@@ -1,6 +1,6 @@
 //! Prints the hints that a file of rules gives about a Python program.
 use std::{env, error::Error, fs, process::ExitCode};
-use stet_hints::{Report, RuleBook};
+use stet_hints::{Report, RuleBook, Span};
 
 const DEFAULT_BUDGET: usize = 1_000_000;
 
@@ -20,9 +20,12 @@ fn run(args: &[String]) -> Result<(), Box<dyn Error>> {
         tutor::review(&book, &source, budget).map_err(|error| format!("{program}: {error}"))?;
 
     let (Report::Finished { hints, .. } | Report::Unfinished { hints, .. }) = &report;
+    let line_of = |span: Span| 1 + source[..span.start].matches('\n').count();
     for hint in hints {
-        let line = 1 + source[..hint.span.start].matches('\n').count();
-        println!("line {line}: {}", hint.message);
+        println!("line {}: {}", line_of(hint.span), hint.message);
+        for place in &hint.related {
+            println!("  line {}: {}", line_of(place.span), place.text);
+        }
     }
     if let Report::Unfinished { rules, .. } = &report {
         println!("The search ran out of steps before it finished: {}", rules.join(", "));

@@ -16,26 +16,38 @@ fn rules_for(source: &str) -> Vec<String> {
     }
 }
 
-#[test]
-fn the_command_prints_hints_by_priority() {
+fn printed_for(example: &str) -> String {
     let output = Command::new(env!("CARGO_BIN_EXE_tutor"))
-        .args(["../../examples/python.rules", "../../examples/average.py"])
+        .args(["../../examples/python.rules", &format!("../../examples/{example}")])
         .output()
         .unwrap();
     assert!(output.status.success());
+    String::from_utf8(output.stdout).unwrap()
+}
+
+#[test]
+fn the_command_prints_hints_by_priority() {
     assert_eq!(
-        String::from_utf8(output.stdout).unwrap(),
-        "line 3: points goes back to 0 each time around the loop. Set it once, before the loop.\n\
-         line 7: This returns on the first mark, so the rest of marks is skipped. \
+        printed_for("average.py"),
+        "line 7: This returns on the first mark, so the rest of marks is skipped. \
          Check its indentation.\n\
          line 5: You can write just is_valid(mark), without == True.\n"
     );
 }
 
 #[test]
+fn the_command_prints_a_related_place_under_its_hint() {
+    assert_eq!(
+        printed_for("subtotal.py"),
+        "line 2: s goes back to 0 each time around the loop. Set it once, before the loop.\n  \
+         line 6: s is used here, after the loop.\n"
+    );
+}
+
+#[test]
 fn each_rule_finds_its_mistake() {
     for (source, rule) in [
-        ("for n in ns:\n t = 0\n t = t + n", "total-reset-in-loop"),
+        ("for n in ns:\n t = 0\n t = t + n\nprint(t)", "total-reset-in-loop"),
         ("for n in ns:\n rate = 2\n print(n * rate)", "constant-set-in-loop"),
         ("while i < 10:\n j += 1", "endless-loop"),
         ("for n in ns:\n return n", "return-in-loop"),
@@ -72,8 +84,10 @@ fn a_variable_in_another_scope_is_unrelated() {
 
 #[test]
 fn renaming_keeps_the_hints() {
+    let source = format!("{AVERAGE}    print(points)");
+    assert_eq!(rules_for(&source)[0], "total-reset-in-loop");
     for name in ["größe", "sum", "number"] {
-        assert_eq!(rules_for(&AVERAGE.replace("points", name)), rules_for(AVERAGE));
+        assert_eq!(rules_for(&source.replace("points", name)), rules_for(&source));
     }
 }
 

@@ -39,7 +39,15 @@ fn one_parent_of(children: usize) -> Vec<Node> {
 fn a_program_of_140_000_lines() {
     let source = include_str!("../../../examples/average.py").repeat(20_000);
     let nodes = tutor::nodes_of(&source).unwrap();
-    assert_eq!(hint_count(search(PYTHON_RULES, &source, &nodes)), 60_000);
+    assert_eq!(hint_count(search(PYTHON_RULES, &source, &nodes)), 40_000);
+}
+
+#[test]
+fn a_program_with_5_000_totals_that_are_used_after_their_loops() {
+    let function = include_str!("../../../examples/average.py").to_owned() + "    print(points)\n";
+    let source = function.repeat(5_000);
+    let nodes = tutor::nodes_of(&source).unwrap();
+    assert_eq!(hint_count(search(PYTHON_RULES, &source, &nodes)), 15_000);
 }
 
 #[test]
@@ -66,9 +74,25 @@ fn the_largest_patterns() {
     assert_eq!(count(&deep, &nodes_at(0..256, "")), 1);
     assert_eq!(count(&wide, &one_parent_of(255)), 1);
     assert_eq!(count(&nested_absences, &one_parent_of(3)), 3);
+    assert_eq!(count(&format!("_{}", " provided _ after here".repeat(255)), &one_parent_of(3)), 2);
 
     let rules = format!(r#"rule a match {nested_absences} say """#);
     assert!(matches!(search(&rules, "", &nodes_at(0..300, "")), Report::Unfinished { .. }));
+}
+
+#[test]
+fn evidence_that_would_take_years() {
+    let evidence = "provided _ anywhere ".repeat(4);
+    let rules = format!(r#"rule a match _ {evidence} provided "never" anywhere say """#);
+    assert!(matches!(search(&rules, "", &one_parent_of(10_000)), Report::Unfinished { .. }));
+}
+
+#[test]
+fn a_rule_with_100_000_related_places() {
+    let references = r#" see $x "$x""#.repeat(100_000);
+    let rules = format!(r#"rule a match (f _ _) provided $x below here say ""{references}"#);
+    let report = search(&rules, "", &one_parent_of(2));
+    assert!(matches!(report, Report::Finished { hints, .. } if hints[0].related.len() == 100_000));
 }
 
 fn chain_of(length: usize, pattern: &str) -> String {

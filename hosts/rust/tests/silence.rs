@@ -170,3 +170,46 @@ fn just_a_change_and_then_a_mention_excuse_setting_a_constant() {
     expect_in_loop("x = n\nx *= 2\nprint(x)\nx = 1".into(), false);
     expect_in_loop("x = n\nfor x in xs:\n pass\nprint(x)\nx = 1".into(), false);
 }
+
+const SUBTOTAL: &str =
+    "for row in rows:\n    s = 0\n    s += a(row)\n    s += b(row)\n    print(s)\n";
+
+#[test]
+fn each_row_can_have_a_subtotal() {
+    assert_eq!(rules_for(SUBTOTAL), [""; 0]);
+    assert_eq!(rules_for(&SUBTOTAL.repeat(2)), [""; 0]);
+    assert_eq!(rules_for(&(SUBTOTAL.repeat(2) + "print(s)")), ["7: total-reset-in-loop"]);
+}
+
+#[test]
+fn a_counter_that_is_only_set_and_changed_gets_the_general_hint() {
+    let source = "while i < 10:\n    i = 0\n    i += 1";
+    assert_eq!(rules_for(source), ["2: constant-set-in-loop"]);
+}
+
+#[test]
+fn a_total_is_reset_just_if_its_first_later_mention_is_not_in_an_assignment_to_it() {
+    let statements = [
+        ("print(s)", true),
+        ("t = s", true),
+        ("s += 1", true),
+        ("s = t", false),
+        ("s = s + 1", false),
+    ];
+    for (statement, is_use) in statements {
+        for block in nestings(statement) {
+            let source = format!("print(s)\n{SUBTOTAL}t = 1\n{block}print(s)");
+            let hints = hints_for(&source);
+            let shown: Vec<usize> =
+                hints.iter().flat_map(|hint| &hint.related).map(|place| place.span.start).collect();
+
+            let start = source.rfind(&block).unwrap() + block.find(statement).unwrap();
+            let mention = start + statement.find('s').unwrap();
+            assert_eq!(shown, Vec::from_iter(is_use.then_some(mention)), "{source}");
+            expect_hint(&source, "total-reset-in-loop", is_use);
+        }
+    }
+
+    // Another function's `s` is another variable.
+    assert_eq!(rules_for(&format!("{SUBTOTAL}def f(s):\n return s")), [""; 0]);
+}
