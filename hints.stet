@@ -8,13 +8,13 @@ part src/proofs/hints
 import scan
 import ./src/choices { way_for }
 import ./src/compile {
-  CompiledRule, Compiler, Mistake, Piece, Pointer, first_match_is_first_way,
-  form_match_is_rule_match, is_compiled_from, places_agree, quotes_alike,
+  CompiledRule, Compiler, Mistake, Piece, first_match_is_first_way, form_match_is_rule_match,
+  is_compiled_from, places_agree, points_alike, quotes_alike,
 }
 import ./src/meaning { matches_at }
 import ./src/notation { Binding, points_at, trace_rule }
 import ./src/outline { Vocabulary, is_outline_of, is_renaming, outline_of, renaming_keeps_outline }
-import ./src/promise { is_due, is_message_for, worded }
+import ./src/promise { is_due, is_place_for, is_wording_for, worded }
 import ./src/refinement {
   find_generals, generals_are_transitive, is_safe_order, lists_generals, search_order,
 }
@@ -23,7 +23,7 @@ import ./src/search { Finding, Outcome, applies, includes }
 import ./src/subject { Subject }
 import ./src/submission
 import ./src/tree { Tree }
-import ./src/wording { fill_in, message_text }
+import ./src/wording { fill_in, message_text, place_for, shows }
 
 pub type Node = submission.Node
 pub type Label = submission.Label
@@ -31,6 +31,7 @@ pub type Variable = submission.Variable
 pub type Span = submission.Span
 pub type InvalidTree = submission.InvalidTree
 pub type TreeFault = submission.TreeFault
+pub type RelatedPlace = wording.RelatedPlace
 
 // Advice about one place in a submission. `node` is that place's position in the list of nodes. The
 // message is plain text that quotes the student's code, so escape it before it goes in a page.
@@ -42,9 +43,6 @@ pub data Hint {
   span: Span,
   related: List<RelatedPlace>,
 }
-
-// Another node of a hint's match, from one of its rule's `see` lines. The text needs escaping too.
-pub data RelatedPlace { text: Text, node: Size, span: Span }
 
 // The hints are in order of priority, highest first, and then in the order of their nodes.
 pub type Report =
@@ -139,7 +137,7 @@ export fn RuleBook.search(self, source: Str, nodes: [Node], budget: Size) -> Rep
   claim if succeeds { @is_report_of(result, @find(nodes, budget), source, nodes) }
   claim if succeeds and result is :finished(_, steps_used) { steps_used <= budget }
 
-  // Every hint is due, and quotes its match, even if the search didn't finish.
+  // Every hint is due, and quotes and shows its match, even if the search didn't finish.
   claim if succeeds {
     every hint in hints_of(result) {
       any rule in 0..@written.size { @is_owed(hint, rule, source, nodes) }
@@ -187,7 +185,7 @@ spec fn RuleBook.is_owed(self, hint: Hint, at: Int, source: Str, nodes: [Node]) 
     and hint.rule == rule.name.text
     and hint.priority == rule.priority
     and nodes.get(hint.node)?.span == hint.span
-    and is_message_for(hint.message, rule, source, nodes, hint.node)
+    and is_wording_for(hint.message, hint.related, rule, source, nodes, hint.node)
 }
 
 spec fn accounts_for(report: Report, rule: Str, place: Size) -> Bool {
@@ -239,6 +237,10 @@ spec fn RuleBook.is_hint_for(
     and hint.node == finding.place
     and hint.span == node.span
     and hint.message == message_text(form.message, finding.matched.chosen, source, nodes)
+    and hint.related.size == form.pointers.size
+    and every at, place in hint.related {
+      shows(place, form.pointers[at], finding.matched.chosen, source, nodes)
+    }
 }
 
 spec fn RuleBook.is_named(self, rule: Size, name: Str) -> Bool {
@@ -267,12 +269,8 @@ fn RuleBook.hint_for(self, finding: Finding, source: Str, nodes: [Node]) -> Hint
   }
 }
 
-fn place_for(pointer: Pointer, chosen: [Size], source: Str, nodes: [Node]) -> RelatedPlace {
-  node = chosen[pointer.slot]
-  RelatedPlace { text: fill_in(pointer.text, chosen, source, nodes), node, span: nodes[node].span }
-}
-
-// Renaming variables changes neither the hints, nor their order, nor whether the search finishes.
+// Renaming variables changes neither the hints and their related places, nor their order, nor
+// whether the search finishes.
 pub proof fn renaming_keeps_hints(
   book: RuleBook,
   source: Str,
@@ -287,7 +285,10 @@ pub proof fn renaming_keeps_hints(
     (before is :finished(_, _)) == (after is :finished(_, _))
       and hints_of(before).size == hints_of(after).size
       and every at, hint in hints_of(before) {
-        hint.rule == hints_of(after)[at].rule and hint.node == hints_of(after)[at].node
+        hint.rule == hints_of(after)[at].rule
+          and hint.node == hints_of(after)[at].node
+          and hint.related.size == hints_of(after)[at].related.size
+          and every i, place in hint.related { place.node == hints_of(after)[at].related[i].node }
       }
   }
 

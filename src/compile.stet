@@ -12,9 +12,9 @@ import ./meaning {
   match_completes, match_reaches, matches_at, reached_place_has_match,
 }
 import ./notation {
-  Ban, Binding, Progress, Row, Way, end_of, follow, follow_children, follow_construct, has_kind,
-  is_absent, is_first_match_at, is_in, is_kept, is_match_at, is_rule_match, node_for, node_named,
-  occurs, points_at, trace, trace_rule,
+  Ban, Binding, Progress, Row, Way, end_of, follow, follow_children, follow_construct, follow_line,
+  has_kind, is_absent, is_first_match_at, is_in, is_kept, is_match_at, is_rule_match, node_for,
+  node_named, occurs, points_at, trace, trace_lines, trace_rule,
 }
 import ./outline { Vocabulary, Word }
 import ./pattern { Construct, Gap, Name, Pattern, here }
@@ -189,10 +189,41 @@ fn draft_for(
 
 // The place is settled before the evidence, which can refer to it but never moves it.
 fn draft_rule(rule: Rule, choices: Choices, edit vocabulary: Vocabulary) -> Draft {
+  proved require choices.used == 0
+  claim if succeeds {
+    keeps_words(vocabulary, old vocabulary) and is_placed_draft_of(result, rule, vocabulary)
+  }
+
+  claim if succeeds {
+    every way: Way {
+      is_at_or_after(way, result.choices.dials) == is_at_or_after(way, choices.dials)
+    }
+  }
+
   search = Search { pattern: rule.pattern, step: anywhere }
   var draft = draft_for(search, choices, 0, Map(), edit vocabulary)
+  spec unplaced = draft
   draft.add_place()
-  for line in rule.evidence { draft.add_evidence(line, edit vocabulary) }
+  prove every scene: Scene {
+    if scene.suits(draft, vocabulary) { scene.traces_rule(draft, rule, 0) }
+  } by {
+    rule_is_traced(scene, unplaced, rule, vocabulary)
+  }
+
+  for done, line in rule.evidence {
+    invariant draft.continues(unplaced), keeps_words(vocabulary, old vocabulary)
+    invariant every scene: Scene {
+      if scene.suits(draft, vocabulary) { scene.traces_rule(draft, rule, done) }
+    }
+
+    draft.add_evidence(line, edit vocabulary)
+  }
+
+  prove every way: Way {
+    is_at_or_after(way, draft.choices.dials) == is_at_or_after(way, unplaced.choices.dials)
+  } by {
+    extending_keeps_order(way, draft.choices.dials, unplaced.choices.dials)
+  }
 
   draft
 }
@@ -586,7 +617,7 @@ fn Draft.add_gap(edit self, gap: Gap?, start: Edge, end: Edge) {
 // If `here` hasn't marked a slot, it marks the whole match.
 fn Draft.add_place(edit self) {
   proved require @first_slot == 0, @steps.size > 0
-  claim @first_slot == 0, @choices.dials == old @choices.dials, @slots.has(here)
+  claim @continues(old self), @choices.dials == old @choices.dials
   claim every scene: Scene {
     @progress(scene) == (old self).progress(scene).with_place(scene.node(0))
   }
@@ -596,6 +627,22 @@ fn Draft.add_place(edit self) {
 
 // Adds the steps that find a node for a `provided` line.
 fn Draft.add_evidence(edit self, line: Condition, edit vocabulary: Vocabulary) fails Mistake {
+  proved require @first_slot == 0
+  claim if succeeds {
+    @continues(old self) and keeps_words(vocabulary, old vocabulary)
+  }
+
+  claim if succeeds {
+    every scene: Scene {
+      if scene.suits(self, vocabulary) {
+        scene.keeps_up(
+          self,
+          follow_line(scene.subject.nodes, scene.way, line, (old self).progress(scene)),
+        )
+      }
+    }
+  }
+
   step = @step_for(line.region)
   @add_pattern(@add_step(step), line.pattern, edit vocabulary)
 }
@@ -619,12 +666,10 @@ fn Draft.step_for(self, region: Region) -> Step {
     }
   } by {
     if scene.subject.is_sound() { ends_agree(scene.subject, node) }
-    if scene.subject.is_sound()
-        and @first_slot == 0
-        and region is :relative(_, name)
-        and @slots.get(name.text) is some(slot) {
-      binding_is_found(@slots, scene.chosen(), name.text)
-      fitting_node_exists(scene, 0, @steps, slot)
+    if region is :relative(_, name) { anchor_is_found(scene, self, name) }
+    if region is :between(first, last) {
+      anchor_is_found(scene, self, first)
+      anchor_is_found(scene, self, last)
     }
   }
 
@@ -655,10 +700,7 @@ fn step_relative_to(anchor: Slot, relation: Relation) -> Step {
 }
 
 fn Draft.pieces_for(self, phrases: [Phrase]) -> List<Piece> {
-  claim if succeeds {
-    result.size == phrases.size
-      and every at, piece in result { is_piece_for(piece, phrases[at], @slots) }
-  }
+  claim if succeeds { are_pieces_for(result, phrases, @slots) }
 
   var pieces = List<Piece>()
   for phrase in phrases {
@@ -672,6 +714,8 @@ fn Draft.pieces_for(self, phrases: [Phrase]) -> List<Piece> {
 }
 
 fn Draft.pointers_for(self, references: [Reference]) -> List<Pointer> {
+  claim if succeeds { are_pointers_for(result, references, @slots) }
+
   var pointers = List<Pointer>()
   for line in references {
     pointers.push(Pointer { slot: @slot_of(line.anchor), text: @pieces_for(line.text) })

@@ -196,19 +196,16 @@ pub spec fn trace(nodes: [Node], way: Way, pattern: Pattern, bound: [Binding]) -
 }
 
 pub spec fn trace_rule(nodes: [Node], way: Way, rule: Rule) -> Progress {
-  matched = trace(nodes, way, rule.pattern, []).with_place(way.node(0))
-  follow_evidence(nodes, way, rule.evidence, matched)
+  trace_lines(nodes, way, rule, rule.evidence.size)
 }
 
-// Matches some `provided` lines in order.
-pub spec fn follow_evidence(
-  nodes: [Node],
-  way: Way,
-  lines: [Condition],
-  so_far: Progress,
-) -> Progress {
-  line = lines.last() else return so_far
-  follow_line(nodes, way, line, follow_evidence(nodes, way, lines[..lines.size - 1], so_far))
+// Follows a way through a rule's match, and the first `count` of its `provided` lines.
+pub spec fn trace_lines(nodes: [Node], way: Way, rule: Rule, count: Int) -> Progress {
+  decreases count
+
+  line = rule.evidence.get(count - 1)
+    else return trace(nodes, way, rule.pattern, []).with_place(way.node(0))
+  follow_line(nodes, way, line, trace_lines(nodes, way, rule, count - 1))
 }
 
 // The way's next node has to be in the line's region, and match its pattern.

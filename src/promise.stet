@@ -2,9 +2,9 @@
 // claims this of each search.
 import ./notation { Binding, Way, is_first_match_at, node_named, points_at, trace_rule }
 import ./refinement { refines }
-import ./rule { Phrase, Rule }
+import ./rule { Phrase, Reference, Rule }
 import ./submission { Node }
-import ./wording { quotation }
+import ./wording { RelatedPlace, quotation }
 
 // A hint is due where its rule points, unless a rule that refines it points there too.
 pub spec fn is_due(rules: [Rule], nodes: [Node], rule: Int, place: Size) -> Bool {
@@ -13,18 +13,36 @@ pub spec fn is_due(rules: [Rule], nodes: [Node], rule: Int, place: Size) -> Bool
     and not any at, other in rules { refines(rules, at, rule) and points_at(nodes, other, place) }
 }
 
-// Says that a message is a rule's own, with quotes from its first match at a place.
-pub spec fn is_message_for(
+// Says that a message and its related places are a rule's own, and that all of their nodes and
+// quotes are from one match, which is its first at a place.
+pub spec fn is_wording_for(
   message: Str,
+  related: [RelatedPlace],
   rule: Rule,
   source: Str,
   nodes: [Node],
   place: Size,
 ) -> Bool {
-  any way: Way {
+  related.size == rule.references.size and any way: Way {
+    bound = trace_rule(nodes, way, rule).bound
     is_first_match_at(nodes, way, rule, place)
-      and message == worded(rule.message, trace_rule(nodes, way, rule).bound, source, nodes)
+      and message == worded(rule.message, bound, source, nodes)
+      and every at, line in rule.references {
+        is_place_for(related[at], line, bound, source, nodes)
+      }
   }
+}
+
+pub spec fn is_place_for(
+  place: RelatedPlace,
+  line: Reference,
+  bound: [Binding],
+  source: Str,
+  nodes: [Node],
+) -> Bool {
+  node_named(bound, line.anchor.text) == place.node
+    and nodes.get(place.node)?.span == place.span
+    and place.text == worded(line.text, bound, source, nodes)
 }
 
 pub spec fn worded(phrases: [Phrase], bound: [Binding], source: Str, nodes: [Node]) -> [u8] {

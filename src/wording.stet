@@ -1,6 +1,10 @@
-// Words a hint's message, with quotes from the student's own code.
-import ./compile { Piece }
-import ./submission { Node }
+// Words a hint's message and related places, with quotes from the student's own code.
+import ./compile { Piece, Pointer }
+import ./submission { Node, Span }
+
+// Another node of a hint's match, from one of its rule's `see` lines. The text is plain and quotes
+// the student's code, so escape it before it goes in a page.
+pub data RelatedPlace { text: Text, node: Size, span: Span }
 
 // Nested expressions overlap, so without a limit their quotes could add up to the square of the
 // source's size.
@@ -42,6 +46,25 @@ pub fn fill_in(pieces: [Piece], chosen: [Size], source: Str, nodes: [Node]) -> T
   }
 
   message
+}
+
+pub spec fn shows(
+  place: RelatedPlace,
+  pointer: Pointer,
+  chosen: [Size],
+  source: Str,
+  nodes: [Node],
+) -> Bool {
+  chosen.get(pointer.slot) == place.node
+    and nodes.get(place.node)?.span == place.span
+    and place.text == message_text(pointer.text, chosen, source, nodes)
+}
+
+pub fn place_for(pointer: Pointer, chosen: [Size], source: Str, nodes: [Node]) -> RelatedPlace {
+  claim shows(result, pointer, chosen, source, nodes)
+
+  node = chosen[pointer.slot]
+  RelatedPlace { text: fill_in(pointer.text, chosen, source, nodes), node, span: nodes[node].span }
 }
 
 fn quote(node: Node, source: Str) -> Text {

@@ -20,6 +20,25 @@ spec fn Scene.reads_alike(self, form: Form, rule: Rule) -> Bool {
     and form.place < @way.nodes.size
     and node_for(nodes, @way, rule, here) == @way.nodes[form.place]
     and quotes_alike(form.message, rule.message, @way.nodes, trace_rule(nodes, @way, rule).bound)
+    and points_alike(
+      form.pointers,
+      rule.references,
+      @way.nodes,
+      trace_rule(nodes, @way, rule).bound,
+    )
+}
+
+// Says that some pointers have the nodes and the texts of a rule's `see` lines.
+pub spec fn points_alike(
+  pointers: [Pointer],
+  references: [Reference],
+  chosen: [Size],
+  bound: [Binding],
+) -> Bool {
+  pointers.size == references.size and every at, line in references {
+    node_named(bound, line.anchor.text) == (chosen.get(pointers[at].slot) else 0)
+      and quotes_alike(pointers[at].text, line.text, chosen, bound)
+  }
 }
 
 // Says that a message's pieces have its words, and quote the nodes that its placeholders stand for.
@@ -36,6 +55,22 @@ pub spec fn quotes_alike(
         pieces[at] is :quote(slot) and node_named(bound, name.text) == (chosen.get(slot) else 0)
     }
   }
+}
+
+spec fn are_pointers_for(
+  pointers: [Pointer],
+  references: [Reference],
+  slots: Map<Text, Slot>,
+) -> Bool {
+  pointers.size == references.size and every at, pointer in pointers {
+    slots.get(references[at].anchor.text) == pointer.slot
+      and are_pieces_for(pointer.text, references[at].text, slots)
+  }
+}
+
+spec fn are_pieces_for(pieces: [Piece], phrases: [Phrase], slots: Map<Text, Slot>) -> Bool {
+  pieces.size == phrases.size
+    and every at, piece in pieces { is_piece_for(piece, phrases[at], slots) }
 }
 
 spec fn is_piece_for(piece: Piece, phrase: Phrase, slots: Map<Text, Slot>) -> Bool {
@@ -59,6 +94,26 @@ spec fn Scene.chooses_region(self, step: Step, region: Region, draft: Draft, nod
     == (node < @subject.nodes.size and is_in(@subject.nodes, region, found.bound, node))
 }
 
+proof fn anchor_is_found(scene: Scene, draft: Draft, name: Name) {
+  spec found = draft.progress(scene)
+  claim if scene.subject.is_sound()
+      and draft.first_slot == 0
+      and found.fits
+      and draft.slots.get(name.text) is some(slot) {
+    node_named(found.bound, name.text) == scene.node(slot)
+      and scene.node(slot) < scene.subject.nodes.size
+      and scene.edge(:end_of(slot)) == end_of(scene.subject.nodes, scene.node(slot))
+  }
+
+  if scene.subject.is_sound()
+      and draft.first_slot == 0
+      and draft.slots.get(name.text) is some(slot) {
+    binding_is_found(draft.slots, scene.chosen(), name.text)
+    fitting_node_exists(scene, 0, draft.steps, slot)
+    ends_agree(scene.subject, scene.node(slot))
+  }
+}
+
 spec fn are_conditions_of(conditions: [Search], absences: [Condition], draft: Draft) -> Bool {
   conditions.size == absences.size and every at, search in conditions {
     search.pattern == absences[at].pattern and is_step_for(search.step, absences[at].region, draft)
@@ -76,12 +131,17 @@ spec fn is_draft_for(draft: Draft, goal: Goal, vocabulary: Vocabulary) -> Bool {
 // Says that a draft has followed all of a rule's pattern and evidence, and `here` has its node.
 spec fn is_placed_draft_of(draft: Draft, rule: Rule, vocabulary: Vocabulary) -> Bool {
   draft.first_slot == 0 and every scene: Scene {
-    if scene.suits(draft, vocabulary) { scene.traces_rule(draft, rule) }
+    if scene.suits(draft, vocabulary) { scene.traces_rule(draft, rule, rule.evidence.size) }
   }
 }
 
-spec fn Scene.traces_rule(self, draft: Draft, rule: Rule) -> Bool {
-  found = trace_rule(@subject.nodes, @way, rule)
+// Says that a draft has followed a rule's pattern, and the first `count` lines of its evidence.
+spec fn Scene.traces_rule(self, draft: Draft, rule: Rule, count: Int) -> Bool {
+  @keeps_up(draft, trace_lines(@subject.nodes, @way, rule, count))
+}
+
+// Once a way has failed to fit, the rest of its progress doesn't matter.
+spec fn Scene.keeps_up(self, draft: Draft, found: Progress) -> Bool {
   if found.fits { draft.progress(self) == found } else { not draft.progress(self).fits }
 }
 
@@ -100,6 +160,42 @@ proof fn condition_is_absence(scene: Scene, search: Search, absence: Condition, 
     == not scene.site().has(search, draft.slots)
 }
 
+proof fn pieces_quote_alike(
+  pieces: [Piece],
+  phrases: [Phrase],
+  slots: Map<Text, Slot>,
+  chosen: [Size],
+) {
+  require are_pieces_for(pieces, phrases, slots)
+  claim quotes_alike(pieces, phrases, chosen, bindings(slots, chosen))
+
+  prove every phrase in phrases {
+    if phrase is :placeholder(name) and slots.get(name.text) is some(slot) {
+      node_named(bindings(slots, chosen), name.text) == (chosen.get(slot) else 0)
+    }
+  } by {
+    if phrase is :placeholder(name) { binding_is_found(slots, chosen, name.text) }
+  }
+}
+
+proof fn pointers_point_alike(
+  pointers: [Pointer],
+  references: [Reference],
+  slots: Map<Text, Slot>,
+  chosen: [Size],
+) {
+  require are_pointers_for(pointers, references, slots)
+  claim points_alike(pointers, references, chosen, bindings(slots, chosen))
+
+  prove every at, line in references {
+    node_named(bindings(slots, chosen), line.anchor.text) == (chosen.get(pointers[at].slot) else 0)
+      and quotes_alike(pointers[at].text, line.text, chosen, bindings(slots, chosen))
+  } by {
+    binding_is_found(slots, chosen, line.anchor.text)
+    pieces_quote_alike(pointers[at].text, line.text, slots, chosen)
+  }
+}
+
 proof fn form_reads_alike(
   scene: Scene,
   form: Form,
@@ -112,14 +208,14 @@ proof fn form_reads_alike(
   require are_conditions_of(conditions, rule.absences, draft),
     is_finished(form.plan, draft, conditions, vocabulary)
   require form.choices.dials == draft.choices.dials, draft.slots.get(here) == form.place
-  require form.message.size == rule.message.size
-  require every at, piece in form.message { is_piece_for(piece, rule.message[at], draft.slots) }
+  require are_pieces_for(form.message, rule.message, draft.slots)
+  require are_pointers_for(form.pointers, rule.references, draft.slots)
   claim scene.reads_alike(form, rule)
 
   nodes = scene.subject.nodes
   found = trace_rule(nodes, scene.way, rule)
   if scene.outer.is_empty() and agrees(scene.way, form.choices.dials) {
-    prove scene.traces_rule(draft, rule), scene.chosen() == scene.way.nodes
+    prove scene.keeps_up(draft, found), scene.chosen() == scene.way.nodes
     plan_matches_as_draft(scene, form.plan, draft, conditions)
     unfold is_rule_match(nodes, scene.way, rule)
     if found.fits {
@@ -130,11 +226,8 @@ proof fn form_reads_alike(
         condition_is_absence(scene, search, rule.absences[at], draft)
       }
 
-      prove every phrase in rule.message {
-        if phrase is :placeholder(name) and draft.slots.get(name.text) is some(slot) {
-          node_named(found.bound, name.text) == (scene.way.nodes.get(slot) else 0)
-        }
-      }
+      pieces_quote_alike(form.message, rule.message, draft.slots, scene.way.nodes)
+      pointers_point_alike(form.pointers, rule.references, draft.slots, scene.way.nodes)
     }
   }
 }
@@ -169,6 +262,12 @@ pub proof fn form_match_is_rule_match(
   spec way = way_for(form.choices.dials, chosen)
   claim form.place < chosen.size and is_match_at(subject.nodes, way, rule, chosen[form.place])
   claim quotes_alike(form.message, rule.message, chosen, trace_rule(subject.nodes, way, rule).bound)
+  claim points_alike(
+    form.pointers,
+    rule.references,
+    chosen,
+    trace_rule(subject.nodes, way, rule).bound,
+  )
 
   scene = Scene { subject, outer: [], way }
   prove scene.subject.uses(subject.vocabulary)

@@ -53,14 +53,14 @@ proof fn finding_is_owed(
   way = way_for(form.choices.dials, chosen)
   due_hints_apply(book, nodes, tree, finding.rule, finding.place)
   form_match_is_rule_match(book.subject(nodes, tree), compiled, rule, finding.matched.form, chosen)
-  messages_agree(
-    form.message,
-    rule.message,
-    chosen,
-    trace_rule(nodes, way, rule).bound,
-    source,
-    nodes,
-  )
+  bound = trace_rule(nodes, way, rule).bound
+  messages_agree(form.message, rule.message, chosen, bound, source, nodes)
+  prove every at, line in rule.references {
+    is_place_for(hint.related[at], line, bound, source, nodes)
+  } by {
+    messages_agree(form.pointers[at].text, line.text, chosen, bound, source, nodes)
+  }
+
   first_match_is_first_way(
     book.subject(nodes, tree),
     compiled,
