@@ -211,7 +211,6 @@ fn draft_rule(rule: Rule, choices: Choices, edit vocabulary: Vocabulary) -> Draf
   }
 
   for done, line in rule.evidence {
-    invariant draft.continues(unplaced), keeps_words(vocabulary, old vocabulary)
     invariant every scene: Scene {
       if scene.suits(draft, vocabulary) { scene.traces_rule(draft, rule, done) }
     }

@@ -108,9 +108,7 @@ proof fn anchor_is_found(scene: Scene, draft: Draft, name: Name) {
   if scene.subject.is_sound()
       and draft.first_slot == 0
       and draft.slots.get(name.text) is some(slot) {
-    binding_is_found(draft.slots, scene.chosen(), name.text)
     fitting_node_exists(scene, 0, draft.steps, slot)
-    ends_agree(scene.subject, scene.node(slot))
   }
 }
 
@@ -168,14 +166,6 @@ proof fn pieces_quote_alike(
 ) {
   require are_pieces_for(pieces, phrases, slots)
   claim quotes_alike(pieces, phrases, chosen, bindings(slots, chosen))
-
-  prove every phrase in phrases {
-    if phrase is :placeholder(name) and slots.get(name.text) is some(slot) {
-      node_named(bindings(slots, chosen), name.text) == (chosen.get(slot) else 0)
-    }
-  } by {
-    if phrase is :placeholder(name) { binding_is_found(slots, chosen, name.text) }
-  }
 }
 
 proof fn pointers_point_alike(
@@ -186,14 +176,6 @@ proof fn pointers_point_alike(
 ) {
   require are_pointers_for(pointers, references, slots)
   claim points_alike(pointers, references, chosen, bindings(slots, chosen))
-
-  prove every at, line in references {
-    node_named(bindings(slots, chosen), line.anchor.text) == (chosen.get(pointers[at].slot) else 0)
-      and quotes_alike(pointers[at].text, line.text, chosen, bindings(slots, chosen))
-  } by {
-    binding_is_found(slots, chosen, line.anchor.text)
-    pieces_quote_alike(pointers[at].text, line.text, slots, chosen)
-  }
 }
 
 proof fn form_reads_alike(
@@ -215,9 +197,7 @@ proof fn form_reads_alike(
   nodes = scene.subject.nodes
   found = trace_rule(nodes, scene.way, rule)
   if scene.outer.is_empty() and agrees(scene.way, form.choices.dials) {
-    prove scene.keeps_up(draft, found), scene.chosen() == scene.way.nodes
     plan_matches_as_draft(scene, form.plan, draft, conditions)
-    unfold is_rule_match(nodes, scene.way, rule)
     if found.fits {
       prove every at, search in conditions {
         is_absent(nodes, rule.absences[at], found.bound)
@@ -361,6 +341,7 @@ pub proof fn first_match_is_first_way(
           match_reaches(subject.tree, form, other.nodes, slot + 1)
         }
 
+        // Within one form, the other way can't come first by its alternatives either.
         prove every dial in 0..max(other.picks.size, way.picks.size) {
           other.pick(dial) >= way.pick(dial)
         }
