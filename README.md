@@ -12,9 +12,15 @@ stet release hints.stet --lib rust -o dist/rust
 cargo run --quiet --manifest-path hosts/rust/Cargo.toml examples/python.rules examples/average.py
 ```
 ```text
-line 3: points goes back to 0 each time around the loop. Set it once, before the loop.
 line 7: This returns on the first mark, so the rest of marks is skipped. Check its indentation.
 line 5: You can write just is_valid(mark), without == True.
+```
+
+A hint can also show related places. With examples/subtotal.py, the same command prints:
+
+```text
+line 2: s goes back to 0 each time around the loop. Set it once, before the loop.
+  line 6: s is used here, after the loop.
 ```
 
 That's the caller in hosts/rust, which has a parser for a little Python. test/hosts.sh runs its tests.
@@ -57,8 +63,9 @@ fn main() -> Result<(), Box<dyn std::error::Error>> {
   rules can take 500 MB, and a long list of kinds can make every step slow.
 - A label is a `Kind` of construct, which may have children; a `Token` whose spelling matters, such
   as `+`, `0` or a built-in's name; or a `Variable`, for any name that the student chose.
-- A hint has its rule, priority, message, node and span. **Escape a message before it goes in a
-  page,** since it quotes the student's code.
+- A hint has its rule, priority, message, node and span. Its `related` list has a `RelatedPlace`,
+  with a text, a node and a span, for each `see` line of its rule. **Escape a message or a text
+  before it goes in a page,** since it quotes the student's code.
 - A step tries one part of a pattern at one node, or suppresses one rule there. A million take about
   5 to 100 ms, and longer if a part lists dozens of kinds. Reading the tree, and sorting and wording
   the hints, aren't counted.
@@ -72,11 +79,13 @@ fn main() -> Result<(), Box<dyn std::error::Error>> {
 rule total-reset                 # The clauses go in this order.
   priority 90                    # Optional. Higher comes first, and the default is 0.
   refines set-in-loop            # Optional. Separate several with commas.
-  match (for|while ... $body:(block
+  match $loop:(for|while ... $body:(block
           ... here (assign $total (number "0"))
           ... contains (update $total "+=" _) ...))
+  provided $use:$total after $loop
   unless (for|while ...) in $body
   say "$total goes back to 0 each time around the loop."
+  see $use "$total is used here, after the loop."
 
 rule set-in-loop
   match (for|while ... (block ... here (assign $name (number _)) ...))
@@ -105,44 +114,69 @@ needed if the next alternative also begins with one of the three, as in `here A 
 Alternatives after a `without` always need them. `_` means any kind only by itself, so `(for|_ ...)`
 is refused too.
 
-A rule can have any number of `unless` lines. In these, `$x` is the first node that the match names
-`$x`, and `here` can take its place.
+A rule can have any number of `provided` lines, and then of `unless` lines. `provided A REGION` says
+that some node in the region matches A, and `unless A REGION` says that none does. In a region, `$x`
+is the first node that's named `$x`, and `here` can take its place.
 
-| Condition | No A may be |
+| Region | Its nodes |
 |-|-|
-| `unless A at $x` | that node itself. `unless $y at $x` says that the two differ |
-| `unless A below $x` | one of its descendants |
-| `unless A in $x` | at it or below it |
-| `unless A around $x` | one of its ancestors |
-| `unless A before $x`, `unless A after $x` | wholly before or after it in the tree |
-| `unless A anywhere` | in the submission |
+| `at $x` | That node itself. `unless $y at $x` says that the two differ |
+| `below $x` | Its descendants |
+| `in $x` | It and its descendants |
+| `around $x` | Its ancestors |
+| `before $x`, `after $x` | Those wholly before or after it in the tree |
+| `between $x and $y` | Those that are both `after $x` and `before $y`. There may be none |
+| `anywhere` | The whole submission |
+
+`provided` lines count as part of the match. Their placeholders have to agree with the match's and
+each other's, and their new ones can be used by later lines, any `unless` or `without`, and the
+messages. If one choice of nodes fails a later line or a condition, the others are still tried, and
+that costs steps. So to speak of just the first use, rule out an earlier one:
+
+```text
+  provided $use:$total after $loop
+  unless $total between $loop and $use
+```
+
+Evidence never moves the hint, so `here` is refused in the pattern of a `provided`. Its region can
+name `here`, or a placeholder that the match or an earlier `provided` always binds. A placeholder in
+its pattern has to be written again somewhere in the rule, or it's refused as a misspelling.
 
 An `unless` or a `without` sees all of the match's placeholders. Any other one is its own, and has
 to be written there at least twice, as in `unless (assign $y $y) in $body`. Otherwise it's refused
-as a misspelling, so write `_` for anything. **A misspelling in the match itself isn't caught:**
+as a misspelling, so write `_` for anything. **A misspelling in the `match` line isn't caught:**
 `(assign $total $totl)` is accepted, and matches any assignment.
 
-A rule that matches suppresses those that it `refines`, directly or through others, at the same node.
-So put their `here` on the same thing. In quotes, write `\"`, `\\`, `\n` and `\$`.
-examples/python.rules has more rules. Its comments say where they keep silent to be safe.
+After `say`, each `see $x "text"` or `see here "text"` adds a related place to the hint, in the
+order written. It's the first node named `$x`, which has to be bound in every match, and its text is
+written just as a message is. A rule gives one hint at a place, and its message and related places
+all come from the first match there. That has the earliest alternatives, and then the earliest
+nodes, each read through the match and then the `provided` lines.
+
+A rule that matches, with its evidence, suppresses those that it `refines`, directly or through
+others, at the same node. So put their `here` on the same thing. In quotes, write `\"`, `\\`, `\n`
+and `\$`. examples/python.rules has more rules. Its comments say where they keep silent to be safe.
 
 ## What's proved, and what's tested
 
 The proofs begin with the rules as they were read from their text, and end with the report that
 `search` returns. They hold for every book, tree and budget. src/notation.stet says what a rule
-means, with its gaps, regions and alternatives, and src/promise.stet says which hints are due.
+means, with its gaps, evidence, regions and alternatives, and src/promise.stet says which hints are
+due.
 
-- Each hint is at a place where its rule's pattern matches, with nothing forbidden present, and
-  where no rule matches that refines it, directly or through others. That holds even if the search
-  is unfinished.
+- Each hint is at a place where one choice of nodes fits its rule's match and every `provided`
+  together, with nothing forbidden present, and where the same isn't true of a rule that refines it,
+  directly or through others. That holds even if the search is unfinished.
 - Every such hint is given, unless its rule is reported as unfinished, and none is given twice.
 - In a match, each later use of a placeholder is the same variable as the first, or an identical
   expression.
 - A hint has its rule's priority and its node's span. Its message is the rule's, with quotes from
   the first match at that place: a variable's own name, or else the student's text, cut after 200
   bytes.
-- Consistently renaming variables changes neither the hints' rules, nodes and order, nor whether the
-  search finishes.
+- A hint has a related place for each `see` line, in order. Each has the node that its line names,
+  that node's span and the line's text, all from the same match as the message.
+- Consistently renaming variables changes neither the hints' rules, nodes and order, nor their
+  related places' nodes, nor whether the search finishes.
 - The steps counted never exceed the budget, and matching always ends.
 - Hints are in order of priority, and then of their nodes.
 - A list of nodes is refused just if it isn't one tree whose spans are pieces of the source.
@@ -153,6 +187,8 @@ These are only tested:
 - which books are accepted, and so which slips are caught, with the line and column of a refusal;
 - which work costs a step, and so that a search finishes when its budget is ample. One that spent it
   all at once, and reported every rule as unfinished, would meet the proofs;
+- that adding `see` lines changes no steps, and so doesn't change where a budget runs out;
+- that a book with no `provided`, `between` or `see` takes the steps that it did before those;
 - how long a step takes, and which rules get the budget first;
 - which node and fault a tree's refusal names;
 - that the rules in examples/python.rules describe real mistakes;
