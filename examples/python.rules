@@ -4,6 +4,8 @@
 # and the first one mustn't be inside an `=` to the total. It goes by the order of the text. So it
 # misses a total that's next read by `t = t + 1`, after an `=` that may not run, or just by earlier
 # code, such as the loop's own test. Any other mention counts as a use, even a `for` over that name.
+# It tries every later mention before it keeps silent, so 200 loops with the same subtotal, in one
+# scope, take half a million steps.
 rule total-reset-in-loop
   priority 90
   refines constant-set-in-loop
