@@ -1,11 +1,11 @@
 # Common mistakes in Python, for the trees that hosts/rust makes.
 
-# A total that's only used inside the loop may be a subtotal. So this needs a mention after the loop,
-# and the first one mustn't be inside an `=` to the total. It goes by the order of the text. So it
-# misses a total that's next read by `t = t + 1`, after an `=` that may not run, or just by earlier
-# code, such as the loop's own test. Any other mention counts as a use, even a `for` over that name.
-# It tries every later mention before it keeps silent, so 200 loops with the same subtotal, in one
-# scope, take half a million steps.
+# A total that's only used inside the loop may be a subtotal. So this needs a mention after the
+# loop, and the first one mustn't be inside an `=` to the total. It goes by the order of the text.
+# So it misses a total that's next read by `t = t + 1`, after an `=` that may not run, or just by
+# earlier code, such as the loop's own test. Any other mention counts as a use, even a `for` over
+# that name. It tries every later mention before it keeps silent, so 200 loops with the same
+# subtotal, in one scope, take half a million steps.
 rule total-reset-in-loop
   priority 90
   refines constant-set-in-loop
@@ -22,10 +22,10 @@ rule total-reset-in-loop
   say "$total goes back to $start each time around the loop. Set it once, before the loop."
   see $use "$total is used here, after the loop."
 
-# This is silent when three statements of the body, in order, set the variable, change it and mention
-# it, as a subtotal's do. The last two may do so at any depth, so it misses a real mistake where the
-# loop prints a running total, or just adds to it twice. It still asks about a subtotal that's
-# changed and used within one statement, such as an `if`.
+# This is silent when three statements of the body, in order, set the variable, change it and
+# mention it, as a subtotal's do. The last two may do so at any depth, so it misses a real mistake
+# where the loop prints a running total, or just adds to it twice. It still asks about a subtotal
+# that's changed and used within one statement, such as an `if`.
 rule constant-set-in-loop
   priority 10
   match (for|while ... $body:(block
