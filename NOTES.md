@@ -6,10 +6,11 @@ None.
 ## Rules that must always hold
 1. A student gets a hint just where one choice of nodes fits the teacher's match and every
    `provided` together, with nothing forbidden present, whatever unrelated statements fill its gaps.
+   A rule with `limit N` gives only the first N of its hints, by their nodes.
 2. A placeholder used twice matches the same variable or an identical expression.
 3. Consistently renaming variables never changes which hints apply.
 4. A specific hint suppresses its more general version at the same place, and nothing else does. So
-   a rule suppresses only where its `provided` lines hold too.
+   a rule suppresses only where its `provided` lines hold too. It still does past its limit.
 5. A search never takes more steps than its budget, and one that didn't finish says so.
 6. An unfinished search never gives a hint that a finished one wouldn't.
 7. The most important hints come first, and they use the student's own names.
@@ -19,7 +20,8 @@ None.
 10. A hint's message and related places all come from one real match. Adding `see` lines changes
     neither which hints are given, nor their order, nor the steps.
 11. A book with no `provided`, `between` or `see` gives the same hints, in the same steps, as it did
-    before the notation had them.
+    before the notation had them. So does a book with no `limit`.
+12. A student never gets more hints from a rule than its limit.
 
 ## Other rules
 - The teacher says which hint is a more general version of another, with `refines`. It's never
@@ -34,6 +36,11 @@ None.
 - A rule gives one hint at a place. Its message quotes the first match there: the earliest
   alternatives, and then the earliest nodes, each as the match is read from the left, and then the
   `provided` lines in order.
+- A match that's suppressed isn't a hint, so it doesn't count toward its rule's limit.
+- If the budget runs out while a rule with a limit is being matched, it gives only those of the
+  hints that it found which are sure to be among its first N (rule 6). Each earlier node that it
+  hadn't finished with counts as if it had a hint. It finishes with nodes in order, as it tries its
+  last combination of alternatives there.
 - Related places are in the order of their `see` lines, even if two share a node.
 - Hints with the same priority and node are in the order of their rules in the file.
 - The budget goes to rules in order of priority, and then of the file. When a rule's turn comes,
