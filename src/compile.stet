@@ -19,7 +19,7 @@ import ./notation {
 import ./outline { Vocabulary, Word }
 import ./pattern { Construct, Gap, Name, Pattern, here }
 import ./plan { Edge, Plan, Reach, Slot, Step, Test }
-import ./rule { Condition, Phrase, Reference, Region, Relation, Rule }
+import ./rule { Condition, Limit, Phrase, Reference, Region, Relation, Rule }
 import ./subject { Subject, comparisons_agree, ends_agree, words_agree }
 import ./submission { Node }
 import ./tree { Tree }
@@ -28,7 +28,13 @@ import ./tree { Tree }
 const max_plans = 1000
 
 // `generals` has the position of each rule that this one is a more specific version of.
-pub data CompiledRule { name: Text, priority: Int, generals: List<Size>, forms: List<Form> }
+pub data CompiledRule {
+  name: Text,
+  priority: Int,
+  limit: Limit?,
+  generals: List<Size>,
+  forms: List<Form>,
+}
 
 // One form that a mistake can take. `place` chooses the node that the hint points at, and `choices`
 // has the alternatives that it took.
@@ -103,7 +109,7 @@ pub fn Compiler.compile(edit self, rule: Rule, generals: [Size]) -> CompiledRule
     forms.push(@finish_form(rule, draft))
   }
 
-  CompiledRule { name: rule.name.text, priority: rule.priority, generals, forms }
+  CompiledRule { name: rule.name.text, priority: rule.priority, limit: rule.limit, generals, forms }
 }
 
 fn Compiler.drafts_for(edit self, goal: Goal) -> List<Draft> {

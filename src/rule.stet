@@ -6,12 +6,16 @@ pub data Rule {
   name: Name,
   priority: Int,
   refines: List<Name>,
+  limit: Limit?,
   pattern: Pattern,
   evidence: List<Condition>,
   absences: List<Condition>,
   message: List<Phrase>,
   references: List<Reference>,
 }
+
+// The most hints that a rule gives on one submission.
+pub type Limit = Int where it >= 1
 
 // A `provided` or `unless` line, which says what must or mustn't be found, and where.
 pub data Condition { pattern: Pattern, region: Region }
@@ -62,6 +66,7 @@ fn read_rule(edit reader: Reader) -> Rule {
   name = read_rule_name(edit reader)
   priority = if reader.eat_keyword("priority") { read_priority(edit reader) } else { 0 }
   refines = if reader.eat_keyword("refines") { read_rule_names(edit reader) } else { [] }
+  limit = if reader.eat_keyword("limit") { read_limit(edit reader) } else { none }
   expect_keyword(edit reader, "match")
   pattern = reader.read_pattern()
   evidence = read_conditions(edit reader, "provided")
@@ -79,7 +84,7 @@ fn read_rule(edit reader: Reader) -> Rule {
     references.push(Reference { anchor: read_anchor(edit reader), text: read_message(edit reader) })
   }
 
-  rule = Rule { name, priority, refines, pattern, evidence, absences, message, references }
+  rule = Rule { name, priority, refines, limit, pattern, evidence, absences, message, references }
   check_evidence(reader, rule)
   rule
 }
@@ -117,6 +122,16 @@ fn read_priority(edit reader: Reader) -> Int {
   offset = reader.next_offset()
   digits = reader.read_word("a whole number")
   digits.to_int() else fail reader.input.error_at(offset, "expected a whole number")
+}
+
+const limit_end = ascii_set_where(c => c.is_space() or c == '#')
+
+// This reads past a word's end, so that `1.5` or `1,000` is refused at its first character.
+fn read_limit(edit reader: Reader) -> Limit {
+  offset = reader.next_offset()
+  digits = reader.input.eat_until_one_of(limit_end)
+  if not digits.starts_with("+") and digits.to_int() is some(limit) and limit >= 1 { return limit }
+  fail reader.input.error_at(offset, "expected a whole number that's at least 1")
 }
 
 fn read_conditions(edit reader: Reader, keyword: Str) -> List<Condition> {

@@ -3,6 +3,7 @@ test "each clause of a rule is read" {
     # The first rule.
     rule unused-value
       priority -5
+      limit 03# A comment.
       match (assign $x _)
       unless $x after here
       unless "eval" anywhere
@@ -14,6 +15,7 @@ test "each clause of a rule is read" {
 
   expect rules.map(rule => rule.name.text) == ["unused-value", "other"]
   expect rules.map(rule => rule.priority) == [-5, 0]
+  expect rules[0].limit == 3 and rules[1].limit is none
   expect rules[0].absences[0].region is :relative(:after, Name { text: "here", .. })
   expect rules[0].absences[1] == Condition { pattern: :token("eval"), region: :anywhere }
   expect rules[0].message
@@ -30,6 +32,7 @@ test complaint {
   "match _"                                  => "1: expected `rule`"
   "rule a priority high"                     => "17: expected a whole number"
   "rule a priority 99999999999999999999"     => "17: expected a whole number"
+  "rule a limit match _"                     => "14: expected a whole number that's at least 1"
   "rule a match _"                           => "15: expected `say`"
   "rule a match _ say"                       => "19: expected a message in quotes"
   "rule a match _ unless _ say"              => "25: expected at, in, below, around, before, after, between or anywhere"
@@ -40,6 +43,12 @@ test complaint {
   `rule a match _ say "" see here`           => "31: expected a message in quotes"
   `rule a match _ see here "" say ""`        => "16: expected `say`"
   `rule a match _ say "" rule a match _ say ""` => "28: there's already a rule named a"
+}
+
+test "a limit that isn't a whole number from 1 up is refused at its first character" {
+  limit = each("0", "-1", "two", "+1", "1.5", "1,000", "2x", "1_0", `"1"`, "9223372036854775808")
+  expect complaint("rule r limit {limit} match (f) say \"x\"")
+    == "14: expected a whole number that's at least 1"
 }
 
 fn complaint_about(clauses: Str) -> Text { complaint("rule a match {clauses} say \"\"") }

@@ -6,6 +6,7 @@ import ./compile { CompiledRule }
 import ./matcher { Match, Matches, find_matches }
 import ./meaning { matches_at }
 import ./refinement { is_safe_order, is_transitive }
+import ./rule { Limit }
 import ./tree { Tree }
 
 // A rule, given by its position, that matched at a place.
@@ -128,7 +129,11 @@ fn find_all(rules: [CompiledRule], order: [Size], tree: Tree, steps: Size) -> Ou
     // A suppressed match has nothing left to suppress, since the rule that refines this one also
     // refines all of its generals.
     matches.retain((place, _) => not suppressed.has((rule, place)))
-    findings.append(findings_for(rules, rule, matches, proof_only(tree)))
+    settled = if is_finished { tree.marks.size } else { 0 }
+    cutoff = cutoff_for(rules[rule].limit, matches, settled, tree.marks.size)
+    findings.append(findings_for(rules, rule, matches, cutoff, proof_only(tree)))
+
+    // Matches past the limit still suppress, or general hints would take their places.
     if not is_finished
         or not suppress(rules[rule].generals, matches, edit suppressed, edit budget) {
       return Outcome { findings, unfinished_rules: order[turn..], steps_used: steps - budget.left }
@@ -147,10 +152,24 @@ fn find_all(rules: [CompiledRule], order: [Size], tree: Tree, steps: Size) -> Ou
   Outcome { findings, unfinished_rules: [], steps_used: steps - budget.left }
 }
 
+// Returns the place before which a rule's hints are sure to be within its limit. From `settled` on,
+// a search that ran out of steps may have missed some matches, so each of those nodes counts as
+// one.
+fn cutoff_for(limit: Limit?, matches: Matches, settled: Size, node_count: Size) -> Size {
+  var left: Int = limit else return node_count
+  for place in 0..node_count {
+    if left == 0 { return place }
+    if place >= settled or matches.has(place) { left -= 1 }
+  }
+
+  node_count
+}
+
 fn findings_for(
   rules: [CompiledRule],
   rule: Size,
   matches: Matches,
+  cutoff: Size,
   tree: ProofOnly<Tree>,
 ) -> List<Finding> {
   proved require rule < rules.size
@@ -169,7 +188,9 @@ fn findings_for(
   claim has_no_repeats(result), every place, _ in matches { includes(result, rule, place) }
 
   priority = rules[rule].priority
-  matches.map((place, matched) => Finding { rule, priority, place, matched })
+  matches.filter_map((place, matched) => {
+    if place < cutoff { Finding { rule, priority, place, matched } } else { none }
+  })
 }
 
 spec fn has_all(findings: [Finding], rules: [CompiledRule], tree: Tree, rule: Size) -> Bool {

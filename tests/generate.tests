@@ -1,7 +1,7 @@
 // Makes random submissions and rules, from so few words that they often match.
 import random { Rng }
 import /src/pattern { Child, Construct, Gap, Name, Pattern }
-import /src/rule { Condition, Phrase, Reference, Region, Relation, Rule }
+import /src/rule { Condition, Limit, Phrase, Reference, Region, Relation, Rule }
 import ./proofread { lone_in_evidence, lone_placeholders, words_in }
 
 pub fn pick<T: Copy>(edit rng: Rng, items: [T]) -> T { items[rng.below(items.size)] }
@@ -62,7 +62,18 @@ fn random_rule(edit rng: Rng, rule_name: Name, refines: [Name]) -> Rule {
   }
 
   priority = rng.below(3)
-  Rule { name: rule_name, priority, refines, pattern, evidence, absences, message, references }
+  limit = if rng.chance(0.3) { Limit.of(rng.between(1, 4)) } else { none }
+  Rule {
+    name: rule_name,
+    priority,
+    refines,
+    limit,
+    pattern,
+    evidence,
+    absences,
+    message,
+    references,
+  }
 }
 
 fn random_region(edit rng: Rng, bound: [Name]) -> Region {
@@ -150,6 +161,7 @@ fn rule_text(rule: Rule) -> Text {
     text.add(" refines {rule.refines.map(general => general.text).join(", ")}")
   }
 
+  if rule.limit is some(limit) { text.add(" limit {limit}") }
   text.add(" match {pattern_text(rule.pattern)}")
   for line in rule.evidence { text.add(" provided {condition_text(line)}") }
   for line in rule.absences { text.add(" unless {condition_text(line)}") }

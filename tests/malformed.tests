@@ -12,7 +12,7 @@ fn words_of(rules: [Rule]) -> List<Text> { rules_text(rules).words().map(word =>
 
 const stray_words =
   `( ) (f [ ] | ... without contains here _ $ $x $z : " \ # , é rule refines r0 unless in say -1`
-    + " provided between and see"
+    + " provided between and see limit"
 
 fn damaged_text(edit rng: Rng) -> Text {
   var words = words_of(random_rules(edit rng))

@@ -34,8 +34,14 @@ pub data Model { source: Str, nodes: [Node] }
 
 pub fn Model.hints(self, rules: [Rule]) -> List<Expected> {
   found = rules.flat_map(rule => @hints_of(rule))
-  shown = found.filter(hint => {
+  unsuppressed = found.filter(hint => {
     not found.any(other => other.node == hint.node and refines(rules, other.rule, hint.rule))
+  })
+
+  shown = rules.flat_map(rule => {
+    var own = unsuppressed.filter(hint => hint.rule == rule.name.text).sorted_by(hint => hint.node)
+    if rule.limit is some(limit) and own.size > limit { own.truncate(limit) }
+    own
   })
 
   shown.sorted_by(hint => (-hint.priority, hint.node))

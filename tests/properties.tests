@@ -166,6 +166,43 @@ test "`see` lines add related places to a report and change nothing else, whatev
   }
 }
 
+fn without_limits(rules: [Rule]) -> RuleBook {
+  RuleBook.compile(rules_text(rules.map(rule => Rule { ..rule, limit: none })))
+}
+
+fn within_limits(found: [Hint], rules: [Rule]) -> List<Hint> {
+  limits = Map.of(rules, rule => (rule.name.text, rule.limit))
+  found.filter(hint => {
+    limit = limits[hint.rule] else return true
+    found.count(other => other.rule == hint.rule and other.node < hint.node) < limit
+  })
+}
+
+test "`limit` lines drop their own rules' later hints and change nothing else, whatever the budget" {
+  var shortened = 0
+  for seed in 0..1000 {
+    var rng = random.new(seed)
+    (rules, source) = (random_rules(edit rng), random_source(edit rng))
+    (book, plain_book) = (RuleBook.compile(rules_text(rules)), without_limits(rules))
+    (all, needed) = search_fully(plain_book, source)
+    kept = within_limits(all, rules)
+    expect search(book, source, needed) == :finished(kept, needed)
+    shortened += Int(kept.size < all.size)
+
+    budget = rng.below(needed)
+    :unfinished(plain, names) =
+      search(plain_book, source, budget) else panic("it had too few steps")
+    :unfinished(found, waiting) = search(book, source, budget) else panic("it had too few steps")
+    expect waiting == names
+
+    // Only the rule that ran out can be unsure of a hint.
+    expect found
+      == plain.filter(hint => kept.has(hint) and (hint.rule != names[0] or found.has(hint)))
+  }
+
+  expect shortened > 200
+}
+
 // Names the rules that a search doesn't finish, in the order in which they'd get its steps.
 fn waiting_rules(book: RuleBook, source: Str, budget: Size) -> List<Text> {
   if search(book, source, budget) is :unfinished(_, names) { names } else { [] }
