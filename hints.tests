@@ -519,6 +519,14 @@ test "running out of steps never lets a hint past the limit through" {
   }
 }
 
+test "a rule that runs out of steps keeps the hints that are sure to be within its limit" {
+  source = "(block (f a a) (f b b) (f c c) (f" + " x".repeat(2000) + "))"
+  (limit, expected) = each((2, "ab"), (3, "abc"), (4, "abc"))
+  rules = "rule r limit {limit} match (f ... {each("", "here ")}$x $x) say \"$x\""
+  expect report_on(source, rules, budget: 1000) is :unfinished(hints, ["r"])
+    and hints.map(hint => hint.message).join("") == expected
+}
+
 test "a second `limit`, or one that's out of order, is refused" {
   expect refused_at(`rule r limit 1 limit 2 match (f) say "x"`) == (1, 16)
   expect refused_at(`rule r limit 1 priority 2 match (f) say "x"`) == (1, 16)

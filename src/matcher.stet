@@ -40,9 +40,15 @@ spec fn Match.is_first_after(
     and has_earliest_nodes(tree, forms[form], @chosen, begun.size, place)
 }
 
-// If the budget runs out, `matches` keeps those that were found by then.
-pub fn find_matches(tree: Tree, forms: [Form], edit matches: Matches, edit budget: Budget)
-    fails OutOfSteps {
+// If the budget runs out, `matches` keeps those that were found by then, and none is missing at a
+// place before `settled`.
+pub fn find_matches(
+  tree: Tree,
+  forms: [Form],
+  edit matches: Matches,
+  edit settled: Size,
+  edit budget: Budget,
+) fails OutOfSteps {
   proved require matches.is_empty()
   claim terminates
   claim every place, found in matches {
@@ -70,8 +76,10 @@ pub fn find_matches(tree: Tree, forms: [Form], edit matches: Matches, edit budge
     }
 
     var chosen = List<Size>()
-    find_places(tree, forms, form, edit chosen, edit matches, edit budget)
+    find_places(tree, forms, form, edit chosen, edit matches, edit settled, edit budget)
   }
+
+  settled = tree.marks.size
 }
 
 // Tries every choice for the steps up to the one that chooses the hint's place. The later steps
@@ -82,6 +90,7 @@ fn find_places(
   form: Size,
   edit chosen: List<Size>,
   edit matches: Matches,
+  edit settled: Size,
   edit budget: Budget,
 ) fails OutOfSteps {
   proved require form < forms.size and chosen.size <= forms[form].plan.steps.size
@@ -142,9 +151,12 @@ fn find_places(
     chosen.push(node)
 
     // allow(deep-input): it goes one call deeper for a part of the rule, whatever the tree's size.
-    find_places(tree, forms, form, edit chosen, edit matches, edit budget)
+    find_places(tree, forms, form, edit chosen, edit matches, edit settled, edit budget)
     chosen.truncate(slot)
     from = position_after(tree, step, node)
+
+    // A hint points inside its match, so matches that begin later can't point before `from`.
+    if slot == 0 and form == forms.size - 1 { settled = from }
   }
 }
 

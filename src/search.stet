@@ -114,8 +114,14 @@ fn find_all(rules: [CompiledRule], order: [Size], tree: Tree, steps: Size) -> Ou
       }
     }
 
-    var matches: Matches = Map(), is_finished = true
-    find_matches(tree, rules[rule].forms, edit matches, edit budget) catch OutOfSteps(_) {
+    var matches: Matches = Map(), settled: Size = 0, is_finished = true
+    find_matches(
+      tree,
+      rules[rule].forms,
+      edit matches,
+      edit settled,
+      edit budget,
+    ) catch OutOfSteps(_) {
       is_finished = false
     }
 
@@ -129,7 +135,6 @@ fn find_all(rules: [CompiledRule], order: [Size], tree: Tree, steps: Size) -> Ou
     // A suppressed match has nothing left to suppress, since the rule that refines this one also
     // refines all of its generals.
     matches.retain((place, _) => not suppressed.has((rule, place)))
-    settled = if is_finished { tree.marks.size } else { 0 }
     cutoff = cutoff_for(rules[rule].limit, matches, settled, tree.marks.size)
     findings.append(findings_for(rules, rule, matches, cutoff, proof_only(tree)))
 
