@@ -74,5 +74,6 @@ rule overwritten-value
 
 rule compared-with-true
   priority 5
+  limit 3
   match (if|while here (binary $test "==" "True") ...)
   say "You can write just $test, without == True."

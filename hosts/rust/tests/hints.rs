@@ -60,6 +60,16 @@ fn each_rule_finds_its_mistake() {
 }
 
 #[test]
+fn only_the_first_three_comparisons_with_true_get_hints() {
+    let source = "if a == True:\n    print(1)\nif b == True:\n    print(2)\n\
+                  if c == True:\n    print(3)\nif d == True:\n    print(4)\n";
+    let report = tutor::review(&book(), source, PLENTY).unwrap();
+    let Report::Finished { hints, .. } = report else { panic!("the search should finish") };
+    let lines = hints.iter().map(|hint| 1 + source[..hint.span.start].matches('\n').count());
+    assert_eq!(lines.collect::<Vec<_>>(), [1, 3, 5]);
+}
+
+#[test]
 fn correct_programs_get_no_hints() {
     for source in [
         "",

@@ -39,7 +39,7 @@ fn one_parent_of(children: usize) -> Vec<Node> {
 fn a_program_of_140_000_lines() {
     let source = include_str!("../../../examples/average.py").repeat(20_000);
     let nodes = tutor::nodes_of(&source).unwrap();
-    assert_eq!(hint_count(search(PYTHON_RULES, &source, &nodes)), 40_000);
+    assert_eq!(hint_count(search(PYTHON_RULES, &source, &nodes)), 20_000 + 3);
 }
 
 #[test]
@@ -47,7 +47,7 @@ fn a_program_with_5_000_totals_that_are_used_after_their_loops() {
     let function = include_str!("../../../examples/average.py").to_owned() + "    print(points)\n";
     let source = function.repeat(5_000);
     let nodes = tutor::nodes_of(&source).unwrap();
-    assert_eq!(hint_count(search(PYTHON_RULES, &source, &nodes)), 15_000);
+    assert_eq!(hint_count(search(PYTHON_RULES, &source, &nodes)), 10_000 + 3);
 }
 
 #[test]
@@ -55,6 +55,12 @@ fn a_tree_200_000_deep_with_a_long_quote_at_each_level() {
     let source = "x".repeat(1_000_000);
     let nodes = nodes_at(0..=200_000, &source);
     assert_eq!(hint_count(search(r#"rule a match (f $x) say "$x""#, &source, &nodes)), 200_000);
+}
+
+#[test]
+fn a_limit_of_half_a_million_among_a_million_hints() {
+    let rules = r#"rule a limit 500000 match (f) say """#;
+    assert_eq!(hint_count(search(rules, "", &one_parent_of(1_000_000))), 500_000);
 }
 
 #[test]
