@@ -14,12 +14,16 @@ import ./src/compile {
 import ./src/meaning { matches_at }
 import ./src/notation { Binding, points_at, trace_rule }
 import ./src/outline { Vocabulary, is_outline_of, is_renaming, outline_of, renaming_keeps_outline }
-import ./src/promise { is_due, is_place_for, is_wording_for, worded }
+import ./src/promise {
+  candidates_before, is_candidate, is_due, is_place_for, is_wording_for, worded,
+}
 import ./src/refinement {
   find_generals, generals_are_transitive, is_safe_order, lists_generals, search_order,
 }
 import ./src/rule { Phrase, Rule, has_distinct_names, read_rules }
-import ./src/search { Finding, Outcome, applies, includes }
+import ./src/search {
+  Finding, Outcome, applies, count_before, findings_keep_limit, has_no_repeats, includes, is_wanted,
+}
 import ./src/subject { Subject }
 import ./src/submission
 import ./src/tree { Tree }
@@ -153,6 +157,11 @@ export fn RuleBook.search(self, source: Str, nodes: [Node], budget: Size) -> Rep
     }
   }
 
+  // A student never gets more hints from a rule than its limit.
+  claim if succeeds {
+    every rule in @written { keeps_limit(result, rule) }
+  }
+
   // The hints are in order, and none is repeated.
   claim if succeeds {
     every j, later in hints_of(result) {
@@ -174,7 +183,9 @@ export fn RuleBook.search(self, source: Str, nodes: [Node], budget: Size) -> Rep
     :unfinished(hints, unfinished)
   }
 
-  proof report_is_owed(self, source, nodes, Tree(outline_of(nodes, @vocabulary)), outcome, report)
+  spec tree = Tree(outline_of(nodes, @vocabulary))
+  proof report_is_owed(self, source, nodes, tree, outcome, report)
+  proof report_keeps_limits(self, source, nodes, tree, outcome, report)
   report
 }
 
@@ -191,6 +202,11 @@ spec fn RuleBook.is_owed(self, hint: Hint, at: Int, source: Str, nodes: [Node]) 
 spec fn accounts_for(report: Report, rule: Str, place: Size) -> Bool {
   (report is :unfinished(_, rules) and rules.has(rule))
     or any hint in hints_of(report) { hint.rule == rule and hint.node == place }
+}
+
+spec fn keeps_limit(report: Report, rule: Rule) -> Bool {
+  limit = rule.limit else return true
+  hints_of(report).count(hint => hint.rule == rule.name.text) <= limit
 }
 
 fn RuleBook.find(self, nodes: [Node], budget: Size) -> Outcome {

@@ -18,7 +18,7 @@ import ./notation {
 }
 import ./outline { Vocabulary, Word }
 import ./pattern { Construct, Gap, Name, Pattern, here }
-import ./plan { Edge, Plan, Reach, Slot, Step, Test }
+import ./plan { Edge, Plan, Reach, Slot, Step, Test, goes_forward }
 import ./rule { Condition, Limit, Phrase, Reference, Region, Relation, Rule }
 import ./subject { Subject, comparisons_agree, ends_agree, words_agree }
 import ./submission { Node }
@@ -38,13 +38,14 @@ pub data CompiledRule {
 
 // One form that a mistake can take. `place` chooses the node that the hint points at, and `choices`
 // has the alternatives that it took.
-pub data Form {
-  plan: Plan,
-  place: Slot,
-  message: List<Piece>,
-  pointers: List<Pointer>,
-  choices: ProofOnly<Choices>,
+pub type Form {
+  pub readonly plan: Plan,
+  pub readonly place: Slot,
+  pub readonly message: List<Piece>,
+  pub readonly pointers: List<Pointer>,
+  pub readonly choices: ProofOnly<Choices>,
 }
+  claim goes_forward(@plan.steps, @place)
 
 pub type Piece = words(Text) | quote(Slot)
 
@@ -73,6 +74,7 @@ type Draft {
 }
   claim every at, step in @steps { is_scoped(step, @first_slot + at) }
   claim every _, slot in @slots { slot < @first_slot + @steps.size }
+  claim if @first_slot == 0 { goes_forward(@steps, @slots.get(here) else @steps.size) }
   claim every gap in @gaps {
     is_scoped(gap.step, @first_slot + @steps.size)
       and gap.step.reach is :all
@@ -356,6 +358,7 @@ fn Draft.add_test(edit self, slot: Slot, take test: Test) {
 
 fn Draft.add_step(edit self, take step: Step) -> Slot {
   proved require is_scoped(step, @slot_count())
+  proved require @slots.has(here) or step.start is not :tree_start | :tree_end
   claim @continues(old self), @steps.size == old @steps.size + 1
   claim result == (old self).slot_count()
   claim every scene: Scene {
@@ -632,6 +635,7 @@ fn Draft.add_place(edit self) {
 
 // Adds the steps that find a node for a `provided` line.
 fn Draft.add_evidence(edit self, line: Condition, edit vocabulary: Vocabulary) fails Mistake {
+  proved require @slots.has(here)
   proved require @first_slot == 0
   claim if succeeds {
     @continues(old self) and keeps_words(vocabulary, old vocabulary)

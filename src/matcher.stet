@@ -3,7 +3,7 @@ import ./budget { Budget, OutOfSteps }
 import ./compile { Form }
 import ./meaning {
   can_complete, can_reach, count_plans, edge_at, fits, has_earliest_nodes, holds, is_match,
-  is_outermost, matches_at,
+  is_outermost, matches_at, place_follows_root,
 }
 import ./plan { Edge, Plan, Step, Test }
 import ./tree { Tree }
@@ -40,6 +40,13 @@ spec fn Match.is_first_after(
     and has_earliest_nodes(tree, forms[form], @chosen, begun.size, place)
 }
 
+// Says that none of a form's matches is missing at a place before `end`.
+spec fn has_all_before(tree: Tree, form: Form, matches: Matches, end: Size) -> Bool {
+  every place in 0..end {
+    if can_reach(tree, form, [], place) { matches.has(place) }
+  }
+}
+
 // If the budget runs out, `matches` keeps those that were found by then, and none is missing at a
 // place before `settled`.
 pub fn find_matches(
@@ -49,7 +56,7 @@ pub fn find_matches(
   edit settled: Size,
   edit budget: Budget,
 ) fails OutOfSteps {
-  proved require matches.is_empty()
+  proved require matches.is_empty(), settled == 0
   claim terminates
   claim every place, found in matches {
     matches_at(tree, forms, place) and found.is_real(tree, forms, place)
@@ -63,9 +70,15 @@ pub fn find_matches(
     }
   }
 
+  claim every place in 0..settled {
+    if matches_at(tree, forms, place) { matches.has(place) }
+  }
+
+  claim if succeeds { settled == tree.marks.size }
   claim budget.left <= old budget.left, if fails { budget.left == 0 }
 
   for form in 0..forms.size {
+    invariant form == forms.size or settled == 0
     invariant every place, found in matches {
       matches_at(tree, forms, place) and found.is_real(tree, forms, place)
     }
@@ -116,6 +129,10 @@ fn find_places(
     }
   }
 
+  claim settled == old settled
+    or (old chosen.size == 0
+      and form == forms.size - 1
+      and has_all_before(tree, forms[form], matches, settled))
   claim if succeeds { chosen == old chosen }
   claim budget.left <= old budget.left, if fails { budget.left == 0 }
   claim terminates
@@ -137,6 +154,10 @@ fn find_places(
   var from = position_of(tree, step.start, chosen)
   while next_fit(tree, step, chosen, from, edit budget) is some(node) {
     invariant chosen == old chosen, budget.left <= old budget.left
+    invariant settled == old settled
+      or (slot == 0
+        and form == forms.size - 1
+        and has_all_before(tree, forms[form], matches, settled))
 
     invariant every tried: Size {
       every place: Size {
@@ -148,6 +169,8 @@ fn find_places(
       }
     }
 
+    decreases tree.marks.size - from
+
     chosen.push(node)
 
     // allow(deep-input): it goes one call deeper for a part of the rule, whatever the tree's size.
@@ -156,7 +179,17 @@ fn find_places(
     from = position_after(tree, step, node)
 
     // A hint points inside its match, so matches that begin later can't point before `from`.
-    if slot == 0 and form == forms.size - 1 { settled = from }
+    if slot == 0 and form == forms.size - 1 {
+      prove every root in 0..tree.marks.size {
+        every place: Size {
+          if can_reach(tree, forms[form], [root], place) { root <= place }
+        }
+      } by {
+        place_follows_root(tree, forms[form], [root], place)
+      }
+
+      settled = from
+    }
   }
 }
 

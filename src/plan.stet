@@ -25,3 +25,12 @@ pub type Test =
   | ends_with(Slot)
   | ends_before(Slot)
   | ends_after_start(Slot)
+
+// Says that each step after the first, up to `last`, starts from a node that an earlier one chose.
+pub spec fn goes_forward(steps: [Step], last: Int) -> Bool {
+  every at, step in steps {
+    if 0 < at <= last {
+      step.start is :start_of(slot) | :children_of(slot) | :end_of(slot) and slot < at
+    }
+  }
+}

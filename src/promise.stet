@@ -6,8 +6,22 @@ import ./rule { Phrase, Reference, Rule }
 import ./submission { Node }
 import ./wording { RelatedPlace, quotation }
 
-// A hint is due where its rule points, unless a rule that refines it points there too.
+// A hint is due at each of its rule's candidates, or at just the first N if it has `limit N`.
 pub spec fn is_due(rules: [Rule], nodes: [Node], rule: Int, place: Size) -> Bool {
+  is_candidate(rules, nodes, rule, place)
+    and if rules[rule].limit is some(limit) { candidates_before(rules, nodes, rule, place) < limit }
+}
+
+pub spec fn candidates_before(rules: [Rule], nodes: [Node], rule: Int, place: Size) -> Int {
+  decreases place
+
+  if place == 0 { return 0 }
+  candidates_before(rules, nodes, rule, place - 1)
+    + Int(is_candidate(rules, nodes, rule, place - 1))
+}
+
+// A candidate is a place where a rule points, unless a rule that refines it points there too.
+pub spec fn is_candidate(rules: [Rule], nodes: [Node], rule: Int, place: Size) -> Bool {
   0 <= rule < rules.size
     and points_at(nodes, rules[rule], place)
     and not any at, other in rules { refines(rules, at, rule) and points_at(nodes, other, place) }

@@ -6,7 +6,6 @@ import ./compile { CompiledRule }
 import ./matcher { Match, Matches, find_matches }
 import ./meaning { matches_at }
 import ./refinement { is_safe_order, is_transitive }
-import ./rule { Limit }
 import ./tree { Tree }
 
 // A rule, given by its position, that matched at a place.
@@ -19,6 +18,25 @@ pub spec fn applies(rules: [CompiledRule], tree: Tree, rule: Size, place: Size) 
   rule < rules.size and matches_at(tree, rules[rule].forms, place) and not any other in rules {
     other.generals.has(rule) and matches_at(tree, other.forms, place)
   }
+}
+
+// A hint is wanted if it applies, and its rule's earlier ones haven't used up its limit.
+pub spec fn is_wanted(rules: [CompiledRule], tree: Tree, rule: Size, place: Size) -> Bool {
+  applies(rules, tree, rule, place) and has_room(rules, tree, rule, place)
+}
+
+spec fn has_room(rules: [CompiledRule], tree: Tree, rule: Size, place: Size) -> Bool {
+  limit = rules.get(rule)?.limit else return true
+  count_before(rules, tree, rule, place) < limit
+}
+
+// Counts the earlier places at which a rule applies.
+pub spec fn count_before(rules: [CompiledRule], tree: Tree, rule: Size, place: Size) -> Int {
+  claim result >= 0
+  decreases place
+
+  if place == 0 { return 0 }
+  count_before(rules, tree, rule, place - 1) + Int(applies(rules, tree, rule, place - 1))
 }
 
 pub spec fn Finding.is_real(self, rules: [CompiledRule], tree: Tree) -> Bool {
@@ -57,15 +75,15 @@ pub spec fn has_no_repeats(findings: [Finding]) -> Bool {
 pub fn search(rules: [CompiledRule], order: [Size], tree: Tree, steps: Size) -> Outcome {
   proved require is_safe_order(rules, order), is_transitive(rules)
 
-  // Every hint applies, even if the search didn't finish.
+  // Every hint is wanted, even if the search didn't finish.
   claim every finding in result.findings {
-    finding.is_real(rules, tree) and applies(rules, tree, finding.rule, finding.place)
+    finding.is_real(rules, tree) and is_wanted(rules, tree, finding.rule, finding.place)
   }
 
-  // A hint that applies is given, unless its rule is reported as unfinished.
+  // A hint that's wanted is given, unless its rule is reported as unfinished.
   claim every rule: Size {
     every place: Size {
-      if applies(rules, tree, rule, place) {
+      if is_wanted(rules, tree, rule, place) {
         includes(result.findings, rule, place) or result.unfinished_rules.has(rule)
       }
     }
@@ -87,7 +105,7 @@ type Suppressed = Set<(Size, Size)>
 fn find_all(rules: [CompiledRule], order: [Size], tree: Tree, steps: Size) -> Outcome {
   proved require is_safe_order(rules, order), is_transitive(rules)
   claim every finding in result.findings {
-    finding.is_real(rules, tree) and applies(rules, tree, finding.rule, finding.place)
+    finding.is_real(rules, tree) and is_wanted(rules, tree, finding.rule, finding.place)
   }
 
   claim every rule in order {
@@ -101,7 +119,7 @@ fn find_all(rules: [CompiledRule], order: [Size], tree: Tree, steps: Size) -> Ou
   var budget = Budget(steps), findings = List<Finding>(), suppressed: Suppressed = Set()
   for turn, rule in order {
     invariant every finding in findings {
-      finding.is_real(rules, tree) and applies(rules, tree, finding.rule, finding.place)
+      finding.is_real(rules, tree) and is_wanted(rules, tree, finding.rule, finding.place)
     }
 
     invariant has_no_repeats(findings),
@@ -135,7 +153,7 @@ fn find_all(rules: [CompiledRule], order: [Size], tree: Tree, steps: Size) -> Ou
     // A suppressed match has nothing left to suppress, since the rule that refines this one also
     // refines all of its generals.
     matches.retain((place, _) => not suppressed.has((rule, place)))
-    cutoff = cutoff_for(rules[rule].limit, matches, settled, tree.marks.size)
+    cutoff = cutoff_for(rules, tree, rule, matches, settled)
     findings.append(findings_for(rules, rule, matches, cutoff, proof_only(tree)))
 
     // Matches past the limit still suppress, or general hints would take their places.
@@ -158,16 +176,38 @@ fn find_all(rules: [CompiledRule], order: [Size], tree: Tree, steps: Size) -> Ou
 }
 
 // Returns the place before which a rule's hints are sure to be within its limit. From `settled` on,
-// a search that ran out of steps may have missed some matches, so each of those nodes counts as
-// one.
-fn cutoff_for(limit: Limit?, matches: Matches, settled: Size, node_count: Size) -> Size {
-  var left: Int = limit else return node_count
-  for place in 0..node_count {
-    if left == 0 { return place }
-    if place >= settled or matches.has(place) { left -= 1 }
+// a search that ran out of steps may have missed matches, so each of those nodes counts as one.
+fn cutoff_for(
+  rules: [CompiledRule],
+  tree: Tree,
+  rule: Size,
+  matches: Matches,
+  settled: Size,
+) -> Size {
+  proved require rule < rules.size, every place, _ in matches { applies(rules, tree, rule, place) }
+  proved require every place in 0..settled {
+    if applies(rules, tree, rule, place) { matches.has(place) }
   }
 
-  node_count
+  claim every place in 0..result { has_room(rules, tree, rule, place) }
+  claim every place in result..tree.marks.size {
+    if settled == tree.marks.size { not has_room(rules, tree, rule, place) }
+  } by {
+    counts_grow(rules, tree, rule, result, place)
+  }
+
+  limit = rules[rule].limit else return tree.marks.size
+  var count = 0
+  for place in 0..tree.marks.size {
+    invariant count_before(rules, tree, rule, place) <= count <= limit
+    invariant if place <= settled { count == count_before(rules, tree, rule, place) }
+    invariant every past in 0..place { has_room(rules, tree, rule, past) }
+
+    if count == limit { return place }
+    if place >= settled or matches.has(place) { count += 1 }
+  }
+
+  tree.marks.size
 }
 
 fn findings_for(
@@ -177,7 +217,7 @@ fn findings_for(
   cutoff: Size,
   tree: ProofOnly<Tree>,
 ) -> List<Finding> {
-  proved require rule < rules.size
+  proved require rule < rules.size, every place in 0..cutoff { has_room(rules, tree, rule, place) }
   proved require every place, found in matches {
     applies(rules, tree, rule, place)
       and found.is_real(tree, rules[rule].forms, place)
@@ -187,10 +227,13 @@ fn findings_for(
   claim every finding in result {
     finding.rule == rule
       and finding.is_real(rules, tree)
-      and applies(rules, tree, rule, finding.place)
+      and is_wanted(rules, tree, rule, finding.place)
   }
 
-  claim has_no_repeats(result), every place, _ in matches { includes(result, rule, place) }
+  claim has_no_repeats(result),
+    every place, _ in matches {
+      if place < cutoff { includes(result, rule, place) }
+    }
 
   priority = rules[rule].priority
   matches.filter_map((place, matched) => {
@@ -200,7 +243,7 @@ fn findings_for(
 
 spec fn has_all(findings: [Finding], rules: [CompiledRule], tree: Tree, rule: Size) -> Bool {
   every place: Size {
-    if applies(rules, tree, rule, place) { includes(findings, rule, place) }
+    if is_wanted(rules, tree, rule, place) { includes(findings, rule, place) }
   }
 }
 

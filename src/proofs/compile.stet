@@ -61,6 +61,7 @@ spec fn Draft.slot_count(self) -> Int { @first_slot + @steps.size }
 spec fn Draft.continues(self, earlier: Draft) -> Bool {
   @first_slot == earlier.first_slot
     and @steps.size >= earlier.steps.size
+    and (@slots.has(here) or not earlier.slots.has(here))
     and extends(@choices.dials, earlier.choices.dials)
 }
 

@@ -216,6 +216,7 @@ proof fn form_reads_alike(
 pub spec fn is_compiled_from(compiled: CompiledRule, rule: Rule, vocabulary: Vocabulary) -> Bool {
   compiled.name == rule.name.text
     and compiled.priority == rule.priority
+    and compiled.limit == rule.limit
     and every j, later in compiled.forms {
       every i in 0..j { comes_before(compiled.forms[i].choices, later.choices) }
     }

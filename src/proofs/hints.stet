@@ -6,15 +6,35 @@ spec fn RuleBook.subject(self, nodes: [Node], tree: Tree) -> Subject {
   Subject { nodes, vocabulary: @vocabulary, tree }
 }
 
-proof fn due_hints_apply(book: RuleBook, nodes: [Node], tree: Tree, rule: Size, place: Size) {
+proof fn candidates_apply(book: RuleBook, nodes: [Node], tree: Tree, rule: Size, place: Size) {
   require book.subject(nodes, tree).is_sound()
-  claim applies(book.rules, tree, rule, place) == is_due(book.written, nodes, rule, place)
+  claim applies(book.rules, tree, rule, place) == is_candidate(book.written, nodes, rule, place)
 
   prove every at, compiled in book.rules {
     matches_at(tree, compiled.forms, place) == points_at(nodes, book.written[at], place)
   } by {
     places_agree(book.subject(nodes, tree), compiled, book.written[at], place)
   }
+}
+
+proof fn counts_agree(book: RuleBook, nodes: [Node], tree: Tree, rule: Size, place: Size) {
+  require book.subject(nodes, tree).is_sound()
+  claim count_before(book.rules, tree, rule, place)
+    == candidates_before(book.written, nodes, rule, place)
+  decreases place
+
+  if place > 0 {
+    counts_agree(book, nodes, tree, rule, place - 1)
+    candidates_apply(book, nodes, tree, rule, place - 1)
+  }
+}
+
+proof fn due_hints_are_wanted(book: RuleBook, nodes: [Node], tree: Tree, rule: Size, place: Size) {
+  require book.subject(nodes, tree).is_sound()
+  claim is_wanted(book.rules, tree, rule, place) == is_due(book.written, nodes, rule, place)
+
+  candidates_apply(book, nodes, tree, rule, place)
+  counts_agree(book, nodes, tree, rule, place)
 }
 
 proof fn messages_agree(
@@ -44,14 +64,15 @@ proof fn finding_is_owed(
   hint: Hint,
 ) {
   require book.subject(nodes, tree).is_sound(), book.is_hint_for(hint, finding, source, nodes)
-  require finding.is_real(book.rules, tree), applies(book.rules, tree, finding.rule, finding.place)
+  require finding.is_real(book.rules, tree),
+    is_wanted(book.rules, tree, finding.rule, finding.place)
   claim book.is_owed(hint, finding.rule, source, nodes)
 
   (compiled, rule) = (book.rules[finding.rule], book.written[finding.rule])
   form = compiled.forms[finding.matched.form]
   chosen = finding.matched.chosen
   way = way_for(form.choices.dials, chosen)
-  due_hints_apply(book, nodes, tree, finding.rule, finding.place)
+  due_hints_are_wanted(book, nodes, tree, finding.rule, finding.place)
   form_match_is_rule_match(book.subject(nodes, tree), compiled, rule, finding.matched.form, chosen)
   bound = trace_rule(nodes, way, rule).bound
   messages_agree(form.message, rule.message, chosen, bound, source, nodes)
@@ -81,12 +102,12 @@ proof fn report_is_owed(
   require is_outline_of(tree.marks, nodes, book.vocabulary),
     book.is_report_of(report, outcome, source, nodes)
   require every finding in outcome.findings {
-    finding.is_real(book.rules, tree) and applies(book.rules, tree, finding.rule, finding.place)
+    finding.is_real(book.rules, tree) and is_wanted(book.rules, tree, finding.rule, finding.place)
   }
 
   require every rule: Size {
     every place: Size {
-      if applies(book.rules, tree, rule, place) {
+      if is_wanted(book.rules, tree, rule, place) {
         includes(outcome.findings, rule, place) or outcome.unfinished_rules.has(rule)
       }
     }
@@ -114,6 +135,31 @@ proof fn report_is_owed(
       if is_due(book.written, nodes, at, place) { accounts_for(report, rule.name.text, place) }
     }
   } by {
-    due_hints_apply(book, nodes, tree, at, place)
+    due_hints_are_wanted(book, nodes, tree, at, place)
   }
+}
+
+proof fn report_keeps_limits(
+  book: RuleBook,
+  source: Str,
+  nodes: [Node],
+  tree: Tree,
+  outcome: Outcome,
+  report: Report,
+) {
+  require book.is_report_of(report, outcome, source, nodes), has_no_repeats(outcome.findings)
+  require every finding in outcome.findings {
+    is_wanted(book.rules, tree, finding.rule, finding.place)
+  }
+
+  claim every at, rule in book.written { keeps_limit(report, rule) } by {
+    findings_keep_limit(book.rules, tree, outcome.findings, at)
+    tallies_agree(hints_of(report), rule.name.text, outcome.findings, at)
+  }
+}
+
+proof fn tallies_agree(hints: [Hint], name: Text, findings: [Finding], rule: Size) {
+  require hints.size == findings.size
+  require every at, hint in hints { (hint.rule == name) == (findings[at].rule == rule) }
+  claim hints.count(hint => hint.rule == name) == findings.count(finding => finding.rule == rule)
 }

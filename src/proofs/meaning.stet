@@ -82,3 +82,21 @@ pub proof fn reached_place_has_match(tree: Tree, form: Form, begun: [Size], plac
     }
   }
 }
+
+// A hint never points before the node at which its match begins.
+pub proof fn place_follows_root(tree: Tree, form: Form, begun: [Size], place: Size) {
+  require begun.size > 0, every node in begun { begun[0] <= node < tree.marks.size }
+  claim if can_reach(tree, form, begun, place) { begun[0] <= place }
+  decreases form.plan.steps.size - begun.size
+
+  if begun.size <= form.place and begun.size < form.plan.steps.size {
+    prove every node: Size {
+      if fits(tree, form.plan.steps[begun.size], begun, node)
+          and can_reach(tree, form, begun + [node], place) {
+        begun[0] <= place
+      }
+    } by {
+      place_follows_root(tree, form, begun + [node], place)
+    }
+  }
+}

@@ -1,4 +1,4 @@
-// Lemmas about suppressing rules in their order of search.
+// Lemmas about suppressing rules in their order of search, and about their limits.
 part of search
 
 proof fn specifics_come_first(
@@ -26,4 +26,45 @@ proof fn one_more_turn(
   claim is_suppressed_by(order[..turn + 1], rules, tree, general, place)
     == (is_suppressed_by(order[..turn], rules, tree, general, place)
       or (rules[order[turn]].generals.has(general) and applies(rules, tree, order[turn], place)))
+}
+
+proof fn counts_grow(rules: [CompiledRule], tree: Tree, rule: Size, earlier: Size, later: Size) {
+  claim if earlier < later {
+    count_before(rules, tree, rule, earlier) + Int(applies(rules, tree, rule, earlier))
+      <= count_before(rules, tree, rule, later)
+  }
+
+  decreases later
+
+  if earlier < later { counts_grow(rules, tree, rule, earlier, later - 1) }
+}
+
+// Each of a rule's findings has a different count before it, and all of those are under the limit.
+pub proof fn findings_keep_limit(
+  rules: [CompiledRule],
+  tree: Tree,
+  findings: [Finding],
+  rule: Size,
+) {
+  require rule < rules.size, has_no_repeats(findings)
+  require every finding in findings { is_wanted(rules, tree, finding.rule, finding.place) }
+  claim if rules[rule].limit is some(limit) {
+    findings.count(finding => finding.rule == rule) <= limit
+  }
+
+  if rules[rule].limit is some(limit) {
+    own = findings.filter(finding => finding.rule == rule)
+    prove has_no_repeats(own)
+    prove every j, later in own {
+      every i in 0..j {
+        count_before(rules, tree, rule, own[i].place)
+          != count_before(rules, tree, rule, later.place)
+      }
+    } by {
+      counts_grow(rules, tree, rule, own[i].place, later.place)
+      counts_grow(rules, tree, rule, later.place, own[i].place)
+    }
+
+    pigeonhole_in_range(own, finding => count_before(rules, tree, rule, finding.place), 0, limit)
+  }
 }
