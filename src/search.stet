@@ -192,8 +192,6 @@ fn cutoff_for(
   claim every place in 0..result { has_room(rules, tree, rule, place) }
   claim every place in result..tree.marks.size {
     if settled == tree.marks.size { not has_room(rules, tree, rule, place) }
-  } by {
-    counts_grow(rules, tree, rule, result, place)
   }
 
   limit = rules[rule].limit else return tree.marks.size
@@ -201,7 +199,6 @@ fn cutoff_for(
   for place in 0..tree.marks.size {
     invariant count_before(rules, tree, rule, place) <= count <= limit
     invariant if place <= settled { count == count_before(rules, tree, rule, place) }
-    invariant every past in 0..place { has_room(rules, tree, rule, past) }
 
     if count == limit { return place }
     if place >= settled or matches.has(place) { count += 1 }

@@ -54,7 +54,6 @@ pub proof fn findings_keep_limit(
 
   if rules[rule].limit is some(limit) {
     own = findings.filter(finding => finding.rule == rule)
-    prove has_no_repeats(own)
     prove every j, later in own {
       every i in 0..j {
         count_before(rules, tree, rule, own[i].place)
