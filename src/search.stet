@@ -189,22 +189,24 @@ fn cutoff_for(
     if applies(rules, tree, rule, place) { matches.has(place) }
   }
 
-  claim every place in 0..result { has_room(rules, tree, rule, place) }
+  claim every place in 0..result { has_room(rules, tree, rule, place) } by {
+    counts_grow(rules, tree, rule, settled, place)
+  }
+
   claim every place in result..tree.marks.size {
     if settled == tree.marks.size { not has_room(rules, tree, rule, place) }
   }
 
   limit = rules[rule].limit else return tree.marks.size
-  var count = 0
-  for place in 0..tree.marks.size {
-    invariant count_before(rules, tree, rule, place) <= count <= limit
-    invariant if place <= settled { count == count_before(rules, tree, rule, place) }
-
-    if count == limit { return place }
-    if place >= settled or matches.has(place) { count += 1 }
+  known = matches.keys().filter(place => place < settled).sorted()
+  prove every place in 0..=settled {
+    is_count_below(count_before(rules, tree, rule, place), known, place)
+  } by {
+    places_are_counted(rules, tree, rule, known, place)
   }
 
-  tree.marks.size
+  if known.get(limit - 1) is some(last) { return last + 1 }
+  settled + min(limit - known.size, tree.marks.size - settled)
 }
 
 fn findings_for(

@@ -32,11 +32,35 @@ proof fn counts_grow(rules: [CompiledRule], tree: Tree, rule: Size, earlier: Siz
   claim if earlier < later {
     count_before(rules, tree, rule, earlier) + Int(applies(rules, tree, rule, earlier))
       <= count_before(rules, tree, rule, later)
+      <= count_before(rules, tree, rule, earlier) + later - earlier
   }
 
   decreases later
 
   if earlier < later { counts_grow(rules, tree, rule, earlier, later - 1) }
+}
+
+// Says that just the first `count` of some places are before `end`.
+spec fn is_count_below(count: Int, places: [Size], end: Size) -> Bool {
+  count <= places.size and every at, place in places { (place < end) == (at < count) }
+}
+
+proof fn places_are_counted(
+  rules: [CompiledRule],
+  tree: Tree,
+  rule: Size,
+  places: [Size],
+  end: Size,
+) {
+  require every j, later in places {
+    every i in 0..j { places[i] < later }
+  }
+
+  require every place in 0..end { places.has(place) == applies(rules, tree, rule, place) }
+  claim is_count_below(count_before(rules, tree, rule, end), places, end)
+  decreases end
+
+  if end > 0 { places_are_counted(rules, tree, rule, places, end - 1) }
 }
 
 // Each of a rule's findings has a different count before it, and all of those are under the limit.

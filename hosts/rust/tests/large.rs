@@ -63,6 +63,16 @@ fn a_limit_of_half_a_million_among_a_million_hints() {
     assert_eq!(hint_count(search(rules, "", &one_parent_of(1_000_000))), 500_000);
 }
 
+// Each rule takes a few steps, so its limit mustn't cost a visit to every node.
+#[test]
+fn limits_on_20_000_rules_that_each_match_one_of_a_million_nodes() {
+    let rule = |number| format!(r#"rule r{number} limit 2 match (g) say "" "#);
+    let rules: String = (0..20_000).map(rule).collect();
+    let mut nodes = one_parent_of(1_000_000);
+    nodes[1].label = Label::Kind("g".into());
+    assert_eq!(hint_count(search(&rules, "", &nodes)), 20_000);
+}
+
 #[test]
 fn a_pattern_that_would_take_years() {
     let rules = r#"rule a match (f ... _ ... _ ... _ ... _ ... "never") say """#;
