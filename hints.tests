@@ -297,6 +297,8 @@ test hints_and_steps {
   "(f $x) unless $x before here"          => (1, 28)
   "(f $x) unless $x after here"           => (1, 31)
   "(f $x) unless (f _ $x) anywhere"       => (5, 186)
+  "(f $x) provided $x after here"         => (5, 27)
+  "(f $x) provided $u:(f $x) after here unless $x between here and $u" => (2, 68)
 }
 
 // Returns each hint's message and node, and then those of its related places.
