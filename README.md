@@ -67,8 +67,8 @@ fn main() -> Result<(), Box<dyn std::error::Error>> {
   with a text, a node and a span, for each `see` line of its rule. **Escape a message or a text
   before it goes in a page,** since it quotes the student's code.
 - A step tries one part of a pattern at one node, or suppresses one rule there. A million take about
-  5 to 100 ms, and longer if a part lists dozens of kinds. Reading the tree, and sorting and wording
-  the hints, aren't counted.
+  5 to 100 ms, and longer if a part lists dozens of kinds. Reading the tree, and sorting, limiting
+  and wording the hints, aren't counted.
 - The largest budget is `MAX_BUDGET`, which is 2^56. Pass that for no limit, since a larger one such
   as `usize::MAX` is refused as an invalid argument.
 - A misspelled kind never matches, so compare `book.kinds()` with your parser's.
@@ -79,6 +79,7 @@ fn main() -> Result<(), Box<dyn std::error::Error>> {
 rule total-reset                 # The clauses go in this order.
   priority 90                    # Optional. Higher comes first, and the default is 0.
   refines set-in-loop            # Optional. Separate several with commas.
+  limit 2                        # Optional. The most hints that this rule gives.
   match $loop:(for|while ... $body:(block
           ... here (assign $total (number "0"))
           ... contains (update $total "+=" _) ...))
@@ -157,6 +158,12 @@ A rule that matches, with its evidence, suppresses those that it `refines`, dire
 others, at the same node. So put their `here` on the same thing. In quotes, write `\"`, `\\`, `\n`
 and `\$`. examples/python.rules has more rules. Its comments say where they keep silent to be safe.
 
+`limit N` keeps just the first N of a rule's hints on a submission, going by the nodes that they
+point at. N is a whole number, and at least 1. A match that's suppressed doesn't count, and one past
+the limit still suppresses, so a limit never changes another rule's hints. It saves no steps, and
+reaching it doesn't make a search unfinished. If the budget runs out during such a rule, it gives
+only the hints that are sure to be among its first N. With alternatives, that may be none.
+
 ## What's proved, and what's tested
 
 The proofs begin with the rules as they were read from their text, and end with the report that
@@ -167,7 +174,10 @@ due.
 - Each hint is at a place where one choice of nodes fits its rule's match and every `provided`
   together, with nothing forbidden present, and where the same isn't true of a rule that refines it,
   directly or through others. That holds even if the search is unfinished.
-- Every such hint is given, unless its rule is reported as unfinished, and none is given twice.
+- If its rule has `limit N`, the hint is at one of the first N such places, and no report has more
+  than N hints from that rule. Both hold even if the search is unfinished.
+- Every such hint is given, unless it's past its rule's limit or the rule is reported as unfinished,
+  and none is given twice.
 - In a match, each later use of a placeholder is the same variable as the first, or an identical
   expression.
 - A hint has its rule's priority and its node's span. Its message is the rule's, with quotes from
@@ -187,8 +197,11 @@ These are only tested:
 - which books are accepted, and so which slips are caught, with the line and column of a refusal;
 - which work costs a step, and so that a search finishes when its budget is ample. One that spent it
   all at once, and reported every rule as unfinished, would meet the proofs;
-- that adding `see` lines changes no steps, and so doesn't change where a budget runs out;
-- that a book with no `provided`, `between` or `see` takes the steps that it did before those;
+- that adding `see` or `limit` lines changes no steps, and so doesn't change where a budget runs
+  out;
+- that a book takes the steps that it did before `provided`, `between`, `see` or `limit` was added
+  to the notation, if it doesn't use them;
+- that a rule with a limit still gives the hints that it's sure of when it runs out of steps;
 - how long a step takes, and which rules get the budget first;
 - which node and fault a tree's refusal names;
 - that the rules in examples/python.rules describe real mistakes;
