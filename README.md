@@ -167,17 +167,18 @@ only the hints that are sure to be among its first N. With alternatives, that ma
 ## What's proved, and what's tested
 
 The proofs begin with the rules as they were read from their text, and end with the report that
-`search` returns. They hold for every book, tree and budget. src/notation.stet says what a rule
-means, with its gaps, evidence, regions and alternatives, and src/promise.stet says which hints are
-due.
+`search` returns. They take your parser's tree on trust, including which names are the same
+variable. src/notation.stet says what a rule means, and src/promise.stet says which hints are due.
 
-- Each hint is at a place where one choice of nodes fits its rule's match and every `provided`
-  together, with nothing forbidden present, and where the same isn't true of a rule that refines it,
-  directly or through others. That holds even if the search is unfinished.
-- If its rule has `limit N`, the hint is at one of the first N such places, and no report has more
-  than N hints from that rule. Both hold even if the search is unfinished.
-- Every such hint is given, unless it's past its rule's limit or the rule is reported as unfinished,
-  and none is given twice.
+A rule *matches* at a place if one choice of nodes fits its `match` and every `provided` together,
+with nothing forbidden present. These are proved for every book, tree and budget, even if the search
+is unfinished:
+
+- A hint is given only where its rule matches, and no rule that refines it does, directly or through
+  others.
+- A rule with `limit N` gives at most N hints, and only at the first N of those places.
+- Each of those places gets its hint, unless it's past the limit or the rule is reported as
+  unfinished. No hint is given twice.
 - In a match, each later use of a placeholder is the same variable as the first, or an identical
   expression.
 - A hint has its rule's priority and its node's span. Its message is the rule's, with quotes from
@@ -187,7 +188,8 @@ due.
   that node's span and the line's text, all from the same match as the message.
 - Consistently renaming variables changes neither the hints' rules, nodes and order, nor their
   related places' nodes, nor whether the search finishes.
-- The steps counted never exceed the budget, and matching always ends.
+- Matching always ends, and the count of steps never exceeds the budget. That the work is counted,
+  so that a small budget makes a search short, is only tested.
 - Hints are in order of priority, and then of their nodes.
 - A list of nodes is refused just if it isn't one tree whose spans are pieces of the source.
 
@@ -195,8 +197,8 @@ These are only tested:
 
 - reading the text of rules, whether its lines end with LF, CR LF or CR;
 - which books are accepted, and so which slips are caught, with the line and column of a refusal;
-- which work costs a step, and so that a search finishes when its budget is ample. One that spent it
-  all at once, and reported every rule as unfinished, would meet the proofs;
+- that a search finishes when its budget is ample. One that spent it all at once, and reported every
+  rule as unfinished, would meet the proofs;
 - that adding `see` or `limit` lines changes no steps, and so doesn't change where a budget runs
   out;
 - that a book takes the steps that it did before `provided`, `between`, `see` or `limit` was added
@@ -204,7 +206,8 @@ These are only tested:
 - that a rule with a limit still gives the hints that it's sure of when it runs out of steps;
 - how long a step takes, and which rules get the budget first;
 - which node and fault a tree's refusal names;
-- that the rules in examples/python.rules describe real mistakes;
+- the rules in examples/python.rules, and the sample parser. They still give false hints on some
+  correct programs, which REVIEWS.md shows;
 - `kinds()`, and passing values to and from Rust.
 
 Thousands of random books and trees are compared with a plain model, which also checks the meaning
@@ -212,7 +215,7 @@ that the proofs use. So are damaged ones, unless they're refused. Thousands more
 slips, and have to be refused just where a plain proofreader finds one. The Rust tests run very
 large books and trees on a 512 KiB stack.
 
-Two things are checked each time a book is compiled, and the proofs rely on those checks: that each
-rule is searched once, before its general versions, and that the same choices among alternatives
-lead to the same next set of them. Some indexes and sums are also checked at run time. The proofs
-don't say that these checks pass, and one that failed would reach Rust as an error.
+The proofs rely on two checks that run each time a book is compiled: that each rule will be searched
+once, before its general versions, and that a rule's alternatives are counted consistently. Some
+indexes and sums are also checked at run time. It isn't proved that these checks pass. If one
+failed, Rust would get an error in place of a book or a report.
