@@ -74,3 +74,99 @@ Through a release build, called from Rust:
 - Eight threads sharing a book for 1.6 million calls, with the same answers and steady memory.
 - About 35 small Python programs, and long ones. A million steps were enough for each one of 300
   lines. They ran out on 1,000 assignments in a row, and the report said so.
+
+## 2027-01-08, a second review, at ca2f7be
+
+I looked where the review above didn't, and found no bug in the library itself either. There are two
+more in the samples, both small. Run them as above.
+
+### Bugs
+
+**1. The sample caller silently misreads a string that has `\"` and then `#`.** A correct program
+gets a false hint, which misquotes it.
+
+```python
+color = "ff0000"
+color = "<font color=\"#" + color + "\">"
+print(color)
+```
+
+- Right answer: no hint, or a refusal as Python that the sample caller can't read. Line 2 uses the
+  first value, and Python prints `<font color="#ff0000">`. Written with single quotes and no
+  escapes, the same program gets no hint.
+- It printed:
+  `line 1: color is set to "ff0000", but changes to "<font color=\" before it's used.`
+
+**2. An unrelated inner loop hides an endless loop from two sample rules.** README.md says that the
+rules' comments say where they keep silent, but neither they nor NOTES.md name these cases. Neither
+program ever ends.
+
+```python
+i = 0
+while i < 3:
+    for j in range(2):
+        break
+```
+```python
+i = 0
+while i < 10:
+    i = 0
+    i += 1
+    for j in range(2):
+        pass
+```
+
+- Right answer: `endless-loop` at line 2 of the first, since its `break` leaves only the `for`, and
+  `constant-set-in-loop` at line 3 of the second. Or else each rule's comment gives that limit.
+- It printed nothing for either.
+
+### For the owner to decide
+
+- **Should `total-reset-in-loop` be silent when a `break` picks out one subtotal?** This correct
+  search prints 30. It's told "Set it once, before the loop", at the top priority, and with that
+  advice it prints 38.
+  ```python
+  for n in range(2, 30):
+      s = 0
+      s += n * n
+      s += n
+      if s > 20:
+          break
+  print(s)
+  ```
+- **Should a total over a grid get that hint?** Take `for n in range(4):` around `t = 0` and an inner
+  loop with `t += m`, and then `print(t)` after both. That's the spec's own mistake, and no rule
+  gives a hint, since "an inner loop may need a fresh total".
+- **Should `compared-with-true` say that it's only for true-or-false values?** With `n = 2`, the
+  line `if n == True:` is told to write just `n`, which makes a false test true.
+- **Should two uses in different alternatives count as writing a placeholder twice?** They tie
+  nothing together, so a slip that's pasted into both is accepted, and hints go missing. Here `$y`
+  should be `$x`, and it matches anything:
+  ```text
+  rule r match (assign $x _)
+    unless (call _ contains $y) | (return $y) after here say "$x unused"
+  ```
+- **Is `total-reset-in-loop` too costly for the rule that gets the budget first?** Take two loops
+  whose bodies each repeat `t = 0`, `t += a(r)`, `t += b(r)` and `print(t)`. Doubling the repeats
+  takes about eight times the steps. With 42 of them (340 lines), that rule uses up a million steps,
+  so an `if a == a:` at the end gets no hint. The report does say that it's unfinished.
+
+### What I tried
+
+Through a release build, called from Rust:
+
+- 100,000 random graphs of `refines`, with tied and extreme priorities. The rules always got the
+  budget in the order that NOTES.md gives.
+- 20,000 random Python programs with nested functions and no `break` or `continue`, which I also ran
+  in Python. No value that was called overwritten was read, and no loop's test turned false after it
+  was said to stay true. Renaming to `sum`, `input` and `größe` changed only the names in the hints.
+- A book made on a thread that then ends, dropped on another, kept in a thread-local, and replaced
+  20,000 times while three threads searched, among refused books, trees and budgets. The answers
+  were the same, and memory was steady. A book still works after a call runs out of stack.
+- Depths and spans up to `usize::MAX`, 300,000 nearly equal names or scopes (under 0.2 s), and 80,000
+  rules with alternatives or with one general rule (under 0.7 s to compile).
+- The slowest steps that I could make. With `$x:` written 240 times on one node, a million take
+  3.8 s, where README.md says 5 to 100 ms. No teacher would write that, so I don't count it.
+- About 30 odd books and 40 small programs by hand: comments inside a prefix, `$here`, `$5`, Unicode
+  spaces, code in strings and comments, tabs, and line ends. The sample caller doesn't take a lone CR
+  for a line end, so such a program is refused, or is read as empty if it begins with a comment.
