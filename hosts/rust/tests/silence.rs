@@ -147,6 +147,23 @@ fn a_value_may_be_used_just_if_no_built_in_is_called_before_it_changes() {
 }
 
 #[test]
+fn a_break_or_a_continue_can_carry_a_flag_on() {
+    let source = "for n in range(3):
+    won = True
+    if n == 1:
+        break
+    won = False
+print(won)";
+    assert_eq!(rules_for(source), [""; 0]);
+    assert_eq!(rules_for(&source.replace("break", "continue")), [""; 0]);
+
+    let hint = "2: won is set to True, but changes to False before it's used.";
+    assert_eq!(messages_for(&source.replace("break", "pass")), [hint]);
+    let too_late = "for n in range(3):\n    won = True\n    won = False\n    break\nprint(won)";
+    assert_eq!(messages_for(too_late), [hint]);
+}
+
+#[test]
 fn just_a_change_and_then_a_mention_excuse_setting_a_constant() {
     let rule = "constant-set-in-loop";
     let expect_in_loop = |body: String, is_due| {
