@@ -164,6 +164,21 @@ print(won)";
 }
 
 #[test]
+fn just_a_jump_between_the_assignments_excuses_overwriting() {
+    let expect_in_loop = |body: String, is_due| {
+        expect_hint(&format!("for n in ns:\n{}", indented(&body)), "overwritten-value", is_due);
+    };
+
+    for statement in ["break", "continue", "pass", "breaks", "print('break')"] {
+        let is_jump = matches!(statement, "break" | "continue");
+        for block in nestings(statement) {
+            expect_in_loop(format!("x = 1\npass\n{block}pass\nx = 2"), !is_jump);
+            expect_in_loop(format!("{block}x = 1\nx = 2\n{block}"), true);
+        }
+    }
+}
+
+#[test]
 fn just_a_change_and_then_a_mention_excuse_setting_a_constant() {
     let rule = "constant-set-in-loop";
     let expect_in_loop = |body: String, is_due| {
