@@ -86,4 +86,5 @@ None.
 - `compared-with-itself` is silent when the value has a call of `input`, or of anything that isn't
   one of the sample caller's built-ins. A name that the student has defined isn't a built-in.
 - `overwritten-value` is silent when anything but a built-in is called between the two assignments,
-  or in the second value. Every call that's written there counts, even in a `def`.
+  or in the second value. Every call that's written there counts, even in a `def`. It's also silent
+  when a `break` or a `continue` lies between them, at any depth, even one of an inner loop.

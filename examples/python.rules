@@ -60,13 +60,15 @@ rule compared-with-itself
 
 # A function may read the variable, so this is silent if anything but a built-in is called between
 # the assignments, or in the second value. It misses real mistakes where that function doesn't read
-# it, or where the call is in a `def` and doesn't run yet.
+# it, or where the call is in a `def` and doesn't run yet. A `break` or a `continue` may carry the
+# first value on, so one between the assignments keeps this silent too, at any depth. It misses real
+# mistakes where that belongs to an inner loop, or where nothing goes on to read the value.
 rule overwritten-value
   priority 40
   match (block
           ...
           here (assign $name $first)
-          ... without [$name | (call [variable | (_ ...)] _)]
+          ... without [$name | (call [variable | (_ ...)] _) | (break|continue)]
           (assign $name $second)
           ...)
   unless $name | (call [variable | (_ ...)] _) in $second
