@@ -179,6 +179,23 @@ fn just_a_jump_between_the_assignments_excuses_overwriting() {
 }
 
 #[test]
+fn an_escaped_quote_does_not_end_a_string() {
+    let source = r##"color = "ff0000"
+color = "<font color=\"#" + color + "\">"
+print(color)"##;
+    assert_eq!(messages_for(source), [""; 0]);
+
+    let mistaken = [r#"s = "a\\""#, r"s = 'it\'s #1'", "print(s)"].join("\n");
+    assert_eq!(
+        messages_for(&mistaken),
+        [r#"1: s is set to "a\\", but changes to 'it\'s #1' before it's used."#]
+    );
+
+    let unclosed = mistaken.replace(r"'it\'s #1'", r#""b\""#);
+    assert!(tutor::nodes_of(&unclosed).unwrap_err().starts_with("line 2: "));
+}
+
+#[test]
 fn just_a_change_and_then_a_mention_excuse_setting_a_constant() {
     let rule = "constant-set-in-loop";
     let expect_in_loop = |body: String, is_due| {
