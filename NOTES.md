@@ -22,6 +22,7 @@ None.
 11. A book with no `provided`, `between` or `see` gives the same hints, in the same steps, as it did
     before the notation had them. So does a book with no `limit`.
 12. A student never gets more hints from a rule than its limit.
+13. The sample caller never takes part of a string for code or a comment.
 
 ## Other rules
 - The teacher says which hint is a more general version of another, with `refines`. It's never
@@ -88,3 +89,6 @@ None.
 - `overwritten-value` is silent when anything but a built-in is called between the two assignments,
   or in the second value. Every call that's written there counts, even in a `def`. It's also silent
   when a `break` or a `continue` lies between them, at any depth, even one of an inner loop.
+- For the sample caller, a backslash in a string takes the next character with it, in either kind of
+  quotes. A string that isn't closed on its line is refused with that line's number, even if the
+  line ends with a backslash. Triple quotes and prefixes such as `f` are refused too.

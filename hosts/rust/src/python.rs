@@ -21,7 +21,7 @@ const OPERATORS: [&[&str]; 5] =
     [&["or"], &["and"], &["==", "!=", "<", "<=", ">", ">="], &["+", "-"], &["*", "/", "%"]];
 
 pub fn parse(source: &str) -> Result<Syntax, String> {
-    let mut parser = Parser { tokens: tokenize(source), at: 0 };
+    let mut parser = Parser { tokens: tokenize(source)?, at: 0 };
     let program = parser.block(0)?;
     match parser.peek() {
         None => Ok(program),
@@ -33,14 +33,28 @@ fn is_word_char(c: char) -> bool {
     c.is_alphanumeric() || c == '_'
 }
 
-fn tokenize(source: &str) -> Vec<Token<'_>> {
+/// Returns the size of the string that begins a text, with its quotes, if it's closed there.
+fn string_size(text: &str) -> Option<usize> {
+    let mut chars = text.char_indices();
+    let (_, quote) = chars.next()?;
+    loop {
+        match chars.next()? {
+            (_, '\\') => _ = chars.next(),
+            (at, c) if c == quote => return Some(at + 1),
+            _ => {}
+        }
+    }
+}
+
+fn tokenize(source: &str) -> Result<Vec<Token<'_>>, String> {
     let (mut tokens, mut line_start) = (Vec::new(), 0);
     for (index, line) in source.split_inclusive('\n').enumerate() {
         let mut rest = line.trim_start();
         let mut indent = Some(line.len() - rest.len());
         while let Some(first) = rest.chars().next().filter(|&c| c != '#') {
             let size = match first {
-                '"' | '\'' => rest[1..].find(first).map_or(1, |at| at + 2),
+                '"' | '\'' => string_size(rest)
+                    .ok_or_else(|| format!("line {}: expected a closing quote", index + 1))?,
                 _ if is_word_char(first) => rest.find(|c| !is_word_char(c)).unwrap_or(rest.len()),
                 _ if "=!<>+-*".contains(first) && rest[1..].starts_with('=') => 2,
                 _ => first.len_utf8(),
@@ -51,7 +65,7 @@ fn tokenize(source: &str) -> Vec<Token<'_>> {
         }
         line_start += line.len();
     }
-    tokens
+    Ok(tokens)
 }
 
 struct Parser<'a> {
@@ -193,7 +207,7 @@ impl<'a> Parser<'a> {
         let text = self.peek().map_or("", |token| token.text);
         let kind = match text.chars().next() {
             Some('0'..='9') => "number",
-            Some('"' | '\'') if text.len() > 1 => "string",
+            Some('"' | '\'') => "string",
             Some(first) if is_word_char(first) => return Ok(self.leaf("name")),
             _ => return Err(self.expected("an expression")),
         };
