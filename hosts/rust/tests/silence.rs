@@ -113,6 +113,22 @@ fn a_value_can_differ_from_itself_just_if_it_calls_input_or_no_built_in() {
 }
 
 #[test]
+fn comparisons_can_be_chained() {
+    let testing = |test| format!("a = False\nb = False\nif {test}:\n    print(\"both\")");
+    for chain in ["a == b == True", "a == a == b", "0 <= a < 10"] {
+        assert_eq!(messages_for(&testing(chain)), [""; 0]);
+    }
+    assert_eq!(
+        messages_for(&testing("(a == b) == True")),
+        ["3: You can write just a == b, without == True."]
+    );
+    assert_eq!(
+        messages_for("n = 1\nn = 0 < n < 9\nm = 1\nm = 0 < n < 9"),
+        ["3: m is set to 1, but changes to 0 < n < 9 before it's used."]
+    );
+}
+
+#[test]
 fn a_function_can_use_a_value_before_it_changes() {
     let source = "def show():\n    print(level)\nlevel = 1\nshow()\nlevel = 2\nshow()";
     assert_eq!(rules_for(source), [""; 0]);
