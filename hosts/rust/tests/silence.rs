@@ -84,6 +84,7 @@ fn two_inputs_can_be_compared() {
     assert_eq!(messages_for(&mistaken), ["1: You're comparing len(a) with itself."]);
 }
 
+const COMPARISONS: [&str; 6] = ["==", "!=", "<", "<=", ">", ">="];
 const BUILT_INS: [&str; 9] =
     ["True", "False", "None", "input", "int", "len", "print", "range", "sum"];
 
@@ -99,7 +100,7 @@ fn calls() -> Vec<(String, &'static str)> {
 fn a_value_can_differ_from_itself_just_if_it_calls_input_or_no_built_in() {
     let rule = "compared-with-itself";
     for (value, callee) in calls() {
-        for operator in ["==", "!=", "<", "<=", ">", ">="] {
+        for operator in COMPARISONS {
             let comparison = format!("{value} {operator} {value}");
             expect_hint(&comparison, rule, callee != "input" && BUILT_INS.contains(&callee));
         }
@@ -126,6 +127,41 @@ fn comparisons_can_be_chained() {
         messages_for("n = 1\nn = 0 < n < 9\nm = 1\nm = 0 < n < 9"),
         ["3: m is set to 1, but changes to 0 < n < 9 before it's used."]
     );
+}
+
+/// Returns each way to add one more comparison to the end of a text.
+fn with_one_more_comparison(text: &str) -> Vec<String> {
+    let compare_with = |operand| COMPARISONS.map(|operator| format!("{text} {operator} {operand}"));
+    ["a", "True"].into_iter().flat_map(compare_with).collect()
+}
+
+#[test]
+fn comparisons_in_a_row_get_advice_only_where_brackets_part_them() {
+    let mut rows = with_one_more_comparison("a");
+    for _ in 2..=3 {
+        for row in &rows {
+            expect_hint(&format!("if ({row}) == True:\n pass"), "compared-with-true", true);
+        }
+
+        rows = rows.iter().flat_map(|row| with_one_more_comparison(row)).collect();
+        for chain in &rows {
+            let source = format!("while {chain}:\n if ({chain}):\n  print(p and {chain} or q)");
+            assert_eq!(rules_for(&source), [""; 0], "{source}");
+            expect_hint(&format!("({chain}) == ({chain})"), "compared-with-itself", true);
+        }
+    }
+}
+
+#[test]
+fn each_operand_of_a_chain_is_searched_and_counts_as_a_use() {
+    for chain in ["@ < b < c", "a < @ < c", "a < b < @", "a == b != c >= @"] {
+        expect_hint(&chain.replace('@', "(x == x)"), "compared-with-itself", true);
+        for (operand, is_use) in [("s", true), ("1 + s", true), ("t", false)] {
+            let value = chain.replace('@', operand);
+            expect_hint(&format!("s = 1\ns = {value}"), "overwritten-value", !is_use);
+            expect_hint(&format!("{SUBTOTAL}print({value})"), "total-reset-in-loop", is_use);
+        }
+    }
 }
 
 #[test]
