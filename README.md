@@ -24,6 +24,10 @@ line 2: s goes back to 0 each time around the loop. Set it once, before the loop
 ```
 
 That's the caller in hosts/rust, which has a parser for a little Python. test/hosts.sh runs its tests.
+It reads two or more comparisons in a row, without brackets, as one `chain` node, whose children are
+the operands and operators. Neither `compared-with-true` nor `compared-with-itself` speaks of a
+chain, so they miss a real mistake such as `a == a == b`. Its operands are still searched, and still
+count as uses.
 
 ## Call it
 

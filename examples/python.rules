@@ -51,7 +51,8 @@ rule return-in-loop
 
 # A tree doesn't say what a call returns, so this is silent if the value calls `input`, or anything
 # but a built-in. It misses `double(n) == double(n)`. The caller makes each built-in a token, so
-# `variable | (_ ...)` is anything else.
+# `variable | (_ ...)` is anything else. A chain such as `a == a == b` isn't a `binary`, so this is
+# silent there too.
 rule compared-with-itself
   priority 60
   match (binary $value "=="|"!="|"<"|"<="|">"|">=" $value)
@@ -74,6 +75,7 @@ rule overwritten-value
   unless $name | (call [variable | (_ ...)] _) in $second
   say "$name is set to $first, but changes to $second before it's used."
 
+# This is silent on a chain such as `a == b == True`, which doesn't mean the same as `a == b`.
 rule compared-with-true
   priority 5
   limit 3

@@ -17,8 +17,8 @@ struct Token<'a> {
     indent: Option<usize>,
 }
 
-const OPERATORS: [&[&str]; 5] =
-    [&["or"], &["and"], &["==", "!=", "<", "<=", ">", ">="], &["+", "-"], &["*", "/", "%"]];
+const COMPARISONS: &[&str] = &["==", "!=", "<", "<=", ">", ">="];
+const OPERATORS: [&[&str]; 5] = [&["or"], &["and"], COMPARISONS, &["+", "-"], &["*", "/", "%"]];
 
 pub fn parse(source: &str) -> Result<Syntax, String> {
     let mut parser = Parser { tokens: tokenize(source)?, at: 0 };
@@ -171,9 +171,15 @@ impl<'a> Parser<'a> {
     fn expression(&mut self, level: usize) -> Result<Syntax, String> {
         let Some(operators) = OPERATORS.get(level) else { return self.call() };
         let (first, mut left) = (self.at, self.expression(level + 1)?);
-        while self.next_on_line().is_some_and(|text| operators.contains(&text)) {
-            let children = vec![left, self.leaf("text"), self.expression(level + 1)?];
-            left = self.node("binary", first, children);
+        let is_operator = |text| operators.contains(&text);
+        while self.next_on_line().is_some_and(is_operator) {
+            let mut children = vec![left, self.leaf("text"), self.expression(level + 1)?];
+
+            // `a < b < c` means `a < b and b < c`, so comparisons don't group from the left.
+            while *operators == COMPARISONS && self.next_on_line().is_some_and(is_operator) {
+                children.extend([self.leaf("text"), self.expression(level + 1)?]);
+            }
+            left = self.node(if children.len() > 3 { "chain" } else { "binary" }, first, children);
         }
         Ok(left)
     }
