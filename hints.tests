@@ -258,6 +258,23 @@ test "a condition can repeat a placeholder of its own, or use one that the match
     == [0]
 }
 
+test "a condition can't name a placeholder that only some alternatives bind" {
+  expect refused_at(`rule r match (set $x) | (add $y) unless (use $x) after here say "x"`)
+    == (1, 46)
+  expect refused_at(`rule r match (f (set $x) | (add $y) ... without $x) say "x"`) == (1, 49)
+  expect refused_at(`rule r match (f $x) | (g ... without $x) say "x"`) == (1, 38)
+}
+
+test "a condition can name what its own alternative binds, or every one, or the evidence" {
+  expect places_on("(block (add a) (use b))", "(set $x) | (add $x) unless (use $x) after here")
+    == [1]
+  expect places_on("(block (f a b) (f a a) (g))", "(f $x ... without $x) | (g)") == [1, 7]
+  expect placed_messages(
+    "(block (g) (h a) (h b) (k a))",
+    `rule r match (f $x) | (g) provided (h $x) anywhere unless (k $x) anywhere say "$x"`,
+  ) == ["b at 1"]
+}
+
 test "`_` in a list of kinds is refused, unless it's in quotes or part of a name" {
   expect refused_at(`rule r match (for|_ ...) say "x"`) == (1, 19)
   expect places_on("(all (_) (while) (_loop))", `(for|"_" ...)`) == [1]
