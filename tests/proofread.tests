@@ -63,6 +63,47 @@ fn conditions_of(words: [Text]) -> List<Size> {
   conditions
 }
 
+// Tries every choice of alternatives, and returns which of some words each one includes.
+fn choices_among(words: [Text], positions: [Size]) -> List<List<Size>> {
+  var choices: List<List<Size>> = [positions]
+  for start in 1..words.size {
+    is_within_part = words[start - 1] is "(" | "|" | ":" | "here" | "contains"
+    if is_within_part or words[start] is ")" | "]" { continue }
+
+    var end = after_part(words, start), options: List<(Size, Size)> = [(start, end)]
+    while end < words.size and words[end] == "|" {
+      bar = end
+      end = after_part(words, bar + 1)
+      options.push((bar, end))
+    }
+
+    if options.size == 1 { continue }
+    narrowed = choices.flat_map(choice => {
+      options.map(((from, to)) => choice.filter(at => at < start or from <= at < to or end <= at))
+    })
+
+    choices = Set.of(narrowed).keys()
+  }
+
+  choices
+}
+
+// Finds a placeholder's first use in each condition's pattern, if the match names it, but some
+// choice of alternatives includes the condition and none of the match's uses.
+pub fn unbound_placeholders(words: [Text]) -> List<Size> {
+  conditions = conditions_of(words)
+  uses = List.filled_by(conditions.size, at => Size(at)).filter(at => words[at].starts_with("$"))
+  uses.filter(at => {
+    alike = uses.filter(other => words[other] == words[at])
+    in_match = alike.filter(other => conditions[other] == 0)
+    conditions[at] != 0
+      and words[at + 1] is not "and" | "unless" | "say"
+      and not alike.any(other => other < at and conditions[other] == conditions[at])
+      and not in_match.is_empty()
+      and choices_among(words, in_match + [conditions[at]]).has([conditions[at]])
+  })
+}
+
 // Finds each placeholder in a condition's pattern that's neither in the match, nor again in that
 // condition. One that ends an `unless` line, or comes before `and`, is its region's.
 pub fn lone_placeholders(words: [Text]) -> List<Size> {

@@ -4,7 +4,8 @@ import random { Rng }
 import /src/rule { Condition, Rule }
 import ./generate { pick, random_rules, rules_text }
 import ./proofread {
-  after_part, lone_in_evidence, lone_placeholders, unclear_bars, wildcards_among_kinds, words_in,
+  after_part, lone_in_evidence, lone_placeholders, unbound_placeholders, unclear_bars,
+  wildcards_among_kinds, words_in,
 }
 
 // Only its patterns name placeholders, so a slip can't spoil a region, a message or a `see`.
@@ -16,10 +17,23 @@ fn random_words(edit rng: Rng) -> List<Text> {
 
 fn unanchored(line: Condition) -> Condition { Condition { ..line, region: :anywhere } }
 
+// A word that a book may be refused at, and some of what the refusal then has to say.
+data Slip { at: Size, advice: Text }
+
+fn advised(positions: [Size], advice: Str) -> List<Slip> {
+  positions.map(at => Slip { at, advice })
+}
+
+fn placeholder_slips(words: [Text]) -> List<Slip> {
+  advised(lone_placeholders(words) + lone_in_evidence(words), "write `_`")
+    + advised(unbound_placeholders(words), "write it in each")
+}
+
 // Returns true if the book was refused. Each word gets a line, so that a refusal says which it was.
-fn is_refused_for(words: [Text], slips: [Size], advice: Str) -> Bool {
+fn is_refused_for(words: [Text], slips: [Slip]) -> Bool {
   _ = RuleBook.compile(words.join("\n")) catch InvalidRules(error) {
-    expect slips.has(error.line - 1) and error.column == 1 and error.message.contains(advice)
+    expect error.column == 1
+    expect slips.any(slip => slip.at == error.line - 1 and error.message.contains(slip.advice))
     return true
   }
 
@@ -39,8 +53,10 @@ test "a rule that has lost some square brackets is refused just if a `|` is now 
       }
     }
 
-    if is_refused_for(words, unclear_bars(words), "[A | B]") {
-      refused += 1
+    // A name that covered a set of alternatives may now be in just the first.
+    bars = advised(unclear_bars(words), "[A | B]")
+    if is_refused_for(words, if bars.is_empty() { placeholder_slips(words) } else { bars }) {
+      refused += Int(not bars.is_empty())
     } else if words.size < whole_size {
       accepted += 1
     }
@@ -49,7 +65,7 @@ test "a rule that has lost some square brackets is refused just if a `|` is now 
   expect refused > 300 and accepted > 300
 }
 
-test "a rule with some other placeholders is refused just if a condition now has a lone one" {
+test "a rule with some other placeholders is refused just if one is now lone or unbound" {
   var refused = 0, accepted = 0
   for seed in 0..5000 {
     var rng = random.new(seed), words = random_words(edit rng)
@@ -57,7 +73,7 @@ test "a rule with some other placeholders is refused just if a condition now has
       if word.starts_with("$") and rng.chance(0.4) { word = pick(edit rng, ["$x", "$xx", "$X"]) }
     }
 
-    if is_refused_for(words, lone_placeholders(words) + lone_in_evidence(words), "write `_`") {
+    if is_refused_for(words, placeholder_slips(words)) {
       refused += 1
     } else if words.has("unless") or words.has("without") {
       accepted += 1
@@ -67,6 +83,57 @@ test "a rule with some other placeholders is refused just if a condition now has
   expect refused > 300 and accepted > 300
 }
 
+const clauses: List<Text> = [
+  "P",
+  "P unless P anywhere",
+  "_ unless P anywhere unless P anywhere",
+  "P provided P anywhere unless P anywhere",
+  "_ provided P anywhere",
+  "_ provided P anywhere provided P anywhere",
+]
+
+const nests: List<Text> = [
+  "[[P] | P]",
+  "[[P] | [P] | P]",
+  "(f [P] | P P)",
+  "(f ... without P P)",
+  "(f P ... without P)",
+  "$x:P",
+  "contains P",
+]
+
+// Grows a rule that's mostly alternatives and conditions, by replacing one P at a time.
+fn nested_words(edit rng: Rng) -> List<Text> {
+  var words = words_in("rule r match {pick(edit rng, clauses)} say \"\"")
+  for _ in 0..rng.between(1, 8) {
+    holes = List.filled_by(words.size, at => Size(at)).filter(at => words[at] == "P")
+    hole = pick(edit rng, holes)
+    words = words[..hole] + words_in(pick(edit rng, nests)) + words[hole + 1..]
+  }
+
+  for edit word in words {
+    if word == "P" { word = pick(edit rng, ["$x", "$x", "$x", "$y", "_", "_"]) }
+  }
+
+  words
+}
+
+test "a nest of alternatives and conditions is refused just if a placeholder is lone or unbound" {
+  var unbound = 0, accepted = 0
+  for seed in 0..10_000 {
+    var rng = random.new(seed)
+    words = nested_words(edit rng)
+    slips = placeholder_slips(words)
+    if not is_refused_for(words, slips) {
+      accepted += 1
+    } else if slips.size == unbound_placeholders(words).size {
+      unbound += 1
+    }
+  }
+
+  expect unbound > 500 and accepted > 1000
+}
+
 test "a rule with one more `provided` is refused just if its placeholder is nowhere else" {
   var refused = 0, accepted = 0
   for seed in 0..2000 {
@@ -74,7 +141,7 @@ test "a rule with one more `provided` is refused just if its placeholder is nowh
     at = words.find_where(word => word is "unless" | "say") else panic("a rule has a message")
     line = words_in("provided (f ... contains {pick(edit rng, ["$x", "$y", "$found"])}) anywhere")
     words = words[..at] + line + words[at..]
-    if is_refused_for(words, lone_in_evidence(words), "write `_`") {
+    if is_refused_for(words, advised(lone_in_evidence(words), "write `_`")) {
       refused += 1
     } else {
       accepted += 1
@@ -96,7 +163,7 @@ test "a rule with more kinds is refused just if one of them is a bare `_`" {
       }
     }
 
-    if is_refused_for(words, wildcards_among_kinds(words), "write `(_ ...)`") {
+    if is_refused_for(words, advised(wildcards_among_kinds(words), "write `(_ ...)`")) {
       refused += 1
     } else if words.size > whole_size {
       accepted += 1
