@@ -71,6 +71,9 @@ None.
 - It's a slip if a placeholder that the match doesn't name, outside its `without`s, is written only
   once in an `unless` line or in a `without` of the match. It's refused at its `$`. All that's
   nested there counts with it, and a name in any one alternative counts as the match's.
+- It's a slip if an `unless` line or a `without` of the match uses one of the match's placeholders,
+  and some choice of alternatives includes that condition but doesn't bind it. It's refused at its
+  first `$` in the condition. A condition's own placeholders needn't be bound in every choice.
 - It's a slip if a placeholder is written only once in the whole rule, and in a `provided` pattern.
   It's refused at its `$`. Regions, messages and `see` lines count as uses.
 - It's a slip if an unquoted `_` follows a `|` in a list of kinds. It's refused at the `_`. The

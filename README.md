@@ -152,6 +152,11 @@ to be written there at least twice, as in `unless (assign $y $y) in $body`. Othe
 as a misspelling, so write `_` for anything. **A misspelling in the `match` line isn't caught:**
 `(assign $total $totl)` is accepted, and matches any assignment.
 
+If an `unless` or a `without` uses one of the match's placeholders, every choice of alternatives
+that includes the condition has to bind it, in the `match` or a `provided`. So
+`match (set $x) | (add $y) unless (use $x) after here` is refused. Write `(set $x) | (add $x)`, or
+split the rule in two. `(f $x ... without $x) | (g)` is fine, since `(g)` has no such condition.
+
 After `say`, each `see $x "text"` or `see here "text"` adds a related place to the hint, in the
 order written. It's the first node named `$x`, which has to be bound in every match, and its text is
 written just as a message is. A rule gives one hint at a place, and its message and related places

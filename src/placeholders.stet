@@ -1,5 +1,5 @@
-// Finds a placeholder that's probably misspelled, since it ties its condition to nothing, and a
-// `here` that's out of place.
+// Finds a placeholder that ties its condition to nothing, because it's misspelled or only some
+// alternatives bind it, and a `here` that's out of place.
 import ./pattern { Gap, Name, Pattern, here }
 import ./rule { Condition, Phrase, Region, Rule }
 
@@ -43,6 +43,15 @@ pub fn find_lone_in_evidence(rule: Rule) -> Name? {
   sought.first_where(name => written.count(other => other.text == name.text) == 1)
 }
 
+// Returns a condition's use of one of the match's placeholders, if some choice of alternatives
+// includes the condition and doesn't bind it. The compiler refuses a region that names one.
+pub fn find_unbound_placeholder(rule: Rule) -> Name? {
+  var uses = Uses(rule.pattern)
+  for line in rule.evidence { uses.add(line.pattern) }
+  for line in rule.absences { uses.needed.append(Uses(line.pattern).all()) }
+  uses.unbound().filter(name => is_among(name, uses.named)).min_by(name => name.offset)
+}
+
 // Returns a `here` in some lines' patterns. The compiler refuses one that's in a `without`.
 pub fn find_mark(lines: [Condition]) -> Name? {
   lines.filter_map(line => Uses(line.pattern).mark).first()
@@ -61,13 +70,22 @@ fn anchors_of(region: Region) -> List<Name> {
 }
 
 fn is_lone(name: Name, in_match: [Name], in_condition: [Name]) -> Bool {
-  not in_match.any(other => other.text == name.text)
-    and in_condition.count(other => other.text == name.text) == 1
+  not is_among(name, in_match) and in_condition.count(other => other.text == name.text) == 1
 }
+
+fn is_among(name: Name, others: [Name]) -> Bool { others.any(other => other.text == name.text) }
 
 // A pattern's placeholders: those outside its `without`s, and those in each one, at any depth.
 // `mark` is its first `here` outside those.
-type Uses { named: List<Name> = [], by_gap: List<List<Name>> = [], mark: Name? = none }
+type Uses {
+  named: List<Name> = [],
+  by_gap: List<List<Name>> = [],
+  mark: Name? = none,
+  // What every choice of alternatives binds.
+  bound: List<Name> = [],
+  // The uses in its conditions, except those that an alternative around them always binds.
+  needed: List<Name> = [],
+}
 
 fn Uses.new(pattern: Pattern) -> Uses {
   var uses = Uses {}
@@ -77,13 +95,15 @@ fn Uses.new(pattern: Pattern) -> Uses {
 
 fn Uses.all(self) -> List<Name> { @named + @by_gap.join([]) }
 
+fn Uses.unbound(self) -> List<Name> { @needed.filter(name => not is_among(name, @bound)) }
+
 fn Uses.add(edit self, pattern: Pattern) {
   match pattern {
     :anything | :variable | :token(_) => {}
     :contains(inner) => @add(inner)
-    :either(options) => for option in options { @add(option) }
+    :either(options) => @add_alternatives(options.map(option => Uses(option)))
     :named(name, inner) => {
-      if name.text != here { @named.push(name) } else if @mark is none { @mark = name }
+      if name.text != here { @add_placeholder(name) } else if @mark is none { @mark = name }
       @add(inner)
     }
     :construct(construct) => {
@@ -97,6 +117,24 @@ fn Uses.add(edit self, pattern: Pattern) {
   }
 }
 
+fn Uses.add_placeholder(edit self, name: Name) {
+  @named.push(name)
+  @bound.push(name)
+}
+
+fn Uses.add_alternatives(edit self, options: [Uses]) {
+  @bound.append(options[0].bound.filter(name => options.all(other => is_among(name, other.bound))))
+  for option in options {
+    @named.extend(option.named)
+    @by_gap.extend(option.by_gap)
+    @needed.append(option.unbound())
+    if @mark is none { @mark = option.mark }
+  }
+}
+
 fn Uses.add_gap(edit self, gap: Gap?) {
-  if gap?.without is some(pattern) { @by_gap.push(Uses(pattern).all()) }
+  pattern = gap?.without else return
+  written = Uses(pattern).all()
+  @needed.extend(written)
+  @by_gap.push(written)
 }

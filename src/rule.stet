@@ -1,6 +1,8 @@
 // A teacher's rule as it was written, and how a file of them is read.
 import ./pattern { Name, Pattern, Reader, name_bytes }
-import ./placeholders { find_lone_in_evidence, find_lone_placeholder, find_mark }
+import ./placeholders {
+  find_lone_in_evidence, find_lone_placeholder, find_mark, find_unbound_placeholder,
+}
 
 pub data Rule {
   name: Name,
@@ -86,6 +88,7 @@ fn read_rule(edit reader: Reader) -> Rule {
 
   rule = Rule { name, priority, refines, limit, pattern, evidence, absences, message, references }
   check_evidence(reader, rule)
+  check_conditions(reader, rule)
   rule
 }
 
@@ -101,6 +104,12 @@ fn check_evidence(reader: Reader, rule: Rule) {
     advice = "{lone.text} is used only once, so check its spelling, or write `_` for anything"
     fail reader.input.error_at(lone.offset, advice)
   }
+}
+
+fn check_conditions(reader: Reader, rule: Rule) {
+  name = find_unbound_placeholder(rule) else return
+  advice = "only some alternatives bind {name.text}, so write it in each, or split the rule"
+  fail reader.input.error_at(name.offset, advice)
 }
 
 fn expect_keyword(edit reader: Reader, keyword: Str) {

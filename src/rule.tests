@@ -61,10 +61,22 @@ test "a lone placeholder is refused with what to write instead" {
 test "a placeholder is counted in one whole condition, with all that's nested there" {
   expect complaint_about("(f ... without (g $y ... without $y))") == "accepted"
   expect complaint_about("_ unless (g ... without $y _ ... without $y) anywhere") == "accepted"
-  expect complaint_about("(f $y) | (g) unless $y anywhere") == "accepted"
   expect complaint_about("(f ... without $y _ ... without $y)").starts_with("29: $y")
   expect complaint_about("_ unless $y anywhere unless $y anywhere").starts_with("23: $y")
   expect complaint_about("(f ... without (g $y $y)) unless $y anywhere").starts_with("47: $y")
+}
+
+test "a placeholder that isn't always bound is refused at its first use in the condition" {
+  expect complaint_about("(f $y) | (g) unless $y anywhere")
+    == "34: only some alternatives bind $y, so write it in each, or split the rule"
+  expect complaint_about("(f $y) | (g) unless (h ... without $y $y) after $y")
+    .starts_with("49: only")
+  expect complaint_about("(f ... without $y) provided (g $y) | (h) anywhere")
+    .starts_with("29: only")
+}
+
+test "a condition's own placeholder needn't be bound in every alternative" {
+  expect complaint_about("_ unless (g $y|(h) ... without $y) anywhere") == "accepted"
 }
 
 test "the limit on parts is for each rule, and not for the file" {

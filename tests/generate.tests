@@ -2,7 +2,7 @@
 import random { Rng }
 import /src/pattern { Child, Construct, Gap, Name, Pattern }
 import /src/rule { Condition, Limit, Phrase, Reference, Region, Relation, Rule }
-import ./proofread { lone_in_evidence, lone_placeholders, words_in }
+import ./proofread { lone_in_evidence, lone_placeholders, unbound_placeholders, words_in }
 
 pub fn pick<T: Copy>(edit rng: Rng, items: [T]) -> T { items[rng.below(items.size)] }
 
@@ -63,7 +63,7 @@ fn random_rule(edit rng: Rng, rule_name: Name, refines: [Name]) -> Rule {
 
   priority = rng.below(3)
   limit = if rng.chance(0.3) { Limit.of(rng.between(1, 4)) } else { none }
-  Rule {
+  rule = Rule {
     name: rule_name,
     priority,
     refines,
@@ -74,6 +74,9 @@ fn random_rule(edit rng: Rng, rule_name: Name, refines: [Name]) -> Rule {
     message,
     references,
   }
+
+  is_refused = not unbound_placeholders(words_in(rule_text(rule))).is_empty()
+  if is_refused { random_rule(edit rng, rule_name, refines) } else { rule }
 }
 
 fn random_region(edit rng: Rng, bound: [Name]) -> Region {
