@@ -275,6 +275,26 @@ test "a condition can name what its own alternative binds, or every one, or the 
   ) == ["b at 1"]
 }
 
+test "uses of a placeholder in different alternatives don't count for each other" {
+  expect refused_at(`rule r match (set $x) unless (use $y) | (return $y) after here say "$x"`)
+    == (1, 35)
+  expect refused_at(`rule r match (f ... without [(g $y) | (h $y)]) say "x"`) == (1, 33)
+  expect refused_at(`rule r match (f) provided (g $y) | (h $y) anywhere say "x"`) == (1, 30)
+  expect refused_at(`rule r match (f) unless (g $y $y) | (h $y) anywhere say "x"`) == (1, 40)
+}
+
+test "a use outside some alternatives counts for those in each of them" {
+  expect placed_messages(
+    "(block (f) (h a))",
+    `rule r match (f) provided (g $y) | (h $y) anywhere say "$y"`,
+  ) == ["a at 1"]
+
+  pattern = "(f) unless (g $y [$y | (h)]) anywhere"
+  expect places_on("(block (f) (g a b))", pattern) == [1]
+  expect places_on("(block (f) (g a a))", pattern).is_empty()
+  expect places_on("(block (f) (g a (h)))", pattern).is_empty()
+}
+
 test "`_` in a list of kinds is refused, unless it's in quotes or part of a name" {
   expect refused_at(`rule r match (for|_ ...) say "x"`) == (1, 19)
   expect places_on("(all (_) (while) (_loop))", `(for|"_" ...)`) == [1]
