@@ -9,6 +9,10 @@ pub fn words_in(rule: Str) -> List<Text> {
   spaced.words().map(word => "{word}")
 }
 
+pub fn positions_where(words: [Text], is_wanted: fn(Text) -> Bool) -> List<Size> {
+  List.filled_by(words.size, at => Size(at)).filter(at => is_wanted(words[at]))
+}
+
 // Returns the position just after the `$name:`, `here` or `contains` that begins at a word.
 fn after_prefix(words: [Text], at: Size) -> Size? {
   match words[at..] {
@@ -92,7 +96,7 @@ fn choices_among(words: [Text], positions: [Size]) -> List<List<Size>> {
 // choice of alternatives includes the condition and none of the match's uses.
 pub fn unbound_placeholders(words: [Text]) -> List<Size> {
   conditions = conditions_of(words)
-  uses = List.filled_by(conditions.size, at => Size(at)).filter(at => words[at].starts_with("$"))
+  uses = positions_where(words[..conditions.size], word => word.starts_with("$"))
   uses.filter(at => {
     alike = uses.filter(other => words[other] == words[at])
     in_match = alike.filter(other => conditions[other] == 0)
@@ -104,21 +108,27 @@ pub fn unbound_placeholders(words: [Text]) -> List<Size> {
   })
 }
 
-// Finds each placeholder in a condition's pattern that's neither in the match, nor again in that
+// Says that no choice of alternatives includes a word along with another of these.
+fn is_alone(words: [Text], at: Size, others: [Size]) -> Bool {
+  others.all(other => other == at or not choices_among(words, [at, other]).has([at, other]))
+}
+
+// Finds each placeholder in a condition's pattern that isn't in the match, and is alone in that
 // condition. One that ends an `unless` line, or comes before `and`, is its region's.
 pub fn lone_placeholders(words: [Text]) -> List<Size> {
   conditions = conditions_of(words)
-  uses = List.filled_by(conditions.size, at => Size(at)).filter(at => words[at].starts_with("$"))
+  uses = positions_where(words[..conditions.size], word => word.starts_with("$"))
   uses.filter(at => {
-    seen = uses.filter(other => conditions[other] == 0 or conditions[other] == conditions[at])
+    alike = uses.filter(other => words[other] == words[at])
     conditions[at] != 0
       and words[at + 1] is not "and" | "unless" | "say"
-      and seen.count(other => words[other] == words[at]) == 1
+      and not alike.any(other => conditions[other] == 0)
+      and is_alone(words, at, alike.filter(other => conditions[other] == conditions[at]))
   })
 }
 
-// Finds each placeholder in a `provided` pattern that's nowhere else in the rule. One that follows
-// a region's word isn't in a pattern, and a random message has its own in angle brackets.
+// Finds each placeholder in a `provided` pattern that's alone in the whole rule. One that follows a
+// region's word isn't in a pattern, and a random message has its own in angle brackets.
 pub fn lone_in_evidence(words: [Text]) -> List<Size> {
   var lone = List<Size>(), is_in_pattern = false
   for at, word in words {
@@ -127,8 +137,9 @@ pub fn lone_in_evidence(words: [Text]) -> List<Size> {
       is_in_pattern = false
     }
 
-    uses = words.count(other => other == word or other.contains("<{word}>"))
-    if is_in_pattern and word.starts_with("$") and uses == 1 { lone.push(at) }
+    if not is_in_pattern or not word.starts_with("$") { continue }
+    uses = positions_where(words, other => other == word or other.contains("<{word}>"))
+    if is_alone(words, at, uses) { lone.push(at) }
   }
 
   lone

@@ -4,8 +4,8 @@ import random { Rng }
 import /src/rule { Condition, Rule }
 import ./generate { pick, random_rules, rules_text }
 import ./proofread {
-  after_part, lone_in_evidence, lone_placeholders, unbound_placeholders, unclear_bars,
-  wildcards_among_kinds, words_in,
+  after_part, lone_in_evidence, lone_placeholders, positions_where, unbound_placeholders,
+  unclear_bars, wildcards_among_kinds, words_in,
 }
 
 // Only its patterns name placeholders, so a slip can't spoil a region, a message or a `see`.
@@ -24,9 +24,11 @@ fn advised(positions: [Size], advice: Str) -> List<Slip> {
   positions.map(at => Slip { at, advice })
 }
 
+// Returns the first slip of each kind.
 fn placeholder_slips(words: [Text]) -> List<Slip> {
-  advised(lone_placeholders(words) + lone_in_evidence(words), "write `_`")
-    + advised(unbound_placeholders(words), "write it in each")
+  advised(lone_placeholders(words).first_items(1), "write `_`")
+    + advised(lone_in_evidence(words).first_items(1), "write `_`")
+    + advised(unbound_placeholders(words).first_items(1), "write it in each")
 }
 
 // Returns true if the book was refused. Each word gets a line, so that a refusal says which it was.
@@ -106,8 +108,7 @@ const nests: List<Text> = [
 fn nested_words(edit rng: Rng) -> List<Text> {
   var words = words_in("rule r match {pick(edit rng, clauses)} say \"\"")
   for _ in 0..rng.between(1, 8) {
-    holes = List.filled_by(words.size, at => Size(at)).filter(at => words[at] == "P")
-    hole = pick(edit rng, holes)
+    hole = pick(edit rng, positions_where(words, word => word == "P"))
     words = words[..hole] + words_in(pick(edit rng, nests)) + words[hole + 1..]
   }
 
@@ -119,19 +120,19 @@ fn nested_words(edit rng: Rng) -> List<Text> {
 }
 
 test "a nest of alternatives and conditions is refused just if a placeholder is lone or unbound" {
-  var unbound = 0, accepted = 0
+  var unbound = 0, lone = 0, accepted = 0
   for seed in 0..10_000 {
     var rng = random.new(seed)
     words = nested_words(edit rng)
     slips = placeholder_slips(words)
     if not is_refused_for(words, slips) {
       accepted += 1
-    } else if slips.size == unbound_placeholders(words).size {
-      unbound += 1
+    } else if slips is [slip] and words.count(word => word == words[slip.at]) > 1 {
+      if unbound_placeholders(words).is_empty() { lone += 1 } else { unbound += 1 }
     }
   }
 
-  expect unbound > 500 and accepted > 1000
+  expect unbound > 500 and lone > 500 and accepted > 1000
 }
 
 test "a rule with one more `provided` is refused just if its placeholder is nowhere else" {
