@@ -76,6 +76,8 @@ None.
   first `$` in the condition. A condition's own placeholders needn't be bound in every choice.
 - It's a slip if a placeholder is written only once in the whole rule, and in a `provided` pattern.
   It's refused at its `$`. Regions, messages and `see` lines count as uses.
+- Wherever a placeholder has to be written twice, uses in different alternatives of the same `|`
+  don't count for each other. Its first use that's left with no other is refused, at its `$`.
 - It's a slip if an unquoted `_` follows a `|` in a list of kinds. It's refused at the `_`. The
   quoted `"_"` is a kind's name.
 - An empty list of nodes is a valid submission. Any other has to be one tree, with spans that are

@@ -152,6 +152,11 @@ to be written there at least twice, as in `unless (assign $y $y) in $body`. Othe
 as a misspelling, so write `_` for anything. **A misspelling in the `match` line isn't caught:**
 `(assign $total $totl)` is accepted, and matches any assignment.
 
+Wherever a placeholder has to be written twice, uses in different alternatives of the same `|` don't
+count for each other. So `match (set $x) unless (use $y) | (return $y) after here` is refused. Write
+`$x` if that's what you meant, or `_` for anything. A use outside the alternatives counts for each
+of them, as in `unless (g $y [$y | (h)]) anywhere`.
+
 If an `unless` or a `without` uses one of the match's placeholders, every choice of alternatives
 that includes the condition has to bind it, in the `match` or a `provided`. So
 `match (set $x) | (add $y) unless (use $x) after here` is refused. Write `(set $x) | (add $x)`, or

@@ -302,11 +302,23 @@ test "`_` in a list of kinds is refused, unless it's in quotes or part of a name
 }
 
 test "a slip is refused at the bottom of the deepest patterns" {
-  (before, after) = each(("contains _", "|_"), ("(f ... without ", "$x)"), ("(f|", "_)"))
+  (before, after) = each(
+    ("contains _", "|_"),
+    ("(f ... without ", "$x)"),
+    ("(f ... without [", "$x|$x])"),
+    ("(f|", "_)"),
+  )
+
   (open, close) = each(("(f ", ")"), ("[", "]"))
   start = "rule r match " + each("", "_ unless ") + open.repeat(250) + before
   end = after + close.repeat(250) + if start.contains("unless") { " anywhere" } else { "" }
   expect refused_at(start + end + ` say ""`) == (1, start.size + 1)
+}
+
+test "a placeholder that isn't always bound is refused at the bottom of the deepest patterns" {
+  (open, close) = each(("(f _ ", ")"), ("[_|", "]"), ("(f _ ... without ", ")"))
+  start = "rule r match $x|" + open.repeat(126) + "(f ... without "
+  expect refused_at(start + "$x)" + close.repeat(126) + ` say ""`) == (1, start.size + 1)
 }
 
 test "a lone CR ends a line" {

@@ -1,7 +1,7 @@
 // A teacher's rule as it was written, and how a file of them is read.
 import ./pattern { Name, Pattern, Reader, name_bytes }
 import ./placeholders {
-  find_lone_in_evidence, find_lone_placeholder, find_mark, find_unbound_placeholder,
+  count_uses, find_lone_in_evidence, find_lone_placeholder, find_mark, find_unbound_placeholder,
 }
 
 pub data Rule {
@@ -101,7 +101,8 @@ fn check_evidence(reader: Reader, rule: Rule) {
   }
 
   if find_lone_in_evidence(rule) is some(lone) {
-    advice = "{lone.text} is used only once, so check its spelling, or write `_` for anything"
+    once = if count_uses(lone, rule.evidence) == 1 { "once" } else { "once in this alternative" }
+    advice = "{lone.text} is used only {once}, so check its spelling, or write `_` for anything"
     fail reader.input.error_at(lone.offset, advice)
   }
 }

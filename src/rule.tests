@@ -110,6 +110,13 @@ test "a placeholder of the evidence has to be used again, anywhere in its rule" 
   expect complaint("{evidence} provided $z anywhere {rest}").starts_with("52: $z")
 }
 
+test "a use that's lone in its alternative is refused with what to write instead" {
+  expect complaint_about("_ provided (g $y $y) | (h $y) anywhere")
+    == "40: $y is used only once in this alternative, so check its spelling, or write `_` for anything"
+  expect complaint_about("_ unless (g ... without $y) | (h $y) anywhere")
+    == "38: $y isn't in the match, so check its spelling, or write `_` for anything"
+}
+
 test "a `without` in the evidence is judged as one in the match is" {
   expect complaint_about("_ provided (g ... without $y) anywhere unless (h $y $y) anywhere")
     .starts_with("40: $y isn't in the match")

@@ -84,12 +84,15 @@ fn the_largest_patterns() {
     let deep = "(f ".repeat(256) + &")".repeat(256);
     let wide = format!("(f {})", "_ ".repeat(255));
     let nested_absences = "(f ... without ".repeat(255) + "_" + &")".repeat(255);
+    let nested_alternatives =
+        "[$x|".repeat(127) + "$x" + &"]".repeat(127) + " unless $x after here";
     let count = |pattern: &str, nodes: &[Node]| {
         hint_count(search(&format!(r#"rule a match {pattern} say """#), "", nodes))
     };
     assert_eq!(count(&deep, &nodes_at(0..256, "")), 1);
     assert_eq!(count(&wide, &one_parent_of(255)), 1);
     assert_eq!(count(&nested_absences, &one_parent_of(3)), 3);
+    assert_eq!(count(&nested_alternatives, &one_parent_of(3)), 2);
     assert_eq!(count(&format!("_{}", " provided _ after here".repeat(255)), &one_parent_of(3)), 2);
 
     let rules = format!(r#"rule a match {nested_absences} say """#);
