@@ -19,8 +19,8 @@ None.
 9. A book gives the same hints, or the same refusal, whether its lines end with LF, CR LF or CR.
 10. A hint's message and related places all come from one real match. Adding `see` lines changes
     neither which hints are given, nor their order, nor the steps.
-11. A book with no `provided`, `between` or `see` gives the same hints, in the same steps, as it did
-    before the notation had them. So does a book with no `limit`.
+11. An accepted book with no `provided`, `between` or `see` gives the same hints, in the same steps,
+    as it did before the notation had them. So does one with no `limit`.
 12. A student never gets more hints from a rule than its limit.
 13. The sample caller never takes part of a string for code or a comment.
 

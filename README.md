@@ -221,13 +221,14 @@ These are only tested:
 - how long a step takes, and which rules get the budget first;
 - which node and fault a tree's refusal names;
 - the rules in examples/python.rules, and the sample parser. They still give false hints on some
-  correct programs, which REVIEWS.md shows;
+  correct programs, such as a subtotal that a `break` picks out, or `n == True` on a number;
 - `kinds()`, and passing values to and from Rust.
 
 Thousands of random books and trees are compared with a plain model, which also checks the meaning
 that the proofs use. So are damaged ones, unless they're refused. Thousands more books are given
 slips, and have to be refused just where a plain proofreader finds one. The Rust tests run very
-large books and trees on a 512 KiB stack.
+large books and trees on a 512 KiB stack. They also follow every path through thousands of small
+loops, where `overwritten-value` mustn't point at a value that can be printed.
 
 The proofs rely on two checks that run each time a book is compiled: that each rule will be searched
 once, before its general versions, and that a rule's alternatives are counted consistently. Some

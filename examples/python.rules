@@ -25,7 +25,8 @@ rule total-reset-in-loop
 # This is silent when three statements of the body, in order, set the variable, change it and
 # mention it, as a subtotal's do. The last two may do so at any depth, so it misses a real mistake
 # where the loop prints a running total, or just adds to it twice. It still asks about a subtotal
-# that's changed and used within one statement, such as an `if`.
+# that's changed and used within one statement, such as an `if`. Any inner loop that comes later
+# in the body keeps it silent too, even an unrelated one.
 rule constant-set-in-loop
   priority 10
   match (for|while ... $body:(block
@@ -36,6 +37,7 @@ rule constant-set-in-loop
           ... contains $name ...) at $body
   say "$name is set to $value each time around the loop. Did you mean to set it just once?"
 
+# Any `break` or `return` in the body keeps this silent, even a `break` of an inner loop.
 rule endless-loop
   priority 80
   match (while $test:(binary $counter:variable "<"|"<="|">"|">="|"!=" (number _)) $body)
