@@ -591,3 +591,49 @@ test "`limit` can still name a rule or a kind" {
   expect placed_messages(source, rule + ` rule r refines limit limit 1 match (limit) say "y"`)
     == ["y at 1"]
 }
+
+test "a book with two faults is always refused at the same one" {
+  (clauses, column, message) = each(
+    (`(f) provided (g $y) anywhere unless (h $z) anywhere say "x"`, 53, "$z isn't in the match"),
+    ("(f) unless (g $y) anywhere say", 28, "$y isn't in the match"),
+    ("(f) unless (g $y) anywhere", 40, "expected `say`"),
+    (`(f) provided here (g $y) anywhere say "x"`, 27, "evidence can't move a hint"),
+    (`(f $x) | (g) unless $x anywhere say "$q"`, 34, "only some alternatives bind $x"),
+    (
+      `(f $x) | (g) provided (h $y) anywhere unless $x anywhere say "x"`,
+      39,
+      "$y is used only once",
+    ),
+  )
+
+  expect RuleBook.compile("rule r match {clauses}") fails InvalidRules(error)
+    and (error.line, error.column) == (1, column)
+    and error.message.starts_with(message)
+}
+
+test "a rule with a limit is sure of a hint once its last alternative has passed that node" {
+  (source, rule) = ("(block (g a) (h b))", `rule r limit 1 match (g $x) | (h $x) say "$x"`)
+  expect report_on(source, rule, budget: 4) == :unfinished([], ["r"])
+  expect report_on(source, rule, budget: 5)
+    is :unfinished([Hint { message: "a", node: 1, .. }], ["r"])
+  expect report_on(source, rule, budget: 6) is :finished([Hint { message: "a", node: 1, .. }], 6)
+}
+
+test "a misspelling in the `match` line is accepted" {
+  expect placed_messages("(assign a b)", `rule r match (assign $total $totl) say "$total"`)
+    == ["a at 0"]
+}
+
+test "evidence can be the node that the match chose" {
+  rule = `rule r match (f) provided $u:(f) at here say "x" see $u "same"`
+  expect placed_messages("(block (f))", rule) == ["x at 1, see same at 1"]
+}
+
+test "`$here` is an ordinary placeholder, and a placeholder's name ends at a `-`" {
+  expect placed_messages("(f a)", `rule r match (f $here) say "$here-b"`) == ["a-b at 0"]
+}
+
+test "naming a general rule twice changes nothing" {
+  rules = `rule g match (f _) say "g" rule s refines ` + each("g", "g, g") + ` match (f _) say "s"`
+  expect report_on("(f a)", rules) is :finished([Hint { message: "s", .. }], 7)
+}

@@ -283,6 +283,16 @@ fn each_row_can_have_a_subtotal() {
 }
 
 #[test]
+fn a_total_over_a_grid_is_missed() {
+    let source = "for n in range(4):
+    t = 0
+    for m in range(3):
+        t += m
+print(t)";
+    assert_eq!(rules_for(source), [""; 0]);
+}
+
+#[test]
 fn a_counter_that_is_only_set_and_changed_gets_the_general_hint() {
     let source = "while i < 10:\n    i = 0\n    i += 1";
     assert_eq!(rules_for(source), ["2: constant-set-in-loop"]);
