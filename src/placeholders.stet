@@ -1,107 +1,29 @@
-// Finds a placeholder that ties its condition to nothing, because it's misspelled or only some
-// alternatives bind it, and a `here` that's out of place.
+// Answers questions about where patterns use their placeholders, for src/slips.stet. Each list of
+// uses is in the order that they're written.
 import ./pattern { Gap, Name, Pattern, here }
-import ./rule { Condition, Phrase, Region, Rule }
 
-// Returns a placeholder that the match doesn't name, and that's lone in one of the match's
-// `without`s or in an `unless` line. The evidence counts as part of the match.
-pub fn find_lone_placeholder(
-  pattern: Pattern,
-  evidence: [Condition],
-  absences: [Condition],
-) -> Name? {
-  var uses = Uses(pattern)
-  for line in evidence { uses.add(line.pattern) }
+// What's left of some patterns without their kinds, tokens and nesting of children.
+pub type Uses { parts: List<Part> = [] }
 
-  // A region's placeholders count as uses. If the match doesn't name one, the compiler says so.
-  in_lines = absences.flat_map(line => excluding(Uses(line.pattern).lone, anchors_of(line.region)))
-  excluding(uses.lone_in_gaps + in_lines, uses.named).first()
-}
+// A condition is a `without` or an `unless`, which binds nothing for the parts around it.
+type Part = placeholder(Name) | alternatives(List<Uses>) | condition(Uses)
 
-// Returns a placeholder of a `provided` pattern that's lone in its whole rule.
-pub fn find_lone_in_evidence(rule: Rule) -> Name? {
-  if rule.evidence.is_empty() { return none }
+pub fn Uses.new() -> Uses { Uses {} }
 
-  var elsewhere = Uses(rule.pattern).written + quoted_in(rule.message)
-  for line in rule.absences { elsewhere.append(Uses(line.pattern).written) }
-  for line in rule.evidence + rule.absences { elsewhere.append(anchors_of(line.region)) }
-  for line in rule.references { elsewhere.append([line.anchor] + quoted_in(line.text)) }
-
-  var sought = Uses {}
-  for line in rule.evidence { sought.add(line.pattern) }
-  excluding(sought.lone, elsewhere).first()
-}
-
-// Counts a placeholder's uses in some lines' patterns, whatever alternatives they're in.
-pub fn count_uses(name: Name, lines: [Condition]) -> Int {
-  lines.sum(line => Uses(line.pattern).written.count(other => other.text == name.text))
-}
-
-// Returns a condition's use of one of the match's placeholders, if some choice of alternatives
-// includes the condition and doesn't bind it. The compiler refuses a region that names one.
-pub fn find_unbound_placeholder(rule: Rule) -> Name? {
-  var uses = Uses(rule.pattern)
-  for line in rule.evidence { uses.add(line.pattern) }
-  for line in rule.absences { uses.needed.append(Uses(line.pattern).written) }
-  uses.unbound().first_where(name => is_among(name, uses.named))
-}
-
-// Returns a `here` in some lines' patterns. The compiler refuses one that's in a `without`.
-pub fn find_mark(lines: [Condition]) -> Name? {
-  lines.filter_map(line => Uses(line.pattern).mark).first()
-}
-
-fn quoted_in(message: [Phrase]) -> List<Name> {
-  message.filter_map(phrase => if phrase is :placeholder(name) { name } else { none })
-}
-
-fn anchors_of(region: Region) -> List<Name> {
-  match region {
-    :anywhere => []
-    :relative(_, anchor) => [anchor]
-    :between(first, last) => [first, last]
-  }
-}
-
-fn is_among(name: Name, others: [Name]) -> Bool { others.any(other => other.text == name.text) }
-
-fn excluding(names: [Name], others: [Name]) -> List<Name> {
-  names.filter(name => not is_among(name, others))
-}
-
-// The uses of placeholders in a pattern. Each list is in the order that they're written.
-type Uses {
-  // All of them, at any depth.
-  written: List<Name> = [],
-  // Those outside its `without`s.
-  named: List<Name> = [],
-  // Those with no other use of the same placeholder, except in different alternatives of a `|`.
-  lone: List<Name> = [],
-  // Those that are lone within one of its outermost `without`s.
-  lone_in_gaps: List<Name> = [],
-  // What every choice of alternatives binds.
-  bound: List<Name> = [],
-  // The uses in its conditions, except those that an alternative around them always binds.
-  needed: List<Name> = [],
-  // Its first `here` outside its `without`s.
-  mark: Name? = none,
-}
-
-fn Uses.new(pattern: Pattern) -> Uses {
-  var uses = Uses {}
+pub fn uses_in(pattern: Pattern) -> Uses {
+  var uses = Uses()
   uses.add(pattern)
   uses
 }
 
-fn Uses.unbound(self) -> List<Name> { excluding(@needed, @bound) }
-
-fn Uses.add(edit self, pattern: Pattern) {
+// Adds a pattern that has to match along with those so far.
+pub fn Uses.add(edit self, pattern: Pattern) {
   match pattern {
     :anything | :variable | :token(_) => {}
     :contains(inner) => @add(inner)
-    :either(options) => @add_alternatives(options.map(option => Uses(option)))
+    :either(options) => @parts.push(:alternatives(options.map(option => uses_in(option))))
     :named(name, inner) => {
-      if name.text != here { @add_placeholder(name) } else if @mark is none { @mark = name }
+      if name.text != here { @parts.push(:placeholder(name)) }
       @add(inner)
     }
     :construct(construct) => {
@@ -115,34 +37,83 @@ fn Uses.add(edit self, pattern: Pattern) {
   }
 }
 
-fn Uses.add_placeholder(edit self, name: Name) {
-  @add_written([name], [name])
-  @named.push(name)
-  @bound.push(name)
-}
-
-fn Uses.add_alternatives(edit self, options: [Uses]) {
-  @add_written(options.flat_map(option => option.written), options.flat_map(option => option.lone))
-  @bound.append(options[0].bound.filter(name => options.all(other => is_among(name, other.bound))))
-  for option in options {
-    @named.extend(option.named)
-    @lone_in_gaps.extend(option.lone_in_gaps)
-    @needed.append(option.unbound())
-    if @mark is none { @mark = option.mark }
-  }
-}
-
 fn Uses.add_gap(edit self, gap: Gap?) {
-  pattern = gap?.without else return
-  forbidden = Uses(pattern)
-  @add_written(forbidden.written, forbidden.lone)
-  @lone_in_gaps.extend(forbidden.lone)
-  @needed.extend(forbidden.written)
+  if gap?.without is some(pattern) { @add_condition(pattern) }
 }
 
-// Adds the uses in the pattern's next part. They and the earlier ones count for each other.
-fn Uses.add_written(edit self, written: [Name], lone: [Name]) {
-  @lone.retain(name => not is_among(name, written))
-  @lone.append(excluding(lone, @written))
-  @written.extend(written)
+pub fn Uses.add_condition(edit self, forbidden: Pattern) {
+  @parts.push(:condition(uses_in(forbidden)))
+}
+
+// Returns every use, at any depth.
+pub fn Uses.all(self) -> List<Name> {
+  @parts.flat_map(part => match part {
+    :placeholder(name) => [name]
+    :alternatives(options) => options.flat_map(option => option.all())
+    :condition(forbidden) => forbidden.all()
+  })
+}
+
+// Returns each use that has no other of the same placeholder, except in different alternatives of
+// a `|`.
+pub fn Uses.lone(self) -> List<Name> {
+  var lone = List<Name>()
+  for at, part in @parts {
+    var within: List<Name> = match part {
+      :placeholder(name) => [name]
+      :alternatives(options) => options.flat_map(option => option.lone())
+      :condition(forbidden) => forbidden.lone()
+    }
+
+    within.retain(name => not mentions(@parts[..at], name) and not mentions(@parts[at + 1..], name))
+    lone.append(within)
+  }
+
+  lone
+}
+
+fn mentions(parts: [Part], name: Name) -> Bool {
+  parts.any(part => match part {
+    :placeholder(other) => other.text == name.text
+    :alternatives(options) => options.any(option => mentions(option.parts, name))
+    :condition(forbidden) => mentions(forbidden.parts, name)
+  })
+}
+
+// Returns the uses that are lone in a condition, taken by itself with all that's nested there.
+pub fn Uses.lone_in_conditions(self) -> List<Name> {
+  @parts.flat_map(part => match part {
+    :placeholder(_) => []
+    :alternatives(options) => options.flat_map(option => option.lone_in_conditions())
+    :condition(forbidden) => forbidden.lone()
+  })
+}
+
+// Returns each use in a condition that some choice of alternatives includes, and doesn't bind.
+pub fn Uses.unbound(self) -> List<Name> {
+  needed = @parts.flat_map(part => match part {
+    :placeholder(_) => []
+    :alternatives(options) => options.flat_map(option => option.unbound())
+    :condition(forbidden) => forbidden.all()
+  })
+
+  needed.filter(name => not @always_binds(name))
+}
+
+// Says that every choice of alternatives binds a placeholder.
+fn Uses.always_binds(self, name: Name) -> Bool {
+  @parts.any(part => match part {
+    :placeholder(other) => other.text == name.text
+    :alternatives(options) => options.all(option => option.always_binds(name))
+    :condition(_) => false
+  })
+}
+
+// Says that some choice of alternatives binds a placeholder.
+pub fn Uses.can_bind(self, name: Name) -> Bool {
+  @parts.any(part => match part {
+    :placeholder(other) => other.text == name.text
+    :alternatives(options) => options.any(option => option.can_bind(name))
+    :condition(_) => false
+  })
 }

@@ -1,8 +1,6 @@
 // A teacher's rule as it was written, and how a file of them is read.
 import ./pattern { Name, Pattern, Reader, name_bytes }
-import ./placeholders {
-  count_uses, find_lone_in_evidence, find_lone_placeholder, find_mark, find_unbound_placeholder,
-}
+import ./slips { Slip, find_slip_after_message, find_slip_before_message }
 
 pub data Rule {
   name: Name,
@@ -50,7 +48,7 @@ pub fn read_rules(text: Str) -> List<Rule> {
   while reader.input.skip_to_token() is not none {
     invariant has_distinct_names(rules), every earlier in rules { names.has(earlier.name.text) }
 
-    rule = read_rule(edit reader)
+    rule = read_checked_rule(edit reader)
     if names.has(rule.name.text) {
       fail reader.input.error_at(rule.name.offset, "there's already a rule named {rule.name.text}")
     }
@@ -62,7 +60,22 @@ pub fn read_rules(text: Str) -> List<Rule> {
   rules
 }
 
-fn read_rule(edit reader: Reader) -> Rule {
+// A book is refused at the first fault that's met. A misspelling in a condition is written before
+// the message, so it's looked for then, and is refused even if the message can't be read.
+fn read_checked_rule(edit reader: Reader) -> Rule {
+  var rule = read_up_to_message(edit reader)
+  refuse_if_found(reader, find_slip_before_message(rule))
+  read_from_message(edit reader, edit rule)
+  refuse_if_found(reader, find_slip_after_message(rule))
+  rule
+}
+
+fn refuse_if_found(reader: Reader, found: Slip?) {
+  if found is some(slip) { fail reader.input.error_at(slip.offset, slip.advice) }
+}
+
+// Returns a rule that has no message or `see` lines yet.
+fn read_up_to_message(edit reader: Reader) -> Rule {
   reader.parts = 0
   expect_keyword(edit reader, "rule")
   name = read_rule_name(edit reader)
@@ -73,44 +86,16 @@ fn read_rule(edit reader: Reader) -> Rule {
   pattern = reader.read_pattern()
   evidence = read_conditions(edit reader, "provided")
   absences = read_conditions(edit reader, "unless")
-
   expect_keyword(edit reader, "say")
-  if find_lone_placeholder(pattern, evidence, absences) is some(lone) {
-    advice = "{lone.text} isn't in the match, so check its spelling, or write `_` for anything"
-    fail reader.input.error_at(lone.offset, advice)
-  }
+  Rule { name, priority, refines, limit, pattern, evidence, absences, message: [], references: [] }
+}
 
-  message = read_message(edit reader)
-  var references = List<Reference>()
+fn read_from_message(edit reader: Reader, edit rule: Rule) {
+  rule.message = read_message(edit reader)
   while reader.eat_keyword("see") {
-    references.push(Reference { anchor: read_anchor(edit reader), text: read_message(edit reader) })
+    anchor = read_anchor(edit reader)
+    rule.references.push(Reference { anchor, text: read_message(edit reader) })
   }
-
-  rule = Rule { name, priority, refines, limit, pattern, evidence, absences, message, references }
-  check_evidence(reader, rule)
-  check_conditions(reader, rule)
-  rule
-}
-
-fn check_evidence(reader: Reader, rule: Rule) {
-  if find_mark(rule.evidence) is some(mark) {
-    fail reader.input.error_at(
-      mark.offset,
-      "evidence can't move a hint, so put `here` in the match",
-    )
-  }
-
-  if find_lone_in_evidence(rule) is some(lone) {
-    once = if count_uses(lone, rule.evidence) == 1 { "once" } else { "once in this alternative" }
-    advice = "{lone.text} is used only {once}, so check its spelling, or write `_` for anything"
-    fail reader.input.error_at(lone.offset, advice)
-  }
-}
-
-fn check_conditions(reader: Reader, rule: Rule) {
-  name = find_unbound_placeholder(rule) else return
-  advice = "only some alternatives bind {name.text}, so write it in each, or split the rule"
-  fail reader.input.error_at(name.offset, advice)
 }
 
 fn expect_keyword(edit reader: Reader, keyword: Str) {
