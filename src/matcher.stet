@@ -14,6 +14,10 @@ pub data Match { form: Size, chosen: List<Size> }
 // A rule's first match at each place.
 pub type Matches = Map<Size, Match>
 
+// What's known of a rule's places. If the steps ran out, some matches may be missing, but none at a
+// place before `settled`.
+pub data KnownPlaces { matches: Matches, settled: Size, is_finished: Bool }
+
 pub spec fn Match.is_real(self, tree: Tree, forms: [Form], place: Size) -> Bool {
   form = forms.get(@form) else return false
   is_match(tree, form.plan, @chosen) and @chosen.get(form.place) == place
@@ -40,6 +44,33 @@ spec fn Match.is_first_after(
     and has_earliest_nodes(tree, forms[form], @chosen, begun.size, place)
 }
 
+// Says that the matches are all real, that the `earlier` ones are kept, and that each new one is a
+// form's first of those that begin with some nodes.
+spec fn has_grown(
+  tree: Tree,
+  forms: [Form],
+  form: Size,
+  begun: [Size],
+  matches: Matches,
+  earlier: Matches,
+) -> Bool {
+  form < forms.size
+    and every place, found in earlier { matches.get(place) == found }
+    and every place, found in matches { found.is_real(tree, forms, place) }
+    and every place, found in matches {
+      earlier.has(place)
+        or (can_reach(tree, forms[form], begun, place)
+          and found.is_first_after(tree, forms, form, begun, place))
+    }
+}
+
+// Says that none of a form's matches that begin with some nodes is missing.
+spec fn has_all_beginning(tree: Tree, form: Form, begun: [Size], matches: Matches) -> Bool {
+  every place: Size {
+    if can_reach(tree, form, begun, place) { matches.has(place) }
+  }
+}
+
 // Says that none of a form's matches is missing at a place before `end`.
 spec fn has_all_before(tree: Tree, form: Form, matches: Matches, end: Size) -> Bool {
   every place in 0..end {
@@ -47,52 +78,93 @@ spec fn has_all_before(tree: Tree, form: Form, matches: Matches, end: Size) -> B
   }
 }
 
-// If the budget runs out, `matches` keeps those that were found by then, and none is missing at a
-// place before `settled`.
-pub fn find_matches(
-  tree: Tree,
-  forms: [Form],
-  edit matches: Matches,
-  edit settled: Size,
-  edit budget: Budget,
-) fails OutOfSteps {
-  proved require matches.is_empty(), settled == 0
+// Looks for all of a rule's matches, until the steps run out.
+pub fn find_matches(tree: Tree, forms: [Form], edit budget: Budget) -> KnownPlaces {
   claim terminates
-  claim every place, found in matches {
+  claim every place, found in result.matches {
     matches_at(tree, forms, place) and found.is_real(tree, forms, place)
   }
 
-  claim every place, found in matches { found.is_first(tree, forms, place) }
+  claim every place, found in result.matches { found.is_first(tree, forms, place) }
 
-  claim if succeeds {
+  claim if result.is_finished {
     every place: Size {
-      if matches_at(tree, forms, place) { matches.has(place) }
+      if matches_at(tree, forms, place) { result.matches.has(place) }
     }
   }
 
-  claim every place in 0..settled {
-    if matches_at(tree, forms, place) { matches.has(place) }
+  claim every place in 0..result.settled {
+    if matches_at(tree, forms, place) { result.matches.has(place) }
   }
 
-  claim if succeeds { settled == tree.marks.size }
-  claim budget.left <= old budget.left, if fails { budget.left == 0 }
+  claim if result.is_finished { result.settled == tree.marks.size }
+  claim budget.left <= old budget.left, result.is_finished or budget.left == 0
 
+  var known = KnownPlaces { matches: Map(), settled: 0, is_finished: false }
   for form in 0..forms.size {
-    invariant form == forms.size or settled == 0
-    invariant every place, found in matches {
+    invariant form == forms.size or known.settled == 0, not known.is_finished
+    invariant every place, found in known.matches {
       matches_at(tree, forms, place) and found.is_real(tree, forms, place)
     }
 
-    invariant every place, found in matches { found.is_first(tree, forms, place) }
+    invariant every place, found in known.matches { found.is_first(tree, forms, place) }
     invariant every place: Size {
-      if matches_at(tree, forms[..form], place) { matches.has(place) }
+      if matches_at(tree, forms[..form], place) { known.matches.has(place) }
     }
 
-    var chosen = List<Size>()
-    find_places(tree, forms, form, edit chosen, edit matches, edit settled, edit budget)
+    try_form(tree, forms, form, edit known, edit budget) catch OutOfSteps(_) { return known }
   }
 
-  settled = tree.marks.size
+  KnownPlaces { ..known, settled: tree.marks.size, is_finished: true }
+}
+
+// Tries one form at each node where a match of it could begin, in order.
+fn try_form(tree: Tree, forms: [Form], form: Size, edit known: KnownPlaces, edit budget: Budget)
+    fails OutOfSteps {
+  proved require form < forms.size
+  proved require every place, found in known.matches { found.is_real(tree, forms, place) }
+  claim has_grown(tree, forms, form, [], known.matches, old known.matches)
+  claim if succeeds { has_all_beginning(tree, forms[form], [], known.matches) }
+  claim known.settled == old known.settled
+    or (form == forms.size - 1 and has_all_before(tree, forms[form], known.matches, known.settled))
+  claim known.is_finished == old known.is_finished
+  claim budget.left <= old budget.left, if fails { budget.left == 0 }
+  claim terminates
+
+  // Until the last form, one that hasn't been tried yet could still match at any place.
+  can_settle = form == forms.size - 1
+
+  step = forms[form].plan.steps[0]
+  var chosen = List<Size>(), from = position_of(tree, step.start, chosen)
+  while next_fit(tree, step, chosen, from, edit budget) is some(root) {
+    invariant chosen.is_empty(), budget.left <= old budget.left
+    invariant has_grown(tree, forms, form, [], known.matches, old known.matches)
+    invariant known.settled == old known.settled
+      or (can_settle and has_all_before(tree, forms[form], known.matches, known.settled))
+    invariant every tried: Size {
+      if tried < from and fits(tree, step, [], tried) {
+        has_all_beginning(tree, forms[form], [tried], known.matches)
+      }
+    }
+
+    decreases tree.marks.size - from
+
+    chosen.push(root)
+    find_places(tree, forms, form, edit chosen, edit known.matches, edit budget)
+    chosen.clear()
+    from = position_after(tree, step, root)
+
+    // A hint points inside its match, so matches that begin later can't point before `from`.
+    prove every later in 0..tree.marks.size {
+      every place: Size {
+        if can_reach(tree, forms[form], [later], place) { later <= place }
+      }
+    } by {
+      place_follows_root(tree, forms[form], [later], place)
+    }
+
+    if can_settle { known.settled = from }
+  }
 }
 
 // Tries every choice for the steps up to the one that chooses the hint's place. The later steps
@@ -103,7 +175,6 @@ fn find_places(
   form: Size,
   edit chosen: List<Size>,
   edit matches: Matches,
-  edit settled: Size,
   edit budget: Budget,
 ) fails OutOfSteps {
   proved require form < forms.size and chosen.size <= forms[form].plan.steps.size
@@ -113,26 +184,8 @@ fn find_places(
 
   proved require every node in chosen { node < tree.marks.size }
   proved require every place, found in matches { found.is_real(tree, forms, place) }
-  claim every place, found in matches { found.is_real(tree, forms, place) }
-  claim every place, _ in matches {
-    (old matches).has(place) or can_reach(tree, forms[form], old chosen, place)
-  }
-
-  claim every place, found in matches {
-    (old matches).has(place) or found.is_first_after(tree, forms, form, old chosen, place)
-  }
-
-  claim every place, found in old matches { matches.get(place) == found }
-  claim if succeeds {
-    every place: Size {
-      if can_reach(tree, forms[form], old chosen, place) { matches.has(place) }
-    }
-  }
-
-  claim settled == old settled
-    or (old chosen.size == 0
-      and form == forms.size - 1
-      and has_all_before(tree, forms[form], matches, settled))
+  claim has_grown(tree, forms, form, old chosen, matches, old matches)
+  claim if succeeds { has_all_beginning(tree, forms[form], old chosen, matches) }
   claim if succeeds { chosen == old chosen }
   claim budget.left <= old budget.left, if fails { budget.left == 0 }
   claim terminates
@@ -154,18 +207,10 @@ fn find_places(
   var from = position_of(tree, step.start, chosen)
   while next_fit(tree, step, chosen, from, edit budget) is some(node) {
     invariant chosen == old chosen, budget.left <= old budget.left
-    invariant settled == old settled
-      or (slot == 0
-        and form == forms.size - 1
-        and has_all_before(tree, forms[form], matches, settled))
-
+    invariant has_grown(tree, forms, form, old chosen, matches, old matches)
     invariant every tried: Size {
-      every place: Size {
-        if tried < from
-            and fits(tree, step, old chosen, tried)
-            and can_reach(tree, forms[form], old chosen + [tried], place) {
-          matches.has(place)
-        }
+      if tried < from and fits(tree, step, old chosen, tried) {
+        has_all_beginning(tree, forms[form], old chosen + [tried], matches)
       }
     }
 
@@ -174,22 +219,9 @@ fn find_places(
     chosen.push(node)
 
     // allow(deep-input): it goes one call deeper for a part of the rule, whatever the tree's size.
-    find_places(tree, forms, form, edit chosen, edit matches, edit settled, edit budget)
+    find_places(tree, forms, form, edit chosen, edit matches, edit budget)
     chosen.truncate(slot)
     from = position_after(tree, step, node)
-
-    // A hint points inside its match, so matches that begin later can't point before `from`.
-    if slot == 0 and form == forms.size - 1 {
-      prove every root in 0..tree.marks.size {
-        every place: Size {
-          if can_reach(tree, forms[form], [root], place) { root <= place }
-        }
-      } by {
-        place_follows_root(tree, forms[form], [root], place)
-      }
-
-      settled = from
-    }
   }
 }
 

@@ -5,11 +5,12 @@ import /tests/samples { nodes_of }
 
 // Returns the positions of the nodes at which a pattern matches.
 fn places(pattern: Str, source: Str, steps: Size = 10_000) -> List<Size> {
-  var compiler = Compiler(), matches: Matches = Map(), settled: Size = 0, budget = Budget(steps)
+  var compiler = Compiler(), budget = Budget(steps)
   rule = compiler.compile(read_rules("rule a match {pattern} say \"\"")[0], generals: [])
   tree = Tree(outline_of(nodes_of(source), compiler.vocabulary))
-  find_matches(tree, rule.forms, edit matches, edit settled, edit budget)
-  matches.keys().sorted()
+  known = find_matches(tree, rule.forms, edit budget)
+  if not known.is_finished { fail OutOfSteps {} }
+  known.matches.keys().sorted()
 }
 
 test "kinds, tokens and variables are told apart" {

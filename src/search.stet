@@ -3,7 +3,7 @@ part proofs/search
 
 import ./budget { Budget, OutOfSteps }
 import ./compile { CompiledRule }
-import ./matcher { Match, Matches, find_matches }
+import ./matcher { KnownPlaces, Match, Matches, find_matches }
 import ./meaning { matches_at }
 import ./refinement { is_safe_order, is_transitive }
 import ./tree { Tree }
@@ -132,17 +132,7 @@ fn find_all(rules: [CompiledRule], order: [Size], tree: Tree, steps: Size) -> Ou
       }
     }
 
-    var matches: Matches = Map(), settled: Size = 0, is_finished = true
-    find_matches(
-      tree,
-      rules[rule].forms,
-      edit matches,
-      edit settled,
-      edit budget,
-    ) catch OutOfSteps(_) {
-      is_finished = false
-    }
-
+    var known = find_matches(tree, rules[rule].forms, edit budget)
     prove every place: Size {
       applies(rules, tree, rule, place)
         == (matches_at(tree, rules[rule].forms, place) and not suppressed.has((rule, place)))
@@ -152,13 +142,13 @@ fn find_all(rules: [CompiledRule], order: [Size], tree: Tree, steps: Size) -> Ou
 
     // A suppressed match has nothing left to suppress, since the rule that refines this one also
     // refines all of its generals.
-    matches.retain((place, _) => not suppressed.has((rule, place)))
-    cutoff = cutoff_for(rules, tree, rule, matches, settled)
-    findings.append(findings_for(rules, rule, matches, cutoff, proof_only(tree)))
+    known.matches.retain((place, _) => not suppressed.has((rule, place)))
+    cutoff = cutoff_for(rules, tree, rule, known)
+    findings.append(findings_for(rules, rule, known.matches, cutoff, proof_only(tree)))
 
     // Matches past the limit still suppress, or general hints would take their places.
-    if not is_finished
-        or not suppress(rules[rule].generals, matches, edit suppressed, edit budget) {
+    if not known.is_finished
+        or not suppress(rules[rule].generals, known.matches, edit suppressed, edit budget) {
       return Outcome { findings, unfinished_rules: order[turn..], steps_used: steps - budget.left }
     }
 
@@ -177,36 +167,31 @@ fn find_all(rules: [CompiledRule], order: [Size], tree: Tree, steps: Size) -> Ou
 
 // Returns the place before which a rule's hints are sure to be within its limit. From `settled` on,
 // a search that ran out of steps may have missed matches, so each of those nodes counts as one.
-fn cutoff_for(
-  rules: [CompiledRule],
-  tree: Tree,
-  rule: Size,
-  matches: Matches,
-  settled: Size,
-) -> Size {
-  proved require rule < rules.size, every place, _ in matches { applies(rules, tree, rule, place) }
-  proved require every place in 0..settled {
-    if applies(rules, tree, rule, place) { matches.has(place) }
+fn cutoff_for(rules: [CompiledRule], tree: Tree, rule: Size, known: KnownPlaces) -> Size {
+  proved require rule < rules.size,
+    every place, _ in known.matches { applies(rules, tree, rule, place) }
+  proved require every place in 0..known.settled {
+    if applies(rules, tree, rule, place) { known.matches.has(place) }
   }
 
   claim every place in 0..result { has_room(rules, tree, rule, place) } by {
-    counts_grow(rules, tree, rule, settled, place)
+    counts_grow(rules, tree, rule, known.settled, place)
   }
 
   claim every place in result..tree.marks.size {
-    if settled == tree.marks.size { not has_room(rules, tree, rule, place) }
+    if known.settled == tree.marks.size { not has_room(rules, tree, rule, place) }
   }
 
   limit = rules[rule].limit else return tree.marks.size
-  known = matches.keys().filter(place => place < settled).sorted()
-  prove every place in 0..=settled {
-    is_count_below(count_before(rules, tree, rule, place), known, place)
+  sure = known.matches.keys().filter(place => place < known.settled).sorted()
+  prove every place in 0..=known.settled {
+    is_count_below(count_before(rules, tree, rule, place), sure, place)
   } by {
-    places_are_counted(rules, tree, rule, known, place)
+    places_are_counted(rules, tree, rule, sure, place)
   }
 
-  if known.get(limit - 1) is some(last) { return last + 1 }
-  settled + min(limit - known.size, tree.marks.size - settled)
+  if sure.get(limit - 1) is some(last) { return last + 1 }
+  known.settled + min(limit - sure.size, tree.marks.size - known.settled)
 }
 
 fn findings_for(
