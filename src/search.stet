@@ -132,7 +132,6 @@ fn find_all(rules: [CompiledRule], order: [Size], tree: Tree, steps: Size) -> Ou
       }
     }
 
-    var known = find_matches(tree, rules[rule].forms, edit budget)
     prove every place: Size {
       applies(rules, tree, rule, place)
         == (matches_at(tree, rules[rule].forms, place) and not suppressed.has((rule, place)))
@@ -140,11 +139,8 @@ fn find_all(rules: [CompiledRule], order: [Size], tree: Tree, steps: Size) -> Ou
       specifics_come_first(rules, order, tree, turn, place)
     }
 
-    // A suppressed match has nothing left to suppress, since the rule that refines this one also
-    // refines all of its generals.
-    known.matches.retain((place, _) => not suppressed.has((rule, place)))
-    cutoff = cutoff_for(rules, tree, rule, known)
-    findings.append(findings_for(rules, rule, known.matches, cutoff, proof_only(tree)))
+    known = find_unsuppressed(rules, tree, rule, suppressed, edit budget)
+    findings.append(findings_within_limit(rules, tree, rule, known))
 
     // Matches past the limit still suppress, or general hints would take their places.
     if not known.is_finished
@@ -165,15 +161,79 @@ fn find_all(rules: [CompiledRule], order: [Size], tree: Tree, steps: Size) -> Ou
   Outcome { findings, unfinished_rules: [], steps_used: steps - budget.left }
 }
 
+// Finds the places where a rule applies. A suppressed match is just dropped. It has nothing left to
+// suppress, since the rule that refines this one also refines all of its generals.
+fn find_unsuppressed(
+  rules: [CompiledRule],
+  tree: Tree,
+  rule: Size,
+  suppressed: Suppressed,
+  edit budget: Budget,
+) -> KnownPlaces {
+  proved require rule < rules.size
+  proved require every place: Size {
+    applies(rules, tree, rule, place)
+      == (matches_at(tree, rules[rule].forms, place) and not suppressed.has((rule, place)))
+  }
+
+  claim is_where_rule_applies(result, rules, tree, rule)
+  claim budget.left <= old budget.left, result.is_finished or budget.left == 0
+
+  var known = find_matches(tree, rules[rule].forms, edit budget)
+  known.matches.retain((place, _) => not suppressed.has((rule, place)))
+  known
+}
+
+// Says that a rule applies at each known place, and at no other that's settled.
+spec fn is_where_rule_applies(
+  known: KnownPlaces,
+  rules: [CompiledRule],
+  tree: Tree,
+  rule: Size,
+) -> Bool {
+  rule < rules.size
+    and every place, found in known.matches {
+      applies(rules, tree, rule, place)
+        and found.is_real(tree, rules[rule].forms, place)
+        and found.is_first(tree, rules[rule].forms, place)
+    }
+    and every place: Size {
+      if (place < known.settled or known.is_finished) and applies(rules, tree, rule, place) {
+        known.matches.has(place)
+      }
+    }
+    and if known.is_finished { known.settled == tree.marks.size }
+}
+
+fn findings_within_limit(
+  rules: [CompiledRule],
+  tree: Tree,
+  rule: Size,
+  known: KnownPlaces,
+) -> List<Finding> {
+  proved require is_where_rule_applies(known, rules, tree, rule)
+  claim every finding in result {
+    finding.rule == rule
+      and finding.is_real(rules, tree)
+      and is_wanted(rules, tree, rule, finding.place)
+  }
+
+  claim has_no_repeats(result), if known.is_finished { has_all(result, rules, tree, rule) }
+  claim every place, _ in known.matches {
+    if place < cutoff_for(rules, tree, rule, known) { includes(result, rule, place) }
+  }
+
+  cutoff = cutoff_for(rules, tree, rule, known)
+  priority = rules[rule].priority
+  known.matches.filter_map((place, matched) => {
+    if place < cutoff { Finding { rule, priority, place, matched } } else { none }
+  })
+}
+
 // Returns the place before which a rule's hints are sure to be within its limit. From `settled` on,
 // a search that ran out of steps may have missed matches, so each of those nodes counts as one.
 fn cutoff_for(rules: [CompiledRule], tree: Tree, rule: Size, known: KnownPlaces) -> Size {
-  proved require rule < rules.size,
-    every place, _ in known.matches { applies(rules, tree, rule, place) }
-  proved require every place in 0..known.settled {
-    if applies(rules, tree, rule, place) { known.matches.has(place) }
-  }
-
+  proved require is_where_rule_applies(known, rules, tree, rule)
   claim every place in 0..result { has_room(rules, tree, rule, place) } by {
     counts_grow(rules, tree, rule, known.settled, place)
   }
@@ -183,46 +243,16 @@ fn cutoff_for(rules: [CompiledRule], tree: Tree, rule: Size, known: KnownPlaces)
   }
 
   limit = rules[rule].limit else return tree.marks.size
-  sure = known.matches.keys().filter(place => place < known.settled).sorted()
-  prove every place in 0..=known.settled {
+  settled = known.settled
+  sure = known.matches.keys().filter(place => place < settled).sorted()
+  prove every place in 0..=settled {
     is_count_below(count_before(rules, tree, rule, place), sure, place)
   } by {
     places_are_counted(rules, tree, rule, sure, place)
   }
 
   if sure.get(limit - 1) is some(last) { return last + 1 }
-  known.settled + min(limit - sure.size, tree.marks.size - known.settled)
-}
-
-fn findings_for(
-  rules: [CompiledRule],
-  rule: Size,
-  matches: Matches,
-  cutoff: Size,
-  tree: ProofOnly<Tree>,
-) -> List<Finding> {
-  proved require rule < rules.size, every place in 0..cutoff { has_room(rules, tree, rule, place) }
-  proved require every place, found in matches {
-    applies(rules, tree, rule, place)
-      and found.is_real(tree, rules[rule].forms, place)
-      and found.is_first(tree, rules[rule].forms, place)
-  }
-
-  claim every finding in result {
-    finding.rule == rule
-      and finding.is_real(rules, tree)
-      and is_wanted(rules, tree, rule, finding.place)
-  }
-
-  claim has_no_repeats(result),
-    every place, _ in matches {
-      if place < cutoff { includes(result, rule, place) }
-    }
-
-  priority = rules[rule].priority
-  matches.filter_map((place, matched) => {
-    if place < cutoff { Finding { rule, priority, place, matched } } else { none }
-  })
+  settled + min(limit - sure.size, tree.marks.size - settled)
 }
 
 spec fn has_all(findings: [Finding], rules: [CompiledRule], tree: Tree, rule: Size) -> Bool {
