@@ -9,13 +9,13 @@ import scan
 import ./src/choices { way_for }
 import ./src/compile {
   CompiledRule, Compiler, Mistake, Piece, first_match_is_first_way, form_match_is_rule_match,
-  is_compiled_from, places_agree, points_alike, quotes_alike,
+  is_compiled_from, places_agree, quotes_alike, related_places_alike,
 }
 import ./src/meaning { matches_at }
 import ./src/notation { Binding, points_at, trace_rule }
 import ./src/outline { Vocabulary, is_outline_of, is_renaming, outline_of, renaming_keeps_outline }
 import ./src/promise {
-  candidates_before, is_candidate, is_due, is_place_for, is_wording_for, worded,
+  candidates_before, is_candidate, is_due, is_related_place_for, is_wording_for, worded,
 }
 import ./src/refinement {
   find_generals, generals_are_transitive, is_safe_order, lists_generals, search_order,
@@ -27,7 +27,7 @@ import ./src/search {
 import ./src/subject { Subject }
 import ./src/submission
 import ./src/tree { Tree }
-import ./src/wording { fill_in, message_text, place_for, shows }
+import ./src/wording { fill_in, message_text, related_place_for, shows }
 
 pub type Node = submission.Node
 pub type Label = submission.Label
@@ -253,9 +253,9 @@ spec fn RuleBook.is_hint_for(
     and hint.node == finding.place
     and hint.span == node.span
     and hint.message == message_text(form.message, finding.matched.chosen, source, nodes)
-    and hint.related.size == form.pointers.size
+    and hint.related.size == form.related.size
     and every at, place in hint.related {
-      shows(place, form.pointers[at], finding.matched.chosen, source, nodes)
+      shows(place, form.related[at], finding.matched.chosen, source, nodes)
     }
 }
 
@@ -281,7 +281,7 @@ fn RuleBook.hint_for(self, finding: Finding, source: Str, nodes: [Node]) -> Hint
     message: fill_in(form.message, chosen, source, nodes),
     node: finding.place,
     span: nodes[finding.place].span,
-    related: form.pointers.map(pointer => place_for(pointer, chosen, source, nodes)),
+    related: form.related.map(compiled => related_place_for(compiled, chosen, source, nodes)),
   }
 }
 

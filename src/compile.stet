@@ -19,7 +19,7 @@ import ./notation {
 import ./outline { Vocabulary, Word }
 import ./pattern { Construct, Gap, Name, Pattern, here }
 import ./plan { Edge, Plan, Reach, Slot, Step, Test, goes_forward }
-import ./rule { Condition, Limit, Phrase, Reference, Region, Relation, Rule }
+import ./rule { Condition, Limit, Phrase, Region, Relation, Rule, WrittenRelatedPlace }
 import ./subject { Subject, comparisons_agree, ends_agree, words_agree }
 import ./submission { Node }
 import ./tree { Tree }
@@ -42,7 +42,7 @@ pub type Form {
   pub readonly plan: Plan,
   pub readonly place: Slot,
   pub readonly message: List<Piece>,
-  pub readonly pointers: List<Pointer>,
+  pub readonly related: List<CompiledRelatedPlace>,
   pub readonly choices: ProofOnly<Choices>,
 }
   claim goes_forward(@plan.steps, @place)
@@ -50,7 +50,7 @@ pub type Form {
 pub type Piece = words(Text) | quote(Slot)
 
 // What a `see` line is compiled to. It isn't in the plan, so it can't affect the search.
-pub data Pointer { slot: Slot, text: List<Piece> }
+pub data CompiledRelatedPlace { slot: Slot, text: List<Piece> }
 
 // Something that's wrong with a rule that could be read. `offset` is in the text of the rules.
 pub data Mistake { offset: Size, message: Text }
@@ -253,12 +253,12 @@ fn Compiler.finish_form(edit self, rule: Rule, draft: Draft) -> Form {
 
   conditions = draft.conditions_for(rule.absences)
   message = draft.pieces_for(rule.message)
-  pointers = draft.pointers_for(rule.references)
+  related = draft.related_places_for(rule.related)
   form = Form {
     plan: @finish_plan(draft, conditions),
     place: draft.slots[here],
     message,
-    pointers,
+    related,
     choices: proof_only(draft.choices),
   }
 
@@ -722,15 +722,18 @@ fn Draft.pieces_for(self, phrases: [Phrase]) -> List<Piece> {
   pieces
 }
 
-fn Draft.pointers_for(self, references: [Reference]) -> List<Pointer> {
-  claim if succeeds { are_pointers_for(result, references, @slots) }
+fn Draft.related_places_for(self, written: [WrittenRelatedPlace]) -> List<CompiledRelatedPlace> {
+  claim if succeeds { are_related_places_for(result, written, @slots) }
 
-  var pointers = List<Pointer>()
-  for line in references {
-    pointers.push(Pointer { slot: @slot_of(line.anchor), text: @pieces_for(line.text) })
+  var compiled = List<CompiledRelatedPlace>()
+  for line in written {
+    compiled.push(CompiledRelatedPlace {
+      slot: @slot_of(line.anchor),
+      text: @pieces_for(line.text),
+    })
   }
 
-  pointers
+  compiled
 }
 
 fn Draft.slot_of(self, name: Name) -> Slot {

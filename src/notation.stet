@@ -257,13 +257,13 @@ pub spec fn is_absent(nodes: [Node], absence: Condition, bound: [Binding]) -> Bo
 pub spec fn is_in(nodes: [Node], region: Region, bound: [Binding], node: Int) -> Bool {
   match region {
     :anywhere => true
-    :relative(relation, name) => is_related(nodes, relation, name, bound, node)
-    :between(first, last) => is_related(nodes, :after, first, bound, node)
-      and is_related(nodes, :before, last, bound, node)
+    :relative(relation, name) => has_relation(nodes, relation, name, bound, node)
+    :between(first, last) => has_relation(nodes, :after, first, bound, node)
+      and has_relation(nodes, :before, last, bound, node)
   }
 }
 
-spec fn is_related(
+spec fn has_relation(
   nodes: [Node],
   relation: Relation,
   name: Name,

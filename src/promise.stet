@@ -2,7 +2,7 @@
 // claims this of each search.
 import ./notation { Binding, Way, is_first_match_at, node_named, points_at, trace_rule }
 import ./refinement { refines }
-import ./rule { Phrase, Reference, Rule }
+import ./rule { Phrase, Rule, WrittenRelatedPlace }
 import ./submission { Node }
 import ./wording { RelatedPlace, quotation }
 
@@ -37,19 +37,19 @@ pub spec fn is_wording_for(
   nodes: [Node],
   place: Size,
 ) -> Bool {
-  related.size == rule.references.size and any way: Way {
+  related.size == rule.related.size and any way: Way {
     bound = trace_rule(nodes, way, rule).bound
     is_first_match_at(nodes, way, rule, place)
       and message == worded(rule.message, bound, source, nodes)
-      and every at, line in rule.references {
-        is_place_for(related[at], line, bound, source, nodes)
+      and every at, line in rule.related {
+        is_related_place_for(related[at], line, bound, source, nodes)
       }
   }
 }
 
-pub spec fn is_place_for(
+pub spec fn is_related_place_for(
   place: RelatedPlace,
-  line: Reference,
+  line: WrittenRelatedPlace,
   bound: [Binding],
   source: Str,
   nodes: [Node],

@@ -11,7 +11,7 @@ pub data Rule {
   evidence: List<Condition>,
   absences: List<Condition>,
   message: List<Phrase>,
-  references: List<Reference>,
+  related: List<WrittenRelatedPlace>,
 }
 
 // The most hints that a rule gives on one submission.
@@ -32,8 +32,8 @@ pub table Relation | keyword: Str {
 
 pub type Phrase = words(Text) | placeholder(Name)
 
-// A `see` line, which shows the student another node of the match.
-pub data Reference { anchor: Name, text: List<Phrase> }
+// A `see` line, which gives a hint a related place: another node of the match, with a text.
+pub data WrittenRelatedPlace { anchor: Name, text: List<Phrase> }
 
 pub spec fn has_distinct_names(rules: [Rule]) -> Bool {
   every j, later in rules {
@@ -87,14 +87,14 @@ fn read_up_to_message(edit reader: Reader) -> Rule {
   evidence = read_conditions(edit reader, "provided")
   absences = read_conditions(edit reader, "unless")
   expect_keyword(edit reader, "say")
-  Rule { name, priority, refines, limit, pattern, evidence, absences, message: [], references: [] }
+  Rule { name, priority, refines, limit, pattern, evidence, absences, message: [], related: [] }
 }
 
 fn read_from_message(edit reader: Reader, edit rule: Rule) {
   rule.message = read_message(edit reader)
   while reader.eat_keyword("see") {
     anchor = read_anchor(edit reader)
-    rule.references.push(Reference { anchor, text: read_message(edit reader) })
+    rule.related.push(WrittenRelatedPlace { anchor, text: read_message(edit reader) })
   }
 }
 

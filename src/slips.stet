@@ -73,7 +73,7 @@ fn names_outside_evidence(rule: Rule) -> List<Name> {
     names.append(uses_in(line.pattern).all() + anchors_of(line.region))
   }
 
-  for line in rule.references { names.append([line.anchor] + quoted_in(line.text)) }
+  for line in rule.related { names.append([line.anchor] + quoted_in(line.text)) }
   names
 }
 

@@ -1,5 +1,5 @@
 // Words a hint's message and related places, with quotes from the student's own code.
-import ./compile { Piece, Pointer }
+import ./compile { CompiledRelatedPlace, Piece }
 import ./submission { Node, Span }
 
 // Another node of a hint's match, from one of its rule's `see` lines. The text is plain and quotes
@@ -50,21 +50,26 @@ pub fn fill_in(pieces: [Piece], chosen: [Size], source: Str, nodes: [Node]) -> T
 
 pub spec fn shows(
   place: RelatedPlace,
-  pointer: Pointer,
+  compiled: CompiledRelatedPlace,
   chosen: [Size],
   source: Str,
   nodes: [Node],
 ) -> Bool {
-  chosen.get(pointer.slot) == place.node
+  chosen.get(compiled.slot) == place.node
     and nodes.get(place.node)?.span == place.span
-    and place.text == message_text(pointer.text, chosen, source, nodes)
+    and place.text == message_text(compiled.text, chosen, source, nodes)
 }
 
-pub fn place_for(pointer: Pointer, chosen: [Size], source: Str, nodes: [Node]) -> RelatedPlace {
-  claim shows(result, pointer, chosen, source, nodes)
+pub fn related_place_for(
+  compiled: CompiledRelatedPlace,
+  chosen: [Size],
+  source: Str,
+  nodes: [Node],
+) -> RelatedPlace {
+  claim shows(result, compiled, chosen, source, nodes)
 
-  node = chosen[pointer.slot]
-  RelatedPlace { text: fill_in(pointer.text, chosen, source, nodes), node, span: nodes[node].span }
+  node = chosen[compiled.slot]
+  RelatedPlace { text: fill_in(compiled.text, chosen, source, nodes), node, span: nodes[node].span }
 }
 
 fn quote(node: Node, source: Str) -> Text {

@@ -1,7 +1,7 @@
 // Makes random submissions and rules, from so few words that they often match.
 import random { Rng }
 import /src/pattern { Child, Construct, Gap, Name, Pattern }
-import /src/rule { Condition, Limit, Phrase, Reference, Region, Relation, Rule }
+import /src/rule { Condition, Limit, Phrase, Region, Relation, Rule, WrittenRelatedPlace }
 import ./proofread { lone_in_evidence, lone_placeholders, unbound_placeholders, words_in }
 
 pub fn pick<T: Copy>(edit rng: Rng, items: [T]) -> T { items[rng.below(items.size)] }
@@ -55,10 +55,10 @@ fn random_rule(edit rng: Rng, rule_name: Name, refines: [Name]) -> Rule {
   }
 
   message = bound[1..].flat_map(placeholder => quoted(placeholder))
-  var references = List<Reference>()
+  var related = List<WrittenRelatedPlace>()
   while rng.chance(0.5) {
     text = bound[1..].filter(_ => rng.chance(0.5)).flat_map(placeholder => quoted(placeholder))
-    references.push(Reference { anchor: pick(edit rng, bound), text })
+    related.push(WrittenRelatedPlace { anchor: pick(edit rng, bound), text })
   }
 
   priority = rng.below(3)
@@ -72,7 +72,7 @@ fn random_rule(edit rng: Rng, rule_name: Name, refines: [Name]) -> Rule {
     evidence,
     absences,
     message,
-    references,
+    related,
   }
 
   is_refused = not unbound_placeholders(words_in(rule_text(rule))).is_empty()
@@ -169,7 +169,7 @@ fn rule_text(rule: Rule) -> Text {
   for line in rule.evidence { text.add(" provided {condition_text(line)}") }
   for line in rule.absences { text.add(" unless {condition_text(line)}") }
   text.add(" say {message_text(rule.message)}")
-  for line in rule.references {
+  for line in rule.related {
     text.add(" see {line.anchor.text} {message_text(line.text)}")
   }
 

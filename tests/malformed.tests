@@ -3,7 +3,7 @@
 import hints { InvalidRules, InvalidTree, Label, Node, RuleBook, TreeFault, Variable, max_budget }
 import random { Rng }
 import /src/pattern { Pattern }
-import /src/rule { Condition, Reference, Region, Rule, read_rules }
+import /src/rule { Condition, Region, Rule, WrittenRelatedPlace, read_rules }
 import ./generate { always_binds, name, pick, random_rules, random_source, rules_text }
 import ./properties { compare_with_model }
 import ./samples { nodes_of }
@@ -149,8 +149,8 @@ test "a message, a `see` or a region can name a placeholder just if every match 
   placeholder = name(pick(edit rng, ["$x", "$y"]))
   match each(0..4) {
     0 => rules[0].message.push(:placeholder(placeholder))
-    1 => rules[0].references.push(Reference { anchor: placeholder, text: [] })
-    2 => rules[0].references.push(Reference {
+    1 => rules[0].related.push(WrittenRelatedPlace { anchor: placeholder, text: [] })
+    2 => rules[0].related.push(WrittenRelatedPlace {
       anchor: name("here"),
       text: [:placeholder(placeholder)],
     })
@@ -185,7 +185,7 @@ test "a second `here` is refused" {
   var rng = random.new(each(0..200))
   var rules = random_rules(edit rng)
   was_marked =
-    rules_text([Rule { ..rules[0], evidence: [], absences: [], references: [] }]).contains("here")
+    rules_text([Rule { ..rules[0], evidence: [], absences: [], related: [] }]).contains("here")
   rules[0].pattern = Pattern.named(name("here"), rules[0].pattern)
   expect verdict_on(rules)
     .starts_with(if was_marked { "a match can have only" } else { "accepted" })

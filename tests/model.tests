@@ -79,7 +79,7 @@ fn Model.hints_of(self, rule: Rule) -> List<Expected> {
     priority: rule.priority,
     node,
     messages: ways.map(way => @message(rule.message, way)),
-    related: rule.references.map(line => {
+    related: rule.related.map(line => {
       shown = ways[0].node(line.anchor.text)
       RelatedPlace { text: @message(line.text, ways[0]), node: shown, span: @nodes[shown].span }
     }),

@@ -153,7 +153,7 @@ test "`see` lines add related places to a report and change nothing else, whatev
   var rng = random.new(each(0..500))
   (rules, source) = (random_rules(edit rng), random_source(edit rng))
   book = RuleBook.compile(rules_text(rules))
-  plain_book = RuleBook.compile(rules_text(rules.map(rule => Rule { ..rule, references: [] })))
+  plain_book = RuleBook.compile(rules_text(rules.map(rule => Rule { ..rule, related: [] })))
 
   for budget in [rng.below(200), plenty] {
     expected: Report = match search(book, source, budget) {

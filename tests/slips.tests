@@ -12,7 +12,7 @@ import ./proofread {
 fn random_words(edit rng: Rng) -> List<Text> {
   rule = random_rules(edit rng, count: 1)[0]
   (evidence, absences) = (rule.evidence.map(unanchored), rule.absences.map(unanchored))
-  words_in(rules_text([Rule { ..rule, evidence, absences, message: [], references: [] }]))
+  words_in(rules_text([Rule { ..rule, evidence, absences, message: [], related: [] }]))
 }
 
 fn unanchored(line: Condition) -> Condition { Condition { ..line, region: :anywhere } }

@@ -20,24 +20,24 @@ spec fn Scene.reads_alike(self, form: Form, rule: Rule) -> Bool {
     and form.place < @way.nodes.size
     and node_for(nodes, @way, rule, here) == @way.nodes[form.place]
     and quotes_alike(form.message, rule.message, @way.nodes, trace_rule(nodes, @way, rule).bound)
-    and points_alike(
-      form.pointers,
-      rule.references,
+    and related_places_alike(
+      form.related,
+      rule.related,
       @way.nodes,
       trace_rule(nodes, @way, rule).bound,
     )
 }
 
-// Says that some pointers have the nodes and the texts of a rule's `see` lines.
-pub spec fn points_alike(
-  pointers: [Pointer],
-  references: [Reference],
+// Says that some compiled related places have the nodes and the texts of a rule's `see` lines.
+pub spec fn related_places_alike(
+  compiled: [CompiledRelatedPlace],
+  written: [WrittenRelatedPlace],
   chosen: [Size],
   bound: [Binding],
 ) -> Bool {
-  pointers.size == references.size and every at, line in references {
-    node_named(bound, line.anchor.text) == (chosen.get(pointers[at].slot) else 0)
-      and quotes_alike(pointers[at].text, line.text, chosen, bound)
+  compiled.size == written.size and every at, line in written {
+    node_named(bound, line.anchor.text) == (chosen.get(compiled[at].slot) else 0)
+      and quotes_alike(compiled[at].text, line.text, chosen, bound)
   }
 }
 
@@ -57,14 +57,14 @@ pub spec fn quotes_alike(
   }
 }
 
-spec fn are_pointers_for(
-  pointers: [Pointer],
-  references: [Reference],
+spec fn are_related_places_for(
+  compiled: [CompiledRelatedPlace],
+  written: [WrittenRelatedPlace],
   slots: Map<Text, Slot>,
 ) -> Bool {
-  pointers.size == references.size and every at, pointer in pointers {
-    slots.get(references[at].anchor.text) == pointer.slot
-      and are_pieces_for(pointer.text, references[at].text, slots)
+  compiled.size == written.size and every at, related in compiled {
+    slots.get(written[at].anchor.text) == related.slot
+      and are_pieces_for(related.text, written[at].text, slots)
   }
 }
 
@@ -168,14 +168,14 @@ proof fn pieces_quote_alike(
   claim quotes_alike(pieces, phrases, chosen, bindings(slots, chosen))
 }
 
-proof fn pointers_point_alike(
-  pointers: [Pointer],
-  references: [Reference],
+proof fn related_places_are_alike(
+  compiled: [CompiledRelatedPlace],
+  written: [WrittenRelatedPlace],
   slots: Map<Text, Slot>,
   chosen: [Size],
 ) {
-  require are_pointers_for(pointers, references, slots)
-  claim points_alike(pointers, references, chosen, bindings(slots, chosen))
+  require are_related_places_for(compiled, written, slots)
+  claim related_places_alike(compiled, written, chosen, bindings(slots, chosen))
 }
 
 proof fn form_reads_alike(
@@ -191,7 +191,7 @@ proof fn form_reads_alike(
     is_finished(form.plan, draft, conditions, vocabulary)
   require form.choices.dials == draft.choices.dials, draft.slots.get(here) == form.place
   require are_pieces_for(form.message, rule.message, draft.slots)
-  require are_pointers_for(form.pointers, rule.references, draft.slots)
+  require are_related_places_for(form.related, rule.related, draft.slots)
   claim scene.reads_alike(form, rule)
 
   nodes = scene.subject.nodes
@@ -207,7 +207,7 @@ proof fn form_reads_alike(
       }
 
       pieces_quote_alike(form.message, rule.message, draft.slots, scene.way.nodes)
-      pointers_point_alike(form.pointers, rule.references, draft.slots, scene.way.nodes)
+      related_places_are_alike(form.related, rule.related, draft.slots, scene.way.nodes)
     }
   }
 }
@@ -243,9 +243,9 @@ pub proof fn form_match_is_rule_match(
   spec way = way_for(form.choices.dials, chosen)
   claim form.place < chosen.size and is_match_at(subject.nodes, way, rule, chosen[form.place])
   claim quotes_alike(form.message, rule.message, chosen, trace_rule(subject.nodes, way, rule).bound)
-  claim points_alike(
-    form.pointers,
-    rule.references,
+  claim related_places_alike(
+    form.related,
+    rule.related,
     chosen,
     trace_rule(subject.nodes, way, rule).bound,
   )

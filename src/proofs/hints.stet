@@ -76,10 +76,10 @@ proof fn finding_is_owed(
   form_match_is_rule_match(book.subject(nodes, tree), compiled, rule, finding.matched.form, chosen)
   bound = trace_rule(nodes, way, rule).bound
   messages_agree(form.message, rule.message, chosen, bound, source, nodes)
-  prove every at, line in rule.references {
-    is_place_for(hint.related[at], line, bound, source, nodes)
+  prove every at, line in rule.related {
+    is_related_place_for(hint.related[at], line, bound, source, nodes)
   } by {
-    messages_agree(form.pointers[at].text, line.text, chosen, bound, source, nodes)
+    messages_agree(form.related[at].text, line.text, chosen, bound, source, nodes)
   }
 
   first_match_is_first_way(
