@@ -19,7 +19,7 @@ import ./notation {
 import ./outline { Vocabulary, Word }
 import ./pattern { Construct, Gap, Name, Pattern, here }
 import ./plan { Edge, Plan, Reach, Slot, Step, Test, goes_forward }
-import ./rule { Condition, Limit, Phrase, Region, Relation, Rule, WrittenRelatedPlace }
+import ./rule { Limit, Lookup, Phrase, Region, Relation, Rule, WrittenRelatedPlace }
 import ./subject { Subject, comparisons_agree, ends_agree, words_agree }
 import ./submission { Node }
 import ./tree { Tree }
@@ -251,11 +251,11 @@ fn Compiler.finish_form(edit self, rule: Rule, draft: Draft) -> Form {
     result.choices.dials == draft.choices.dials and is_form_of(result, rule, @vocabulary)
   }
 
-  conditions = draft.conditions_for(rule.absences)
+  absences = draft.searches_for(rule.absences)
   message = draft.pieces_for(rule.message)
   related = draft.related_places_for(rule.related)
   form = Form {
-    plan: @finish_plan(draft, conditions),
+    plan: @finish_plan(draft, absences),
     place: draft.slots[here],
     message,
     related,
@@ -265,24 +265,23 @@ fn Compiler.finish_form(edit self, rule: Rule, draft: Draft) -> Form {
   prove every scene: Scene {
     if scene.subject.uses(@vocabulary) { scene.reads_alike(form, rule) }
   } by {
-    form_reads_alike(scene, form, rule, draft, conditions, @vocabulary)
+    form_reads_alike(scene, form, rule, draft, absences, @vocabulary)
   }
 
   form
 }
 
 // What's forbidden is compiled last, so that it sees every placeholder of the draft, even one
-// that's written after it.
-fn Compiler.finish_plan(edit self, draft: Draft, conditions: [Search]) -> Plan fails Mistake {
-  proved require every search in conditions { is_scoped(search.step, draft.slot_count()) }
+// that's written after it. `absences` has the searches for the rule's `unless` lines.
+fn Compiler.finish_plan(edit self, draft: Draft, absences: [Search]) -> Plan fails Mistake {
+  proved require every search in absences { is_scoped(search.step, draft.slot_count()) }
 
   claim if succeeds {
-    keeps_words(@vocabulary, old @vocabulary)
-      and is_finished(result, draft, conditions, @vocabulary)
+    keeps_words(@vocabulary, old @vocabulary) and is_finished(result, draft, absences, @vocabulary)
   }
 
   var absent = @plans_within(draft, draft.gaps)
-  absent.append(@plans_within(draft, conditions))
+  absent.append(@plans_within(draft, absences))
   Plan { steps: draft.steps, absent }
 }
 
@@ -330,7 +329,7 @@ fn Compiler.plans_for(
     invariant every at in 0..done { is_finished(plans[at], drafts[at], [], @vocabulary) }
 
     // allow(may-not-terminate): each call is for a smaller part of the rule, which has few parts.
-    plans.push(@finish_plan(draft, conditions: []))
+    plans.push(@finish_plan(draft, absences: []))
   }
 
   prove every site: Site {
@@ -634,7 +633,7 @@ fn Draft.add_place(edit self) {
 }
 
 // Adds the steps that find a node for a `provided` line.
-fn Draft.add_evidence(edit self, line: Condition, edit vocabulary: Vocabulary) fails Mistake {
+fn Draft.add_evidence(edit self, line: Lookup, edit vocabulary: Vocabulary) fails Mistake {
   proved require @slots.has(here)
   proved require @first_slot == 0
   claim if succeeds {
@@ -656,15 +655,15 @@ fn Draft.add_evidence(edit self, line: Condition, edit vocabulary: Vocabulary) f
   @add_pattern(@add_step(step), line.pattern, edit vocabulary)
 }
 
-fn Draft.conditions_for(self, absences: [Condition]) -> List<Search> {
-  claim if succeeds { are_conditions_of(result, absences, self) }
+fn Draft.searches_for(self, absences: [Lookup]) -> List<Search> {
+  claim if succeeds { are_searches_for(result, absences, self) }
 
-  var conditions = List<Search>()
+  var searches = List<Search>()
   for absence in absences {
-    conditions.push(Search { pattern: absence.pattern, step: @step_for(absence.region) })
+    searches.push(Search { pattern: absence.pattern, step: @step_for(absence.region) })
   }
 
-  conditions
+  searches
 }
 
 fn Draft.step_for(self, region: Region) -> Step {

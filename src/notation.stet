@@ -1,7 +1,7 @@
 // What a rule means as the teacher wrote it, in terms of the student's own nodes. It knows nothing
 // of plans, outlines or indexes. The compiler is proved to agree with this, so keep the two apart.
 import ./pattern { Construct, Gap, Name, Pattern, here }
-import ./rule { Condition, Region, Relation, Rule }
+import ./rule { Lookup, Region, Relation, Rule }
 import ./submission { Node }
 
 // One way in which a pattern might match, as it's read from the left. It picks an alternative for
@@ -49,13 +49,13 @@ pub spec fn node_named(bound: [Binding], name: [u8]) -> Size? {
   bound[at].node
 }
 
-pub spec fn Progress.given(self, condition: Bool) -> Progress {
-  Progress { ..self, fits: @fits and condition }
+pub spec fn Progress.given(self, requirement: Bool) -> Progress {
+  Progress { ..self, fits: @fits and requirement }
 }
 
-// Moves on to the way's next node, which has to meet a condition.
-pub spec fn Progress.with_node(self, condition: Bool) -> Progress {
-  Progress { ..self, fits: @fits and condition, nodes_used: @nodes_used + 1 }
+// Moves on to the way's next node, which has to meet a requirement.
+pub spec fn Progress.with_node(self, requirement: Bool) -> Progress {
+  Progress { ..self, fits: @fits and requirement, nodes_used: @nodes_used + 1 }
 }
 
 pub spec fn Progress.with_pick(self) -> Progress {
@@ -209,7 +209,7 @@ pub spec fn trace_lines(nodes: [Node], way: Way, rule: Rule, count: Int) -> Prog
 }
 
 // The way's next node has to be in the line's region, and match its pattern.
-pub spec fn follow_line(nodes: [Node], way: Way, line: Condition, so_far: Progress) -> Progress {
+pub spec fn follow_line(nodes: [Node], way: Way, line: Lookup, so_far: Progress) -> Progress {
   node = way.node(so_far.nodes_used)
   is_placed = node < nodes.size and is_in(nodes, line.region, so_far.bound, node)
   follow(nodes, way, line.pattern, node, so_far.with_node(is_placed))
@@ -248,7 +248,7 @@ pub spec fn points_at(nodes: [Node], rule: Rule, place: Size) -> Bool {
   any way: Way { is_match_at(nodes, way, rule, place) }
 }
 
-pub spec fn is_absent(nodes: [Node], absence: Condition, bound: [Binding]) -> Bool {
+pub spec fn is_absent(nodes: [Node], absence: Lookup, bound: [Binding]) -> Bool {
   every node in 0..nodes.size {
     not (is_in(nodes, absence.region, bound, node) and occurs(nodes, absence.pattern, node, bound))
   }

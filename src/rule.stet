@@ -8,8 +8,8 @@ pub data Rule {
   refines: List<Name>,
   limit: Limit?,
   pattern: Pattern,
-  evidence: List<Condition>,
-  absences: List<Condition>,
+  evidence: List<Lookup>,
+  absences: List<Lookup>,
   message: List<Phrase>,
   related: List<WrittenRelatedPlace>,
 }
@@ -17,8 +17,9 @@ pub data Rule {
 // The most hints that a rule gives on one submission.
 pub type Limit = Int where it >= 1
 
-// A `provided` or `unless` line, which says what must or mustn't be found, and where.
-pub data Condition { pattern: Pattern, region: Region }
+// What a `provided` or an `unless` line looks for, and where. Evidence has to be found, and an
+// absence mustn't be.
+pub data Lookup { pattern: Pattern, region: Region }
 pub type Region = anywhere | relative(Relation, Name) | between(Name, Name)
 
 pub table Relation | keyword: Str {
@@ -84,8 +85,8 @@ fn read_up_to_message(edit reader: Reader) -> Rule {
   limit = if reader.eat_keyword("limit") { read_limit(edit reader) } else { none }
   expect_keyword(edit reader, "match")
   pattern = reader.read_pattern()
-  evidence = read_conditions(edit reader, "provided")
-  absences = read_conditions(edit reader, "unless")
+  evidence = read_lookups(edit reader, "provided")
+  absences = read_lookups(edit reader, "unless")
   expect_keyword(edit reader, "say")
   Rule { name, priority, refines, limit, pattern, evidence, absences, message: [], related: [] }
 }
@@ -129,13 +130,13 @@ fn read_limit(edit reader: Reader) -> Limit {
   fail reader.input.error_at(offset, "expected a whole number that's at least 1")
 }
 
-fn read_conditions(edit reader: Reader, keyword: Str) -> List<Condition> {
-  var conditions = List<Condition>()
+fn read_lookups(edit reader: Reader, keyword: Str) -> List<Lookup> {
+  var lookups = List<Lookup>()
   while reader.eat_keyword(keyword) {
-    conditions.push(Condition { pattern: reader.read_pattern(), region: read_region(edit reader) })
+    lookups.push(Lookup { pattern: reader.read_pattern(), region: read_region(edit reader) })
   }
 
-  conditions
+  lookups
 }
 
 fn read_region(edit reader: Reader) -> Region {

@@ -17,7 +17,7 @@ test "each clause of a rule is read" {
   expect rules.map(rule => rule.priority) == [-5, 0]
   expect rules[0].limit == 3 and rules[1].limit is none
   expect rules[0].absences[0].region is :relative(:after, Name { text: "here", .. })
-  expect rules[0].absences[1] == Condition { pattern: :token("eval"), region: :anywhere }
+  expect rules[0].absences[1] == Lookup { pattern: :token("eval"), region: :anywhere }
   expect rules[0].message
     is [:words("Is "), :placeholder(Name { text: "$x", .. }), :words("'s price $5 or 5$?")]
 }

@@ -1,7 +1,7 @@
 // Makes random submissions and rules, from so few words that they often match.
 import random { Rng }
 import /src/pattern { Child, Construct, Gap, Name, Pattern }
-import /src/rule { Condition, Limit, Phrase, Region, Relation, Rule, WrittenRelatedPlace }
+import /src/rule { Limit, Lookup, Phrase, Region, Relation, Rule, WrittenRelatedPlace }
 import ./proofread { lone_in_evidence, lone_placeholders, unbound_placeholders, words_in }
 
 pub fn pick<T: Copy>(edit rng: Rng, items: [T]) -> T { items[rng.below(items.size)] }
@@ -38,17 +38,17 @@ const placeholders: List<Text> = ["$x", "$y"]
 fn random_rule(edit rng: Rng, rule_name: Name, refines: [Name]) -> Rule {
   var may_mark = true
   pattern = random_pattern(edit rng, 3, edit may_mark)
-  var bound = [name("here")] + always_bound(pattern), evidence = List<Condition>()
+  var bound = [name("here")] + always_bound(pattern), evidence = List<Lookup>()
   while evidence.size < 2 and rng.chance(0.3) {
     var sought = random_unmarked(edit rng, rng.between(1, 2))
     if rng.chance(0.3) { sought = :named(name("$found"), sought) }
-    evidence.push(Condition { pattern: sought, region: random_region(edit rng, bound) })
+    evidence.push(Lookup { pattern: sought, region: random_region(edit rng, bound) })
     for placeholder in always_bound(sought) { _ = bound.push_unique(placeholder) }
   }
 
-  var absences = List<Condition>()
+  var absences = List<Lookup>()
   while rng.chance(0.4) {
-    absences.push(Condition {
+    absences.push(Lookup {
       pattern: random_unmarked(edit rng, 2),
       region: random_region(edit rng, bound),
     })
@@ -166,8 +166,8 @@ fn rule_text(rule: Rule) -> Text {
 
   if rule.limit is some(limit) { text.add(" limit {limit}") }
   text.add(" match {pattern_text(rule.pattern)}")
-  for line in rule.evidence { text.add(" provided {condition_text(line)}") }
-  for line in rule.absences { text.add(" unless {condition_text(line)}") }
+  for line in rule.evidence { text.add(" provided {lookup_text(line)}") }
+  for line in rule.absences { text.add(" unless {lookup_text(line)}") }
   text.add(" say {message_text(rule.message)}")
   for line in rule.related {
     text.add(" see {line.anchor.text} {message_text(line.text)}")
@@ -199,9 +199,7 @@ fn repeat_lone_placeholders(rule: Str) -> Text {
   words.join(" ")
 }
 
-fn condition_text(line: Condition) -> Text {
-  "{pattern_text(line.pattern)} {region_text(line.region)}"
-}
+fn lookup_text(line: Lookup) -> Text { "{pattern_text(line.pattern)} {region_text(line.region)}" }
 
 fn region_text(region: Region) -> Text {
   match region {

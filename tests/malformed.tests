@@ -3,7 +3,7 @@
 import hints { InvalidRules, InvalidTree, Label, Node, RuleBook, TreeFault, Variable, max_budget }
 import random { Rng }
 import /src/pattern { Pattern }
-import /src/rule { Condition, Region, Rule, WrittenRelatedPlace, read_rules }
+import /src/rule { Lookup, Region, Rule, WrittenRelatedPlace, read_rules }
 import ./generate { always_binds, name, pick, random_rules, random_source, rules_text }
 import ./properties { compare_with_model }
 import ./samples { nodes_of }
@@ -154,17 +154,15 @@ test "a message, a `see` or a region can name a placeholder just if every match 
       anchor: name("here"),
       text: [:placeholder(placeholder)],
     })
-    else => rules[0].absences.push(Condition {
-      pattern: :anything,
-      region: :relative(:below, placeholder),
-    })
+    else =>
+      rules[0].absences.push(Lookup { pattern: :anything, region: :relative(:below, placeholder) })
   }
 
   expect verdict_on(rules)
     == verdict_on_naming(placeholder.text, rules[0].pattern, rules[0].evidence)
 }
 
-fn verdict_on_naming(placeholder: Str, pattern: Pattern, evidence: [Condition]) -> Text {
+fn verdict_on_naming(placeholder: Str, pattern: Pattern, evidence: [Lookup]) -> Text {
   is_bound = always_binds(pattern, placeholder)
     or evidence.any(line => always_binds(line.pattern, placeholder))
   if is_bound { "accepted" } else { "the match doesn't always say what {placeholder} is" }
@@ -176,7 +174,7 @@ test "the region of a `provided` can name a placeholder just if it's always boun
   placeholder = name(pick(edit rng, ["$x", "$y", "$found"]))
   at = rng.below(rule.evidence.size + 1)
   region = Region.between(name("here"), placeholder)
-  rule.evidence.insert(at, Condition { pattern: :named(placeholder, :anything), region })
+  rule.evidence.insert(at, Lookup { pattern: :named(placeholder, :anything), region })
   expect verdict_on([rule])
     == verdict_on_naming(placeholder.text, rule.pattern, rule.evidence[..at])
 }

@@ -1,7 +1,7 @@
 // Makes a teacher's slips all over random rules. A book has to be refused just if it has one.
 import hints { InvalidRules, RuleBook }
 import random { Rng }
-import /src/rule { Condition, Rule }
+import /src/rule { Lookup, Rule }
 import ./generate { pick, random_rules, rules_text }
 import ./proofread {
   after_part, lone_in_evidence, lone_placeholders, positions_where, unbound_placeholders,
@@ -15,7 +15,7 @@ fn random_words(edit rng: Rng) -> List<Text> {
   words_in(rules_text([Rule { ..rule, evidence, absences, message: [], related: [] }]))
 }
 
-fn unanchored(line: Condition) -> Condition { Condition { ..line, region: :anywhere } }
+fn unanchored(line: Lookup) -> Lookup { Lookup { ..line, region: :anywhere } }
 
 // A word that a book may be refused at, and some of what the refusal then has to say.
 data Slip { at: Size, advice: Text }

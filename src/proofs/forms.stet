@@ -112,8 +112,8 @@ proof fn anchor_is_found(scene: Scene, draft: Draft, name: Name) {
   }
 }
 
-spec fn are_conditions_of(conditions: [Search], absences: [Condition], draft: Draft) -> Bool {
-  conditions.size == absences.size and every at, search in conditions {
+spec fn are_searches_for(searches: [Search], absences: [Lookup], draft: Draft) -> Bool {
+  searches.size == absences.size and every at, search in searches {
     search.pattern == absences[at].pattern and is_step_for(search.step, absences[at].region, draft)
   }
 }
@@ -151,7 +151,7 @@ proof fn rule_is_traced(scene: Scene, draft: Draft, rule: Rule, vocabulary: Voca
   claim draft.progress(scene).fits == found.fits, if found.fits { draft.progress(scene) == found }
 }
 
-proof fn condition_is_absence(scene: Scene, search: Search, absence: Condition, draft: Draft) {
+proof fn search_judges_absence(scene: Scene, search: Search, absence: Lookup, draft: Draft) {
   require scene.subject.is_sound(), draft.first_slot == 0, draft.progress(scene).fits
   require search.pattern == absence.pattern, is_step_for(search.step, absence.region, draft)
   claim is_absent(scene.subject.nodes, absence, draft.progress(scene).bound)
@@ -183,12 +183,12 @@ proof fn form_reads_alike(
   form: Form,
   rule: Rule,
   draft: Draft,
-  conditions: [Search],
+  absences: [Search],
   vocabulary: Vocabulary,
 ) {
   require scene.subject.uses(vocabulary), is_placed_draft_of(draft, rule, vocabulary)
-  require are_conditions_of(conditions, rule.absences, draft),
-    is_finished(form.plan, draft, conditions, vocabulary)
+  require are_searches_for(absences, rule.absences, draft),
+    is_finished(form.plan, draft, absences, vocabulary)
   require form.choices.dials == draft.choices.dials, draft.slots.get(here) == form.place
   require are_pieces_for(form.message, rule.message, draft.slots)
   require are_related_places_for(form.related, rule.related, draft.slots)
@@ -197,13 +197,13 @@ proof fn form_reads_alike(
   nodes = scene.subject.nodes
   found = trace_rule(nodes, scene.way, rule)
   if scene.outer.is_empty() and agrees(scene.way, form.choices.dials) {
-    plan_matches_as_draft(scene, form.plan, draft, conditions)
+    plan_matches_as_draft(scene, form.plan, draft, absences)
     if found.fits {
-      prove every at, search in conditions {
+      prove every at, search in absences {
         is_absent(nodes, rule.absences[at], found.bound)
           == not scene.site().has(search, draft.slots)
       } by {
-        condition_is_absence(scene, search, rule.absences[at], draft)
+        search_judges_absence(scene, search, rule.absences[at], draft)
       }
 
       pieces_quote_alike(form.message, rule.message, draft.slots, scene.way.nodes)

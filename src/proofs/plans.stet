@@ -30,12 +30,12 @@ spec fn Scene.traces(self, draft: Draft, search: Search, slots: Map<Text, Slot>)
   draft.progress(self) == trace(@subject.nodes, @way, search.pattern, bindings(slots, @outer))
 }
 
-// Says that a plan forbids just what a draft's gaps and some conditions do.
-spec fn Site.judges(self, plan: Plan, draft: Draft, conditions: [Search]) -> Bool {
+// Says that a plan forbids just what a draft's gaps and some absences do.
+spec fn Site.judges(self, plan: Plan, draft: Draft, absences: [Search]) -> Bool {
   opaque
   @chosen.size != draft.slot_count()
     or can_complete(@subject.tree, plan, plan.steps.size, @chosen)
-      == (@lacks(draft.gaps, draft.slots) and @lacks(conditions, draft.slots))
+      == (@lacks(draft.gaps, draft.slots) and @lacks(absences, draft.slots))
 }
 
 spec fn Site.lacks(self, searches: [Search], slots: Map<Text, Slot>) -> Bool {
@@ -97,18 +97,18 @@ proof fn whole_pattern_is_traced(
 }
 
 // Says that a way fits all of a draft, and that nothing forbidden is present.
-spec fn Scene.matches(self, draft: Draft, conditions: [Search]) -> Bool {
+spec fn Scene.matches(self, draft: Draft, absences: [Search]) -> Bool {
   found = draft.progress(self)
   found.is_all_of(@way)
     and every ban in found.bans { is_kept(@subject.nodes, ban, found.bound) }
-    and @site().lacks(conditions, draft.slots)
+    and @site().lacks(absences, draft.slots)
 }
 
-proof fn plan_matches_as_draft(scene: Scene, plan: Plan, draft: Draft, conditions: [Search]) {
+proof fn plan_matches_as_draft(scene: Scene, plan: Plan, draft: Draft, absences: [Search]) {
   require scene.subject.is_sound(), scene.outer.size == draft.first_slot
-  require plan.steps == draft.steps, scene.site().judges(plan, draft, conditions)
+  require plan.steps == draft.steps, scene.site().judges(plan, draft, absences)
   claim is_inner_match(scene.subject.tree, plan, scene.outer, scene.way.nodes)
-    == scene.matches(draft, conditions)
+    == scene.matches(draft, absences)
 
   if scene.way.nodes.size == draft.steps.size {
     prove every at, step in draft.steps {
@@ -137,14 +137,9 @@ spec fn is_draft_of(
   }
 }
 
-spec fn is_finished(
-  plan: Plan,
-  draft: Draft,
-  conditions: [Search],
-  vocabulary: Vocabulary,
-) -> Bool {
+spec fn is_finished(plan: Plan, draft: Draft, absences: [Search], vocabulary: Vocabulary) -> Bool {
   plan.steps == draft.steps and every site: Site {
-    if site.subject.uses(vocabulary) { site.judges(plan, draft, conditions) }
+    if site.subject.uses(vocabulary) { site.judges(plan, draft, absences) }
   }
 }
 
