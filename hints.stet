@@ -3,31 +3,17 @@
 
 pub module
 
-part src/proofs/hints
+part src/book, src/proofs/hints
 
 import scan
-import ./src/choices { way_for }
-import ./src/compile {
-  CompiledRule, Compiler, Mistake, Piece, first_match_is_first_way, form_match_is_rule_match,
-  is_compiled_from, places_agree, quotes_alike, related_places_alike,
-}
-import ./src/meaning { matches_at }
-import ./src/notation { Binding, points_at, trace_rule }
-import ./src/outline { Vocabulary, is_outline_of, is_renaming, outline_of, renaming_keeps_outline }
-import ./src/promise {
-  candidates_before, is_candidate, is_due, is_related_place_for, is_wording_for, worded,
-}
-import ./src/refinement {
-  find_generals, generals_are_transitive, is_safe_order, lists_generals, search_order,
-}
-import ./src/rule { Phrase, Rule, has_distinct_names, read_rules }
-import ./src/search {
-  Finding, Outcome, applies, count_before, findings_keep_limit, has_no_repeats, includes, is_wanted,
-}
-import ./src/subject { Subject }
+import ./src/compile { CompiledRule, Mistake, is_compiled_from }
+import ./src/outline { Vocabulary, is_renaming, outline_of, renaming_keeps_outline }
+import ./src/promise { is_due, is_wording_for }
+import ./src/refinement { is_safe_order, lists_generals }
+import ./src/rule { Rule, has_distinct_names, read_rules }
 import ./src/submission
 import ./src/tree { Tree }
-import ./src/wording { fill_in, message_text, related_place_for, shows }
+import ./src/wording
 
 pub type Node = submission.Node
 pub type Label = submission.Label
@@ -76,17 +62,9 @@ pub type RuleBook {
       and lists_generals(rule.generals, @written, at)
   }
 
-// Some editors begin a file with this, and don't show it.
-const byte_order_mark = "\u{feff}"
-
-// Returns a text as an editor shows it. Every line then ends with LF, which is the only line end
-// that the reader knows.
-fn as_shown(text: Str) -> Text {
-  text.trim_prefix(byte_order_mark).replace("\r\n", "\n").replace("\r", "\n")
-}
-
 // Compiles a text of rules, in the notation that README.md describes.
 export fn RuleBook.compile(text: Str) -> RuleBook fails InvalidRules {
+  // What `search` promises is about the rules that were read from this text.
   claim if succeeds { result.written == read_rules(as_shown(text)) }
 
   shown = as_shown(text)
@@ -98,29 +76,6 @@ export fn RuleBook.compile(text: Str) -> RuleBook fails InvalidRules {
 
     position = scan.position(shown, offset)
     fail InvalidRules { line: position.line, column: position.column, message }
-  }
-}
-
-fn compile_book(text: Str) -> RuleBook {
-  claim if succeeds { result.written == read_rules(text) }
-
-  written = read_rules(text)
-  generals = find_generals(written)
-  var compiler = Compiler(), rules = List<CompiledRule>()
-  for at, rule in written {
-    invariant rules.size == at and every past in 0..at {
-      rules[past].generals == generals[past]
-        and is_compiled_from(rules[past], written[past], compiler.vocabulary)
-    }
-
-    rules.push(compiler.compile(rule, generals[at]))
-  }
-
-  RuleBook {
-    order: search_order(rules),
-    rules,
-    vocabulary: compiler.vocabulary,
-    written: proof_only(written),
   }
 }
 
@@ -137,8 +92,10 @@ export const max_budget: Size = Size.largest()
 // are in `source`.
 export fn RuleBook.search(self, source: Str, nodes: [Node], budget: Size) -> Report
     fails InvalidTree {
+  // It refuses just what isn't one tree whose spans are in the source.
   claim succeeds == submission.is_tree(source, nodes)
-  claim if succeeds { @is_report_of(result, @find(nodes, budget), source, nodes) }
+
+  // It keeps to its budget.
   claim if succeeds and result is :finished(_, steps_used) { steps_used <= budget }
 
   // Every hint is due, and quotes and shows its match, even if the search didn't finish.
@@ -173,116 +130,17 @@ export fn RuleBook.search(self, source: Str, nodes: [Node], budget: Size) -> Rep
     }
   }
 
+  // The report has just what was found, so the claims in src/search.stet hold of it too.
+  claim if succeeds { @is_report_of(result, @find(nodes, budget), source, nodes) }
+
   submission.check(source, nodes)
   outcome = @find(nodes, budget)
-  hints = outcome.findings.map(finding => @hint_for(finding, source, nodes))
-  unfinished = outcome.unfinished_rules.map(rule => @rules[rule].name)
-  report: Report = if unfinished.is_empty() {
-    :finished(hints, outcome.steps_used)
-  } else {
-    :unfinished(hints, unfinished)
-  }
+  report = @report_for(outcome, source, nodes)
 
   spec tree = Tree(outline_of(nodes, @vocabulary))
   proof report_is_owed(self, source, nodes, tree, outcome, report)
   proof report_keeps_limits(self, source, nodes, tree, outcome, report)
   report
-}
-
-spec fn RuleBook.is_owed(self, hint: Hint, at: Int, source: Str, nodes: [Node]) -> Bool {
-  opaque
-  rule = @written.get(at) else return false
-  is_due(@written, nodes, at, hint.node)
-    and hint.rule == rule.name.text
-    and hint.priority == rule.priority
-    and nodes.get(hint.node)?.span == hint.span
-    and is_wording_for(hint.message, hint.related, rule, source, nodes, hint.node)
-}
-
-spec fn accounts_for(report: Report, rule: Str, place: Size) -> Bool {
-  (report is :unfinished(_, rules) and rules.has(rule))
-    or any hint in hints_of(report) { hint.rule == rule and hint.node == place }
-}
-
-spec fn keeps_limit(report: Report, rule: Rule) -> Bool {
-  limit = rule.limit else return true
-  hints_of(report).count(hint => hint.rule == rule.name.text) <= limit
-}
-
-fn RuleBook.find(self, nodes: [Node], budget: Size) -> Outcome {
-  // The search gets the caller's whole budget, and no more.
-  claim result.steps_used <= budget,
-    result.unfinished_rules.is_empty() or result.steps_used == budget
-
-  proof generals_are_transitive(@rules, @written)
-  search.search(@rules, @order, Tree(outline_of(nodes, @vocabulary)), budget)
-}
-
-// Says that a report passes on just what was found, so the claims in src/search.stet hold of it.
-spec fn RuleBook.is_report_of(
-  self,
-  report: Report,
-  outcome: Outcome,
-  source: Str,
-  nodes: [Node],
-) -> Bool {
-  ends_alike = match report {
-    :finished(_, steps) => outcome.unfinished_rules.is_empty() and steps == outcome.steps_used
-    :unfinished(_, names) => 0 < names.size == outcome.unfinished_rules.size
-      and every at, rule in outcome.unfinished_rules { @is_named(rule, names[at]) }
-  }
-
-  hints = hints_of(report)
-  ends_alike
-    and hints.size == outcome.findings.size
-    and every at, finding in outcome.findings { @is_hint_for(hints[at], finding, source, nodes) }
-}
-
-spec fn RuleBook.is_hint_for(
-  self,
-  hint: Hint,
-  finding: Finding,
-  source: Str,
-  nodes: [Node],
-) -> Bool {
-  rule = @rules.get(finding.rule) else return false
-  form = rule.forms.get(finding.matched.form) else return false
-  node = nodes.get(finding.place) else return false
-  hint.rule == rule.name
-    and hint.priority == finding.priority
-    and hint.node == finding.place
-    and hint.span == node.span
-    and hint.message == message_text(form.message, finding.matched.chosen, source, nodes)
-    and hint.related.size == form.related.size
-    and every at, place in hint.related {
-      shows(place, form.related[at], finding.matched.chosen, source, nodes)
-    }
-}
-
-spec fn RuleBook.is_named(self, rule: Size, name: Str) -> Bool {
-  rule < @rules.size and @rules[rule].name == name
-}
-
-spec fn hints_of(report: Report) -> [Hint] {
-  match report {
-    :finished(hints, _) | :unfinished(hints, _) => hints
-  }
-}
-
-fn RuleBook.hint_for(self, finding: Finding, source: Str, nodes: [Node]) -> Hint {
-  claim @is_hint_for(result, finding, source, nodes)
-
-  rule = @rules[finding.rule]
-  form = rule.forms[finding.matched.form]
-  chosen = finding.matched.chosen
-  Hint {
-    rule: rule.name,
-    priority: finding.priority,
-    message: fill_in(form.message, chosen, source, nodes),
-    node: finding.place,
-    span: nodes[finding.place].span,
-    related: form.related.map(compiled => related_place_for(compiled, chosen, source, nodes)),
-  }
 }
 
 // Renaming variables changes neither the hints and their related places, nor their order, nor
@@ -309,4 +167,34 @@ pub proof fn renaming_keeps_hints(
   }
 
   renaming_keeps_outline(nodes, renamed_nodes, book.vocabulary)
+}
+
+// The promises above are made in these terms, and those of src/promise.stet.
+
+// Says that a hint is due from the rule at a position, and is worded as that rule says.
+spec fn RuleBook.is_owed(self, hint: Hint, at: Int, source: Str, nodes: [Node]) -> Bool {
+  opaque
+  rule = @written.get(at) else return false
+  is_due(@written, nodes, at, hint.node)
+    and hint.rule == rule.name.text
+    and hint.priority == rule.priority
+    and nodes.get(hint.node)?.span == hint.span
+    and is_wording_for(hint.message, hint.related, rule, source, nodes, hint.node)
+}
+
+// Says that a report has a rule's hint at a place, or else names that rule as unfinished.
+spec fn accounts_for(report: Report, rule: Str, place: Size) -> Bool {
+  (report is :unfinished(_, rules) and rules.has(rule))
+    or any hint in hints_of(report) { hint.rule == rule and hint.node == place }
+}
+
+spec fn keeps_limit(report: Report, rule: Rule) -> Bool {
+  limit = rule.limit else return true
+  hints_of(report).count(hint => hint.rule == rule.name.text) <= limit
+}
+
+spec fn hints_of(report: Report) -> [Hint] {
+  match report {
+    :finished(hints, _) | :unfinished(hints, _) => hints
+  }
 }

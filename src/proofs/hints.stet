@@ -2,6 +2,65 @@
 // they were written and the nodes as they were submitted.
 part of hints
 
+import ../choices { way_for }
+import ../compile {
+  Piece, first_match_is_first_way, form_match_is_rule_match, places_agree, quotes_alike,
+  related_places_alike,
+}
+import ../meaning { matches_at }
+import ../notation { Binding, points_at, trace_rule }
+import ../outline { is_outline_of }
+import ../promise { candidates_before, is_candidate, is_related_place_for, worded }
+import ../rule { Phrase }
+import ../search { applies, count_before, findings_keep_limit, has_no_repeats, includes, is_wanted }
+import ../subject { Subject }
+import ../wording { message_text, shows }
+
+// Says that a report passes on just what was found, so the claims in src/search.stet hold of it.
+spec fn RuleBook.is_report_of(
+  self,
+  report: Report,
+  outcome: Outcome,
+  source: Str,
+  nodes: [Node],
+) -> Bool {
+  ends_alike = match report {
+    :finished(_, steps) => outcome.unfinished_rules.is_empty() and steps == outcome.steps_used
+    :unfinished(_, names) => 0 < names.size == outcome.unfinished_rules.size
+      and every at, rule in outcome.unfinished_rules { @is_named(rule, names[at]) }
+  }
+
+  hints = hints_of(report)
+  ends_alike
+    and hints.size == outcome.findings.size
+    and every at, finding in outcome.findings { @is_hint_for(hints[at], finding, source, nodes) }
+}
+
+spec fn RuleBook.is_hint_for(
+  self,
+  hint: Hint,
+  finding: Finding,
+  source: Str,
+  nodes: [Node],
+) -> Bool {
+  rule = @rules.get(finding.rule) else return false
+  form = rule.forms.get(finding.matched.form) else return false
+  node = nodes.get(finding.place) else return false
+  hint.rule == rule.name
+    and hint.priority == finding.priority
+    and hint.node == finding.place
+    and hint.span == node.span
+    and hint.message == message_text(form.message, finding.matched.chosen, source, nodes)
+    and hint.related.size == form.related.size
+    and every at, place in hint.related {
+      shows(place, form.related[at], finding.matched.chosen, source, nodes)
+    }
+}
+
+spec fn RuleBook.is_named(self, rule: Size, name: Str) -> Bool {
+  rule < @rules.size and @rules[rule].name == name
+}
+
 spec fn RuleBook.subject(self, nodes: [Node], tree: Tree) -> Subject {
   Subject { nodes, vocabulary: @vocabulary, tree }
 }
