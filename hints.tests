@@ -1,4 +1,5 @@
-import /tests/samples { nodes_of }
+import /tests/calls { hints_on, messages_on, placed_messages, places_on, refused_at, report_on }
+import /tests/trees { nodes_of }
 
 const total_reset = """
   rule total-reset
@@ -7,19 +8,6 @@ const total_reset = """
                                 contains (add_assign $total $amount) ...))
     say "$total goes back to $start before you add $amount."
   """
-
-fn report_on(source: Str, rules: Str, budget: Size = 1_000_000) -> Report {
-  RuleBook.compile(rules).search(source, nodes_of(source), budget)
-}
-
-fn hints_on(source: Str, rules: Str) -> List<Hint> {
-  :finished(hints, _) = report_on(source, rules) else panic("the search should finish")
-  hints
-}
-
-fn messages_on(source: Str, rules: Str) -> List<Text> {
-  hints_on(source, rules).map(hint => hint.message)
-}
 
 test "a hint points at the mistake, and quotes the student" {
   source =
@@ -213,16 +201,6 @@ test "a book lists the kinds that it mentions, even in conditions" {
   expect book.kinds() == ["brake", "for", "while"]
 }
 
-// Returns the line and column at which a book is refused.
-fn refused_at(rules: Str) -> (Int, Int)? {
-  _ = RuleBook.compile(rules) catch InvalidRules(error) { return (error.line, error.column) }
-  none
-}
-
-fn places_on(source: Str, pattern: Str) -> List<Size> {
-  hints_on(source, "rule r match {pattern} say \"x\"").map(hint => hint.node)
-}
-
 test "`$name:`, `here` or `contains` on just the first of two alternatives is refused" {
   expect refused_at(`rule r match (binary (binary _ $op:"+"|"-" _) $op _) say "x"`) == (1, 39)
   expect refused_at(`rule r match (block here (a)|(b)) say "x"`) == (1, 29)
@@ -348,14 +326,6 @@ test hints_and_steps {
   "(f $x) unless (f _ $x) anywhere"       => (5, 186)
   "(f $x) provided $x after here"         => (5, 27)
   "(f $x) provided $u:(f $x) after here unless $x between here and $u" => (2, 68)
-}
-
-// Returns each hint's message and node, and then those of its related places.
-fn placed_messages(source: Str, rules: Str) -> List<Text> {
-  hints_on(source, rules).map(hint => {
-    related = hint.related.map(place => ", see {place.text} at {place.node}")
-    "{hint.message} at {hint.node}{related.join("")}"
-  })
 }
 
 fn printed_assignments(region: Str) -> Text {

@@ -1,7 +1,7 @@
 import ./compile { Compiler }
 import ./outline { outline_of }
 import ./rule { read_rules }
-import /tests/samples { nodes_of }
+import /tests/trees { nodes_of }
 
 // Returns the positions of the nodes at which a pattern matches.
 fn places(pattern: Str, source: Str, steps: Size = 10_000) -> List<Size> {

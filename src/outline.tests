@@ -1,4 +1,4 @@
-import /tests/samples { nodes_of }
+import /tests/trees { nodes_of }
 
 fn outline(source: Str) -> List<Mark> { outline_of(nodes_of(source), Vocabulary()) }
 

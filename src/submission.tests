@@ -1,4 +1,4 @@
-import /tests/samples { nodes_of }
+import /tests/trees { nodes_of }
 
 fn blocks_at(depths: [Size]) -> List<Node> {
   depths.map(depth => Node { depth, label: :kind("block"), span: Span { start: 0, end: 0 } })

@@ -1,5 +1,5 @@
 import ./outline { Vocabulary, outline_of }
-import /tests/samples { nodes_of }
+import /tests/trees { nodes_of }
 
 fn tree_of(source: Str) -> Tree { Tree(outline_of(nodes_of(source), Vocabulary())) }
 

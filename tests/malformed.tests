@@ -4,9 +4,10 @@ import hints { InvalidRules, InvalidTree, Label, Node, RuleBook, TreeFault, Vari
 import random { Rng }
 import /src/pattern { Pattern }
 import /src/rule { Lookup, Region, Rule, WrittenRelatedPlace, read_rules }
+import ./calls { refusal_of }
 import ./generate { always_binds, name, pick, random_rules, random_source, rules_text }
 import ./properties { compare_with_model }
-import ./samples { nodes_of }
+import ./trees { nodes_of }
 
 fn words_of(rules: [Rule]) -> List<Text> { rules_text(rules).words().map(word => "{word}") }
 
@@ -56,11 +57,6 @@ test "thousands of damaged texts have plenty of each outcome" {
   var accepted = 0
   for seed in 0..5000 { accepted += Int(try_damaged_text(seed)) }
   expect 200 < accepted < 4800
-}
-
-fn refusal_of(text: Str) -> InvalidRules? {
-  _ = RuleBook.compile(text) catch InvalidRules(error) { return error }
-  none
 }
 
 test "a text is refused in the same way, however an editor begins it and ends its lines" {
@@ -137,11 +133,8 @@ test "a text that has lost a bracket or a quote is refused" {
   }
 }
 
-// Returns what the book is refused for, or "accepted".
-fn verdict_on(rules: [Rule]) -> Text {
-  _ = RuleBook.compile(rules_text(rules)) catch InvalidRules(error) { return error.message }
-  "accepted"
-}
+// Returns the message of a book's refusal, or "accepted".
+fn verdict_on(rules: [Rule]) -> Text { refusal_of(rules_text(rules))?.message else "accepted" }
 
 test "a message, a `see` or a region can name a placeholder just if every match binds it" {
   var rng = random.new(each(0..300))

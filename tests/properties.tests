@@ -5,7 +5,7 @@ import /src/pattern { Pattern }
 import /src/rule { Rule }
 import ./generate { random_rules, random_source, rules_text }
 import ./model { Expected, Model, refines }
-import ./samples { nodes_of }
+import ./trees { nodes_of }
 
 const plenty = 10_000_000
 

@@ -1,7 +1,7 @@
 // Makes a teacher's slips all over random rules. A book has to be refused just if it has one.
-import hints { InvalidRules, RuleBook }
 import random { Rng }
 import /src/rule { Lookup, Rule }
+import ./calls { refusal_of }
 import ./generate { pick, random_rules, rules_text }
 import ./proofread {
   after_part, lone_in_evidence, lone_placeholders, positions_where, unbound_placeholders,
@@ -33,14 +33,14 @@ fn placeholder_slips(words: [Text]) -> List<Slip> {
 
 // Returns true if the book was refused. Each word gets a line, so that a refusal says which it was.
 fn is_refused_for(words: [Text], slips: [Slip]) -> Bool {
-  _ = RuleBook.compile(words.join("\n")) catch InvalidRules(error) {
-    expect error.column == 1
-    expect slips.any(slip => slip.at == error.line - 1 and error.message.contains(slip.advice))
-    return true
+  refusal = refusal_of(words.join("\n")) else {
+    expect slips.is_empty()
+    return false
   }
 
-  expect slips.is_empty()
-  false
+  expect refusal.column == 1
+  expect slips.any(slip => slip.at == refusal.line - 1 and refusal.message.contains(slip.advice))
+  true
 }
 
 test "a rule that has lost some square brackets is refused just if a `|` is now unclear" {
