@@ -1,3 +1,4 @@
+// Tests what each export returns. tests/cases has a file for each part of the notation.
 import /tests/calls { hints_on, messages_on, placed_messages, places_on, refused_at, report_on }
 import /tests/trees { nodes_of }
 
@@ -95,11 +96,6 @@ test "a mistake in the rules is reported with its line and column" {
     column: 10,
     message: "the match doesn't always say what $totl is",
   }
-}
-
-test "a byte order mark is accepted, and doesn't count as a column" {
-  expect RuleBook.compile("\u{feff}rule a match ?") fails InvalidRules { line: 1, column: 14, .. }
-  expect messages_on("x", "\u{feff}# A comment.\r\nrule a match _\r\nsay \"hi\"\r\n") == ["hi"]
 }
 
 test "a tree that doesn't fit its source is refused" {
@@ -201,110 +197,6 @@ test "a book lists the kinds that it mentions, even in conditions" {
   expect book.kinds() == ["brake", "for", "while"]
 }
 
-test "`$name:`, `here` or `contains` on just the first of two alternatives is refused" {
-  expect refused_at(`rule r match (binary (binary _ $op:"+"|"-" _) $op _) say "x"`) == (1, 39)
-  expect refused_at(`rule r match (block here (a)|(b)) say "x"`) == (1, 29)
-  expect refused_at(`rule r match (block contains (a)|(b)) say "x"`) == (1, 33)
-  expect refused_at(`rule r match (f (a)|$x:(b)|(c)) say "x"`) == (1, 27)
-}
-
-test "alternatives are accepted where it's clear what covers them" {
-  same_operator = `(binary (binary _ $op:["+"|"-"] _) $op _)`
-  expect places_on(`(binary (binary a "-" b) "+" c)`, same_operator).is_empty()
-  expect places_on(`(binary (binary a "-" b) "-" c)`, same_operator) == [0]
-
-  expect places_on("(block (b))", "(block here (a)|here (b))") == [1]
-  expect places_on("(block (b))", "(block [contains (a)]|(b))") == [0]
-  expect places_on("(block (b))", "(block (a)|contains (b))") == [0]
-  expect places_on("(block (b))", "(block $x|(b))") == [0]
-}
-
-test "a placeholder that's written once, and only in a condition, is refused" {
-  expect refused_at(
-    `rule r match (while $counter $body) unless (assign $countr _) in $body say "x"`
-  ) == (1, 52)
-  expect refused_at(
-    `rule r match (block (assign $name _) ... without $nmae (assign $name _)) say "x"`
-  ) == (1, 50)
-}
-
-test "a condition can repeat a placeholder of its own, or use one that the match names later" {
-  no_self_assignment = "(while _ $body) unless (assign $y $y) in $body"
-  expect places_on("(while i (block (assign j k)))", no_self_assignment) == [0]
-  expect places_on("(while i (block (assign j j)))", no_self_assignment).is_empty()
-  expect places_on("(block (pass) (assign j k))", "(block ... without $name (assign $name _))")
-    == [0]
-}
-
-test "a condition can't name a placeholder that only some alternatives bind" {
-  expect refused_at(`rule r match (set $x) | (add $y) unless (use $x) after here say "x"`)
-    == (1, 46)
-  expect refused_at(`rule r match (f (set $x) | (add $y) ... without $x) say "x"`) == (1, 49)
-  expect refused_at(`rule r match (f $x) | (g ... without $x) say "x"`) == (1, 38)
-}
-
-test "a condition can name what its own alternative binds, or every one, or the evidence" {
-  expect places_on("(block (add a) (use b))", "(set $x) | (add $x) unless (use $x) after here")
-    == [1]
-  expect places_on("(block (f a b) (f a a) (g))", "(f $x ... without $x) | (g)") == [1, 7]
-  expect placed_messages(
-    "(block (g) (h a) (h b) (k a))",
-    `rule r match (f $x) | (g) provided (h $x) anywhere unless (k $x) anywhere say "$x"`,
-  ) == ["b at 1"]
-}
-
-test "uses of a placeholder in different alternatives don't count for each other" {
-  expect refused_at(`rule r match (set $x) unless (use $y) | (return $y) after here say "$x"`)
-    == (1, 35)
-  expect refused_at(`rule r match (f ... without [(g $y) | (h $y)]) say "x"`) == (1, 33)
-  expect refused_at(`rule r match (f) provided (g $y) | (h $y) anywhere say "x"`) == (1, 30)
-  expect refused_at(`rule r match (f) unless (g $y $y) | (h $y) anywhere say "x"`) == (1, 40)
-}
-
-test "a use outside some alternatives counts for those in each of them" {
-  expect placed_messages(
-    "(block (f) (h a))",
-    `rule r match (f) provided (g $y) | (h $y) anywhere say "$y"`,
-  ) == ["a at 1"]
-
-  pattern = "(f) unless (g $y [$y | (h)]) anywhere"
-  expect places_on("(block (f) (g a b))", pattern) == [1]
-  expect places_on("(block (f) (g a a))", pattern).is_empty()
-  expect places_on("(block (f) (g a (h)))", pattern).is_empty()
-}
-
-test "`_` in a list of kinds is refused, unless it's in quotes or part of a name" {
-  expect refused_at(`rule r match (for|_ ...) say "x"`) == (1, 19)
-  expect places_on("(all (_) (while) (_loop))", `(for|"_" ...)`) == [1]
-  expect places_on("(all (_) (while) (_loop))", "(for|_loop ...)") == [3]
-}
-
-test "a slip is refused at the bottom of the deepest patterns" {
-  (before, after) = each(
-    ("contains _", "|_"),
-    ("(f ... without ", "$x)"),
-    ("(f ... without [", "$x|$x])"),
-    ("(f|", "_)"),
-  )
-
-  (open, close) = each(("(f ", ")"), ("[", "]"))
-  start = "rule r match " + each("", "_ unless ") + open.repeat(250) + before
-  end = after + close.repeat(250) + if start.contains("unless") { " anywhere" } else { "" }
-  expect refused_at(start + end + ` say ""`) == (1, start.size + 1)
-}
-
-test "a placeholder that isn't always bound is refused at the bottom of the deepest patterns" {
-  (open, close) = each(("(f _ ", ")"), ("[_|", "]"), ("(f _ ... without ", ")"))
-  start = "rule r match $x|" + open.repeat(126) + "(f ... without "
-  expect refused_at(start + "$x)" + close.repeat(126) + ` say ""`) == (1, start.size + 1)
-}
-
-test "a lone CR ends a line" {
-  expect messages_on("a", "# mistakes\rrule r\r  match _\r  say \"x\"\r") == ["x"]
-  expect refused_at("rule r\r  match ]") == (2, 9)
-  expect refused_at("rule r match _ say \"a\rb\"") == (1, 22)
-}
-
 fn hints_and_steps(clauses: Str) -> (Size, Size) {
   source = "(all (f a) (g (f (f a)) b (f b)) (f a b) (g (f a) (f a)))"
   report = report_on(source, "rule r match {clauses} say \"\"")
@@ -312,7 +204,7 @@ fn hints_and_steps(clauses: Str) -> (Size, Size) {
   (hints.size, steps)
 }
 
-// A server's budget is chosen for its book, so additions to the notation mustn't change these.
+// A server's budget is chosen for its book, so no change to the library may alter these.
 test hints_and_steps {
   "(f $x)"                                => (6, 16)
   "(g ... here (f $x) ... contains $x)"   => (1, 27)
@@ -425,23 +317,6 @@ test "evidence comes before `unless`, and its region can't name what's found lat
   expect refused_at(`rule r match (f) unless (g) anywhere provided (h) anywhere say "x"`) == (1, 38)
 }
 
-test "a placeholder that's written once, and in the evidence, is refused" {
-  expect refused_at(`rule r match (set $total) provided (use $totl) after here say "x"`) == (1, 41)
-}
-
-test "`here` is refused anywhere in the pattern of a `provided`" {
-  expect RuleBook.compile(
-    `rule r match (f) provided here (g) anywhere say "x"`
-  ) fails InvalidRules {
-    line: 1,
-    column: 27,
-    message: "evidence can't move a hint, so put `here` in the match",
-  }
-
-  start = "rule r match {each("(f)", "(f here _)")} provided {each("(g _|", "(g ... without ")}"
-  expect refused_at(start + `here _) anywhere say "x"`) == (1, start.size + 1)
-}
-
 test "related places come as they're written, even at one node, and are worded as messages are" {
   rules = `rule r match (f $x $x) say "" see $x "it's " "$x, for \$5" see here "all" see $x "again"`
   long = "é".repeat(101)
@@ -455,15 +330,6 @@ test "related places come as they're written, even at one node, and are worded a
 
 test "a `see` can only name what's always bound" {
   expect refused_at(`rule r match (f) provided (g $y) | (h) anywhere say "x" see $y "y"`) == (1, 61)
-}
-
-test "the newer keywords can still name rules, kinds and placeholders" {
-  rules = """
-    rule see match (provided|between $and) say "$and"
-    rule provided refines see match (see) say ""
-    """
-
-  expect placed_messages("(between a)", rules) == ["a at 0"]
 }
 
 const three_sets = "(block (set a) (set b) (set c))"
@@ -555,32 +421,6 @@ test "a second `limit`, or one that's out of order, is refused" {
   expect refused_at(`rule r match (f) limit 1 say "x"`) == (1, 18)
 }
 
-test "`limit` can still name a rule or a kind" {
-  (source, rule) = ("(block (limit) (limit))", `rule limit limit 1 match (limit) say "x"`)
-  expect placed_messages(source, rule) == ["x at 1"]
-  expect placed_messages(source, rule + ` rule r refines limit limit 1 match (limit) say "y"`)
-    == ["y at 1"]
-}
-
-test "a book with two faults is always refused at the same one" {
-  (clauses, column, message) = each(
-    (`(f) provided (g $y) anywhere unless (h $z) anywhere say "x"`, 53, "$z isn't in the match"),
-    ("(f) unless (g $y) anywhere say", 28, "$y isn't in the match"),
-    ("(f) unless (g $y) anywhere", 40, "expected `say`"),
-    (`(f) provided here (g $y) anywhere say "x"`, 27, "evidence can't move a hint"),
-    (`(f $x) | (g) unless $x anywhere say "$q"`, 34, "only some alternatives bind $x"),
-    (
-      `(f $x) | (g) provided (h $y) anywhere unless $x anywhere say "x"`,
-      39,
-      "$y is used only once",
-    ),
-  )
-
-  expect RuleBook.compile("rule r match {clauses}") fails InvalidRules(error)
-    and (error.line, error.column) == (1, column)
-    and error.message.starts_with(message)
-}
-
 test "a rule with a limit is sure of a hint once its last alternative has passed that node" {
   (source, rule) = ("(block (g a) (h b))", `rule r limit 1 match (g $x) | (h $x) say "$x"`)
   expect report_on(source, rule, budget: 4) == :unfinished([], ["r"])
@@ -589,18 +429,9 @@ test "a rule with a limit is sure of a hint once its last alternative has passed
   expect report_on(source, rule, budget: 6) is :finished([Hint { message: "a", node: 1, .. }], 6)
 }
 
-test "a misspelling in the `match` line is accepted" {
-  expect placed_messages("(assign a b)", `rule r match (assign $total $totl) say "$total"`)
-    == ["a at 0"]
-}
-
 test "evidence can be the node that the match chose" {
   rule = `rule r match (f) provided $u:(f) at here say "x" see $u "same"`
   expect placed_messages("(block (f))", rule) == ["x at 1, see same at 1"]
-}
-
-test "`$here` is an ordinary placeholder, and a placeholder's name ends at a `-`" {
-  expect placed_messages("(f a)", `rule r match (f $here) say "$here-b"`) == ["a-b at 0"]
 }
 
 test "naming a general rule twice changes nothing" {
