@@ -9,7 +9,7 @@ fn hints_and_steps(clauses: Str) -> (Size, Size) {
   (hints.size, steps)
 }
 
-// A server's budget is chosen for its book, so no change to the library may alter these.
+// A server's budget is chosen for its book, so additions to the notation mustn't change these.
 test hints_and_steps {
   "(f $x)"                                => (6, 16)
   "(g ... here (f $x) ... contains $x)"   => (1, 27)
