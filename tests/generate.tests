@@ -24,7 +24,7 @@ pub fn random_rules(edit rng: Rng, count: Size = 4) -> List<Rule> {
   var rules = List<Rule>()
   for number in 0..count {
     refines = rules.filter(_ => rng.chance(0.35)).map(rule => rule.name)
-    rules.push(random_rule(edit rng, name("r{number}"), refines))
+    rules.push(random_bound_rule(edit rng, name("r{number}"), refines))
   }
 
   rng.shuffle(edit rules)
@@ -34,6 +34,15 @@ pub fn random_rules(edit rng: Rng, count: Size = 4) -> List<Rule> {
 pub fn name(text: Str) -> Name { Name { text, offset: 0 } }
 
 const placeholders: List<Text> = ["$x", "$y"]
+
+// A rule is refused if a condition names a placeholder that only some alternatives bind. Unlike a
+// lone placeholder, that slip has no simple mend, so such a rule is drawn again.
+fn random_bound_rule(edit rng: Rng, rule_name: Name, refines: [Name]) -> Rule {
+  loop {
+    rule = random_rule(edit rng, rule_name, refines)
+    if unbound_placeholders(words_in(rule_text(rule))).is_empty() { return rule }
+  }
+}
 
 fn random_rule(edit rng: Rng, rule_name: Name, refines: [Name]) -> Rule {
   var may_mark = true
@@ -63,20 +72,7 @@ fn random_rule(edit rng: Rng, rule_name: Name, refines: [Name]) -> Rule {
 
   priority = rng.below(3)
   limit = if rng.chance(0.3) { Limit.of(rng.between(1, 4)) } else { none }
-  rule = Rule {
-    name: rule_name,
-    priority,
-    refines,
-    limit,
-    pattern,
-    evidence,
-    absences,
-    message,
-    related,
-  }
-
-  is_refused = not unbound_placeholders(words_in(rule_text(rule))).is_empty()
-  if is_refused { random_rule(edit rng, rule_name, refines) } else { rule }
+  Rule { name: rule_name, priority, refines, limit, pattern, evidence, absences, message, related }
 }
 
 fn random_region(edit rng: Rng, bound: [Name]) -> Region {
@@ -156,8 +152,26 @@ fn random_gap(edit rng: Rng, depth: Int) -> Gap? {
   Gap { without: if rng.chance(0.2) { random_unmarked(edit rng, min(depth, 1)) } else { none } }
 }
 
-pub fn rules_text(rules: [Rule]) -> Text { rules.map(rule_text).join("\n") }
+// Returns a text that means the same as some rules, and isn't refused for a lone placeholder.
+pub fn mended_text(rules: [Rule]) -> Text {
+  rules.map(rule => repeat_lone_placeholders(rule_text(rule))).join("\n")
+}
 
+// Writes each `$x` that would be refused as lone, in a condition or in evidence, as `$x:$x`.
+fn repeat_lone_placeholders(rule: Str) -> Text {
+  var words = words_in(rule)
+  lone = Set.of(lone_placeholders(words) + lone_in_evidence(words))
+  if lone.is_empty() { return rule }
+
+  for at in lone {
+    twice = "{words[at]}:{words[at]}"
+    words[at] = if words[at + 1] == ":" { twice } else { "[{twice}]" }
+  }
+
+  words.join(" ")
+}
+
+// Prints a rule just as it is, with any slips in its placeholders.
 fn rule_text(rule: Rule) -> Text {
   var text = "rule {rule.name.text} priority {rule.priority}"
   if not rule.refines.is_empty() {
@@ -173,7 +187,7 @@ fn rule_text(rule: Rule) -> Text {
     text.add(" see {line.anchor.text} {message_text(line.text)}")
   }
 
-  repeat_lone_placeholders(text)
+  text
 }
 
 fn message_text(message: [Phrase]) -> Text {
@@ -183,20 +197,6 @@ fn message_text(message: [Phrase]) -> Text {
   })
 
   "\"{phrases.join("")}\""
-}
-
-// A lone `$x` in a condition would be refused, so it's written as `$x:$x`, which means the same.
-fn repeat_lone_placeholders(rule: Str) -> Text {
-  var words = words_in(rule)
-  lone = Set.of(lone_placeholders(words) + lone_in_evidence(words))
-  if lone.is_empty() { return rule }
-
-  for at in lone {
-    twice = "{words[at]}:{words[at]}"
-    words[at] = if words[at + 1] == ":" { twice } else { "[{twice}]" }
-  }
-
-  words.join(" ")
 }
 
 fn lookup_text(line: Lookup) -> Text { "{pattern_text(line.pattern)} {region_text(line.region)}" }

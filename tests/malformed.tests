@@ -5,11 +5,11 @@ import random { Rng }
 import /src/pattern { Pattern }
 import /src/rule { Lookup, Region, Rule, WrittenRelatedPlace, read_rules }
 import ./calls { refusal_of }
-import ./generate { always_binds, name, pick, random_rules, random_source, rules_text }
+import ./generate { always_binds, mended_text, name, pick, random_rules, random_source }
 import ./properties { compare_with_model }
 import ./trees { nodes_of }
 
-fn words_of(rules: [Rule]) -> List<Text> { rules_text(rules).words().map(word => "{word}") }
+fn words_of(rules: [Rule]) -> List<Text> { mended_text(rules).words().map(word => "{word}") }
 
 const stray_words =
   `( ) (f [ ] | ... without contains here _ $ $x $z : " \ # , é rule refines r0 unless in say -1`
@@ -125,7 +125,7 @@ test "a stray character is reported just where it is" {
 
 test "a text that has lost a bracket or a quote is refused" {
   var rng = random.new(each(0..100))
-  text = rules_text(random_rules(edit rng))
+  text = mended_text(random_rules(edit rng))
   for at, byte in text.bytes {
     if byte is '(' | ')' | '[' | ']' | '"' {
       expect RuleBook.compile("{text[..at]} {text[at + 1..]}") fails InvalidRules { .. }
@@ -134,7 +134,7 @@ test "a text that has lost a bracket or a quote is refused" {
 }
 
 // Returns the message of a book's refusal, or "accepted".
-fn verdict_on(rules: [Rule]) -> Text { refusal_of(rules_text(rules))?.message else "accepted" }
+fn verdict_on(rules: [Rule]) -> Text { refusal_of(mended_text(rules))?.message else "accepted" }
 
 test "a message, a `see` or a region can name a placeholder just if every match binds it" {
   var rng = random.new(each(0..300))
@@ -176,7 +176,7 @@ test "a second `here` is refused" {
   var rng = random.new(each(0..200))
   var rules = random_rules(edit rng)
   was_marked =
-    rules_text([Rule { ..rules[0], evidence: [], absences: [], related: [] }]).contains("here")
+    mended_text([Rule { ..rules[0], evidence: [], absences: [], related: [] }]).contains("here")
   rules[0].pattern = Pattern.named(name("here"), rules[0].pattern)
   expect verdict_on(rules)
     .starts_with(if was_marked { "a match can have only" } else { "accepted" })
@@ -242,7 +242,7 @@ fn first_fault(source: Str, nodes: [Node]) -> InvalidTree? {
 fn try_damaged_tree(seed: Int) -> TreeFault? {
   var rng = random.new(seed)
   rules = random_rules(edit rng)
-  book = RuleBook.compile(rules_text(rules))
+  book = RuleBook.compile(mended_text(rules))
   source = random_source(edit rng).replace("a", "é")
   var nodes = nodes_of(source)
   for _ in 0..rng.between(1, 2) { damage_node(edit rng, edit nodes, source) }

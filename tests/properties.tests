@@ -3,7 +3,7 @@ import hints { Hint, Node, RelatedPlace, Report, RuleBook, Span }
 import random
 import /src/pattern { Pattern }
 import /src/rule { Rule }
-import ./generate { random_rules, random_source, rules_text }
+import ./generate { mended_text, random_rules, random_source }
 import ./model { Expected, Model, refines }
 import ./trees { nodes_of }
 
@@ -43,7 +43,7 @@ pub fn compare_with_model(
 test "the hints are the model's" (seed: Int) {
   var rng = random.new(seed)
   (rules, source) = (random_rules(edit rng), random_source(edit rng))
-  _ = compare_with_model(RuleBook.compile(rules_text(rules)), rules, source, nodes_of(source))
+  _ = compare_with_model(RuleBook.compile(mended_text(rules)), rules, source, nodes_of(source))
 }
 
 fn count_marks(pattern: Pattern) -> Int {
@@ -61,7 +61,7 @@ test "the hints are the model's in thousands of cases, which have plenty of each
   for seed in 0..3000 {
     var rng = random.new(seed)
     (rules, source) = (random_rules(edit rng), random_source(edit rng))
-    book = RuleBook.compile(rules_text(rules))
+    book = RuleBook.compile(mended_text(rules))
     for hint in compare_with_model(book, rules, source, nodes_of(source)) {
       total += 1
       with_several_messages += Int(Set.of(hint.messages).size > 1)
@@ -121,7 +121,7 @@ fn renamed_hint(hint: Hint, nodes: [Node]) -> Hint {
 
 test "renaming variables renames them in the messages and changes no hint, whatever the budget" {
   var rng = random.new(each(0..500))
-  book = RuleBook.compile(rules_text(random_rules(edit rng)))
+  book = RuleBook.compile(mended_text(random_rules(edit rng)))
   source = random_source(edit rng)
   new_source = renamed_source(source)
   nodes = nodes_of(new_source)
@@ -138,7 +138,7 @@ test "renaming variables renames them in the messages and changes no hint, whate
 
 test "a search is unfinished just when it lacks steps, and then gives only hints that apply" {
   var rng = random.new(each(0..500))
-  book = RuleBook.compile(rules_text(random_rules(edit rng)))
+  book = RuleBook.compile(mended_text(random_rules(edit rng)))
   source = random_source(edit rng)
   (all, needed) = search_fully(book, source)
   expect search(book, source, needed) == :finished(all, needed)
@@ -152,8 +152,8 @@ test "a search is unfinished just when it lacks steps, and then gives only hints
 test "`see` lines add related places to a report and change nothing else, whatever the budget" {
   var rng = random.new(each(0..500))
   (rules, source) = (random_rules(edit rng), random_source(edit rng))
-  book = RuleBook.compile(rules_text(rules))
-  plain_book = RuleBook.compile(rules_text(rules.map(rule => Rule { ..rule, related: [] })))
+  book = RuleBook.compile(mended_text(rules))
+  plain_book = RuleBook.compile(mended_text(rules.map(rule => Rule { ..rule, related: [] })))
 
   for budget in [rng.below(200), plenty] {
     expected: Report = match search(book, source, budget) {
@@ -167,7 +167,7 @@ test "`see` lines add related places to a report and change nothing else, whatev
 }
 
 fn without_limits(rules: [Rule]) -> RuleBook {
-  RuleBook.compile(rules_text(rules.map(rule => Rule { ..rule, limit: none })))
+  RuleBook.compile(mended_text(rules.map(rule => Rule { ..rule, limit: none })))
 }
 
 fn within_limits(found: [Hint], rules: [Rule]) -> List<Hint> {
@@ -183,7 +183,7 @@ test "`limit` lines drop their own rules' later hints and change nothing else, w
   for seed in 0..1000 {
     var rng = random.new(seed)
     (rules, source) = (random_rules(edit rng), random_source(edit rng))
-    (book, plain_book) = (RuleBook.compile(rules_text(rules)), without_limits(rules))
+    (book, plain_book) = (RuleBook.compile(mended_text(rules)), without_limits(rules))
     (all, needed) = search_fully(plain_book, source)
     kept = within_limits(all, rules)
     expect search(book, source, needed) == :finished(kept, needed)
@@ -211,7 +211,7 @@ fn waiting_rules(book: RuleBook, source: Str, budget: Size) -> List<Text> {
 test "a rule only waits for a less important one that clears the way for one as important" {
   var rng = random.new(each(0..500))
   rules = random_rules(edit rng, count: rng.between(2, 8))
-  book = RuleBook.compile(rules_text(rules))
+  book = RuleBook.compile(mended_text(rules))
   source = random_source(edit rng)
   turns = waiting_rules(book, source, 0)
   expect turns.sorted() == rules.map(rule => rule.name.text).sorted()

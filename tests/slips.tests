@@ -2,7 +2,7 @@
 import random { Rng }
 import /src/rule { Lookup, Rule }
 import ./calls { refusal_of }
-import ./generate { pick, random_rules, rules_text }
+import ./generate { mended_text, pick, random_rules }
 import ./proofread {
   after_part, lone_in_evidence, lone_placeholders, positions_where, unbound_placeholders,
   unclear_bars, wildcards_among_kinds, words_in,
@@ -12,7 +12,7 @@ import ./proofread {
 fn random_words(edit rng: Rng) -> List<Text> {
   rule = random_rules(edit rng, count: 1)[0]
   (evidence, absences) = (rule.evidence.map(unanchored), rule.absences.map(unanchored))
-  words_in(rules_text([Rule { ..rule, evidence, absences, message: [], related: [] }]))
+  words_in(mended_text([Rule { ..rule, evidence, absences, message: [], related: [] }]))
 }
 
 fn unanchored(line: Lookup) -> Lookup { Lookup { ..line, region: :anywhere } }
@@ -138,7 +138,7 @@ test "a nest of alternatives and conditions is refused just if a placeholder is 
 test "a rule with one more `provided` is refused just if its placeholder is nowhere else" {
   var refused = 0, accepted = 0
   for seed in 0..2000 {
-    var rng = random.new(seed), words = words_in(rules_text(random_rules(edit rng, count: 1)))
+    var rng = random.new(seed), words = words_in(mended_text(random_rules(edit rng, count: 1)))
     at = words.find_where(word => word is "unless" | "say") else panic("a rule has a message")
     line = words_in("provided (f ... contains {pick(edit rng, ["$x", "$y", "$found"])}) anywhere")
     words = words[..at] + line + words[at..]
