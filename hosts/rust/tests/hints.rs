@@ -1,20 +1,9 @@
 //! Runs the example rules on students' programs, through the built library.
+mod common;
+
+use common::{hints_for, line_of, rules_for, AVERAGE, PLENTY, SAMPLE_BOOK};
 use std::process::{Command, Output};
 use stet_hints::{stet::Error, InvalidTree, Report, RuleBook, TreeFault, MAX_BUDGET};
-
-const AVERAGE: &str = include_str!("../../../examples/average.py");
-const PLENTY: usize = 1_000_000;
-
-fn book() -> RuleBook {
-    RuleBook::compile(include_str!("../../../examples/python.rules")).unwrap()
-}
-
-fn rules_for(source: &str) -> Vec<String> {
-    match tutor::review(&book(), source, PLENTY).unwrap() {
-        Report::Finished { hints, .. } => hints.into_iter().map(|hint| hint.rule).collect(),
-        unfinished => panic!("{unfinished:?}"),
-    }
-}
 
 fn run(args: &[&str]) -> Output {
     Command::new(env!("CARGO_BIN_EXE_tutor")).current_dir("../..").args(args).output().unwrap()
@@ -65,13 +54,13 @@ fn the_command_prints_its_usage_if_it_has_no_arguments() {
 #[test]
 fn each_rule_finds_its_mistake() {
     for (source, rule) in [
-        ("for n in ns:\n t = 0\n t = t + n\nprint(t)", "total-reset-in-loop"),
-        ("for n in ns:\n rate = 2\n print(n * rate)", "constant-set-in-loop"),
-        ("while i < 10:\n j += 1", "endless-loop"),
-        ("for n in ns:\n return n", "return-in-loop"),
-        ("print(int(a + 1) == int( a+1 ))", "compared-with-itself"),
-        ("x = 1\ny = 2\nx = 3", "overwritten-value"),
-        ("if done == True:\n pass", "compared-with-true"),
+        ("for n in ns:\n t = 0\n t = t + n\nprint(t)", "2: total-reset-in-loop"),
+        ("for n in ns:\n rate = 2\n print(n * rate)", "2: constant-set-in-loop"),
+        ("while i < 10:\n j += 1", "1: endless-loop"),
+        ("for n in ns:\n return n", "2: return-in-loop"),
+        ("print(int(a + 1) == int( a+1 ))", "1: compared-with-itself"),
+        ("x = 1\ny = 2\nx = 3", "1: overwritten-value"),
+        ("if done == True:\n pass", "1: compared-with-true"),
     ] {
         assert_eq!(rules_for(source), [rule], "{source}");
     }
@@ -81,10 +70,8 @@ fn each_rule_finds_its_mistake() {
 fn only_the_first_three_comparisons_with_true_get_hints() {
     let source = "if a == True:\n    print(1)\nif b == True:\n    print(2)\n\
                   if c == True:\n    print(3)\nif d == True:\n    print(4)\n";
-    let report = tutor::review(&book(), source, PLENTY).unwrap();
-    let Report::Finished { hints, .. } = report else { panic!("the search should finish") };
-    let lines = hints.iter().map(|hint| 1 + source[..hint.span.start].matches('\n').count());
-    assert_eq!(lines.collect::<Vec<_>>(), [1, 3, 5]);
+    let lines: Vec<usize> = hints_for(source).iter().map(|hint| line_of(hint, source)).collect();
+    assert_eq!(lines, [1, 3, 5]);
 }
 
 #[test]
@@ -106,14 +93,14 @@ fn correct_programs_get_no_hints() {
 
 #[test]
 fn a_variable_in_another_scope_is_unrelated() {
-    assert_eq!(rules_for("x = 1\ndef f(x):\n return x\nx = 2"), ["overwritten-value"]);
+    assert_eq!(rules_for("x = 1\ndef f(x):\n return x\nx = 2"), ["1: overwritten-value"]);
     assert!(rules_for("x = 1\ndef f(y):\n return x\nx = 2").is_empty());
 }
 
 #[test]
 fn renaming_keeps_the_hints() {
     let source = format!("{AVERAGE}    print(points)");
-    assert_eq!(rules_for(&source)[0], "total-reset-in-loop");
+    assert_eq!(rules_for(&source)[0], "3: total-reset-in-loop");
     for name in ["größe", "sum", "number"] {
         assert_eq!(rules_for(&source.replace("points", name)), rules_for(&source));
     }
@@ -121,14 +108,14 @@ fn renaming_keeps_the_hints() {
 
 #[test]
 fn an_unfinished_search_is_reported() {
-    let report = tutor::review(&book(), AVERAGE, 5).unwrap();
+    let report = tutor::review(&SAMPLE_BOOK, AVERAGE, 5).unwrap();
     assert!(matches!(report, Report::Unfinished { rules, .. } if rules.len() == 7));
 }
 
 #[test]
 fn the_largest_budget_is_accepted_and_a_larger_one_is_refused() {
-    let (book, nodes) = (book(), tutor::nodes_of(AVERAGE).unwrap());
-    let search = |budget| book.search(AVERAGE, &nodes, budget);
+    let nodes = tutor::nodes_of(AVERAGE).unwrap();
+    let search = |budget| SAMPLE_BOOK.search(AVERAGE, &nodes, budget);
     assert_eq!(MAX_BUDGET, 1 << 56);
     for budget in [MAX_BUDGET + 1, usize::MAX] {
         assert!(matches!(search(budget), Err(Error::Call(_))));
@@ -142,15 +129,16 @@ fn bad_rules_and_bad_trees_fail_with_their_own_types() {
     assert_eq!(error.to_string(), "line 2, column 7: expected a pattern");
 
     let nodes = tutor::nodes_of(AVERAGE).unwrap();
-    let Err(Error::Failed(error)) = book().search(AVERAGE, &nodes[1..], PLENTY) else { panic!() };
+    let Err(Error::Failed(error)) = SAMPLE_BOOK.search(AVERAGE, &nodes[1..], PLENTY) else {
+        panic!()
+    };
     assert_eq!(error, InvalidTree { node: 0, fault: TreeFault::NoParent });
 }
 
 #[test]
 fn threads_share_a_book() {
-    let book = book();
     let review_all = || -> Vec<Report> {
-        (0..200).map(|budget| tutor::review(&book, AVERAGE, budget).unwrap()).collect()
+        (0..200).map(|budget| tutor::review(&SAMPLE_BOOK, AVERAGE, budget).unwrap()).collect()
     };
     let expected = review_all();
     std::thread::scope(|scope| {

@@ -1,9 +1,11 @@
 //! Runs very large input through the built library, on a small stack like a server thread's.
 //! `cargo test --release --test large -- --nocapture` shows the times.
+mod common;
+
+use common::{finished_hints, AVERAGE, SAMPLE_RULES};
 use std::{thread, time::Instant};
 use stet_hints::{Label, Node, Report, RuleBook, Span};
 
-const PYTHON_RULES: &str = include_str!("../../../examples/python.rules");
 const BUDGET: usize = 50_000_000;
 
 fn search(rules: &str, source: &str, nodes: &[Node]) -> Report {
@@ -22,8 +24,7 @@ fn search(rules: &str, source: &str, nodes: &[Node]) -> Report {
 }
 
 fn hint_count(report: Report) -> usize {
-    let Report::Finished { hints, .. } = report else { panic!("the search should finish") };
-    hints.len()
+    finished_hints(report).len()
 }
 
 fn nodes_at(depths: impl Iterator<Item = usize>, source: &str) -> Vec<Node> {
@@ -37,17 +38,17 @@ fn one_parent_of(children: usize) -> Vec<Node> {
 
 #[test]
 fn a_program_of_140_000_lines() {
-    let source = include_str!("../../../examples/average.py").repeat(20_000);
+    let source = AVERAGE.repeat(20_000);
     let nodes = tutor::nodes_of(&source).unwrap();
-    assert_eq!(hint_count(search(PYTHON_RULES, &source, &nodes)), 20_000 + 3);
+    assert_eq!(hint_count(search(SAMPLE_RULES, &source, &nodes)), 20_000 + 3);
 }
 
 #[test]
 fn a_program_with_5_000_totals_that_are_used_after_their_loops() {
-    let function = include_str!("../../../examples/average.py").to_owned() + "    print(points)\n";
+    let function = AVERAGE.to_owned() + "    print(points)\n";
     let source = function.repeat(5_000);
     let nodes = tutor::nodes_of(&source).unwrap();
-    assert_eq!(hint_count(search(PYTHON_RULES, &source, &nodes)), 10_000 + 3);
+    assert_eq!(hint_count(search(SAMPLE_RULES, &source, &nodes)), 10_000 + 3);
 }
 
 #[test]

@@ -1,6 +1,8 @@
 //! Follows every path through every small loop, to test that a value which the program can print is
 //! never called overwritten. It knows nothing of how the rule is written.
-use stet_hints::{Report, RuleBook};
+mod common;
+
+use common::{hints_for, line_of};
 
 const SET: &str = "x = 1";
 const PRINT: &str = "print(x)";
@@ -66,16 +68,13 @@ fn follow(block: &[Statement], exits: Exits) -> (bool, Vec<bool>) {
 
 #[test]
 fn a_value_that_can_be_printed_is_never_called_overwritten() {
-    let book = RuleBook::compile(include_str!("../../../examples/python.rules")).unwrap();
     let mut count = 0;
     for body in (1..=5).flat_map(blocks) {
         let program = [Statement { line: LOOP, body }, Statement { line: PRINT, body: vec![] }];
         let (source, (_, wasted)) = (source_of(&program, 0), follow(&program, Exits::default()));
-        let report = tutor::review(&book, &source, 1_000_000).unwrap();
-        let Report::Finished { hints, .. } = report else { panic!("the search should finish") };
-        for hint in hints.iter().filter(|hint| hint.rule == "overwritten-value") {
-            let at = source[..hint.span.start].matches('\n').count();
-            assert!(wasted[at], "line {}'s value can be printed in\n{source}", at + 1);
+        for hint in hints_for(&source).iter().filter(|hint| hint.rule == "overwritten-value") {
+            let line = line_of(hint, &source);
+            assert!(wasted[line - 1], "line {line}'s value can be printed in\n{source}");
             count += 1;
         }
     }
