@@ -1,20 +1,13 @@
-//! Tests where the example rules keep silent, because the program may well be correct.
+//! Tests where the sample rules keep silent, because the program may well be correct.
 mod common;
 
 use common::{hints_for, messages_for, rules_for};
 
-#[test]
-fn a_loop_can_continue_until_it_returns() {
-    let source = "def first_even(numbers):
-    for n in numbers:
-        if n % 2 == 1:
-            continue
-        return n";
-    assert_eq!(rules_for(source), [""; 0]);
-
-    let mistaken = source.replace("if n % 2 == 1:\n            continue", "print(n)");
-    assert_eq!(rules_for(&mistaken), ["4: return-in-loop"]);
-}
+const COMPARISONS: [&str; 6] = ["==", "!=", "<", "<=", ">", ">="];
+const BUILT_INS: [&str; 9] =
+    ["True", "False", "None", "input", "int", "len", "print", "range", "sum"];
+const SUBTOTAL: &str =
+    "for row in rows:\n    s = 0\n    s += a(row)\n    s += b(row)\n    print(s)\n";
 
 fn indented(block: &str) -> String {
     block.lines().map(|line| format!(" {line}\n")).collect()
@@ -35,6 +28,27 @@ fn nestings(statement: &str) -> Vec<String> {
 fn expect_hint(source: &str, rule: &str, is_due: bool) {
     let count = hints_for(source).iter().filter(|hint| hint.rule == rule).count();
     assert_eq!(count, usize::from(is_due), "{rule} on\n{source}");
+}
+
+/// Returns expressions with a call somewhere in them, each with what it calls.
+fn calls() -> Vec<(String, &'static str)> {
+    let others = ["roll", "inputs", "(a or b)", "(len(a))", "3"];
+    let settings = ["@()", "@(a, 2)", "1 + @(a)", "len(@())", "sum(a, int(2 * @(a)) - 1)"];
+    let calls_of = |callee| settings.map(|setting| (setting.replace('@', callee), callee));
+    BUILT_INS.into_iter().chain(others).flat_map(calls_of).collect()
+}
+
+#[test]
+fn a_loop_can_continue_until_it_returns() {
+    let source = "def first_even(numbers):
+    for n in numbers:
+        if n % 2 == 1:
+            continue
+        return n";
+    assert_eq!(rules_for(source), [""; 0]);
+
+    let mistaken = source.replace("if n % 2 == 1:\n            continue", "print(n)");
+    assert_eq!(rules_for(&mistaken), ["4: return-in-loop"]);
 }
 
 #[test]
@@ -60,18 +74,6 @@ fn two_inputs_can_be_compared() {
 
     let mistaken = source.replace("input()", "len(a)");
     assert_eq!(messages_for(&mistaken), ["1: You're comparing len(a) with itself."]);
-}
-
-const COMPARISONS: [&str; 6] = ["==", "!=", "<", "<=", ">", ">="];
-const BUILT_INS: [&str; 9] =
-    ["True", "False", "None", "input", "int", "len", "print", "range", "sum"];
-
-/// Returns expressions with a call somewhere in them, each with what it calls.
-fn calls() -> Vec<(String, &'static str)> {
-    let others = ["roll", "inputs", "(a or b)", "(len(a))", "3"];
-    let settings = ["@()", "@(a, 2)", "1 + @(a)", "len(@())", "sum(a, int(2 * @(a)) - 1)"];
-    let calls_of = |callee| settings.map(|setting| (setting.replace('@', callee), callee));
-    BUILT_INS.into_iter().chain(others).flat_map(calls_of).collect()
 }
 
 #[test]
@@ -209,23 +211,6 @@ fn just_a_jump_between_the_assignments_excuses_overwriting() {
 }
 
 #[test]
-fn an_escaped_quote_does_not_end_a_string() {
-    let source = r##"color = "ff0000"
-color = "<font color=\"#" + color + "\">"
-print(color)"##;
-    assert_eq!(messages_for(source), [""; 0]);
-
-    let mistaken = [r#"s = "a\\""#, r"s = 'it\'s #1'", "print(s)"].join("\n");
-    assert_eq!(
-        messages_for(&mistaken),
-        [r#"1: s is set to "a\\", but changes to 'it\'s #1' before it's used."#]
-    );
-
-    let unclosed = mistaken.replace(r"'it\'s #1'", r#""b\""#);
-    assert!(tutor::nodes_of(&unclosed).unwrap_err().starts_with("line 2: "));
-}
-
-#[test]
 fn just_a_change_and_then_a_mention_excuse_setting_a_constant() {
     let rule = "constant-set-in-loop";
     let expect_in_loop = |body: String, is_due| {
@@ -249,9 +234,6 @@ fn just_a_change_and_then_a_mention_excuse_setting_a_constant() {
     expect_in_loop("x = n\nx *= 2\nprint(x)\nx = 1".into(), false);
     expect_in_loop("x = n\nfor x in xs:\n pass\nprint(x)\nx = 1".into(), false);
 }
-
-const SUBTOTAL: &str =
-    "for row in rows:\n    s = 0\n    s += a(row)\n    s += b(row)\n    print(s)\n";
 
 #[test]
 fn each_row_can_have_a_subtotal() {

@@ -1,4 +1,7 @@
 //! Tests that the sample caller never takes part of a string for code or a comment.
+mod common;
+
+use common::messages_for;
 use stet_hints::Label;
 
 /// Returns each text of up to four pieces that can stand between two of these quotes.
@@ -18,6 +21,23 @@ fn leaves_of(source: &str) -> Result<Vec<&str>, String> {
     let nodes = tutor::nodes_of(source)?;
     let leaves = nodes.iter().filter(|node| !matches!(node.label, Label::Kind(_)));
     Ok(leaves.map(|node| &source[node.span.start..node.span.end]).collect())
+}
+
+#[test]
+fn an_escaped_quote_does_not_end_a_string() {
+    let source = r##"color = "ff0000"
+color = "<font color=\"#" + color + "\">"
+print(color)"##;
+    assert_eq!(messages_for(source), [""; 0]);
+
+    let mistaken = [r#"s = "a\\""#, r"s = 'it\'s #1'", "print(s)"].join("\n");
+    assert_eq!(
+        messages_for(&mistaken),
+        [r#"1: s is set to "a\\", but changes to 'it\'s #1' before it's used."#]
+    );
+
+    let unclosed = mistaken.replace(r"'it\'s #1'", r#""b\""#);
+    assert!(tutor::nodes_of(&unclosed).unwrap_err().starts_with("line 2: "));
 }
 
 #[test]
