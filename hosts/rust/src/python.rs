@@ -18,7 +18,6 @@ struct Token<'a> {
 }
 
 const COMPARISONS: &[&str] = &["==", "!=", "<", "<=", ">", ">="];
-const OPERATORS: [&[&str]; 5] = [&["or"], &["and"], COMPARISONS, &["+", "-"], &["*", "/", "%"]];
 
 pub fn parse(source: &str) -> Result<Syntax, String> {
     let mut parser = Parser { tokens: tokenize(source)?, at: 0 };
@@ -86,6 +85,10 @@ impl<'a> Parser<'a> {
         self.peek().filter(|token| token.indent.is_none()).map(|token| token.text)
     }
 
+    fn is_at_one_of(&self, operators: &[&str]) -> bool {
+        self.next_on_line().is_some_and(|text| operators.contains(&text))
+    }
+
     fn eat(&mut self, text: &str) -> bool {
         let is_next = self.peek().is_some_and(|token| token.text == text);
         self.at += usize::from(is_next);
@@ -140,14 +143,14 @@ impl<'a> Parser<'a> {
         };
 
         let mut children = match keyword {
-            "if" | "while" => vec![self.expression(0)?, self.body(indent)?],
+            "if" | "while" => vec![self.expression()?, self.body(indent)?],
             "for" => {
                 let target = self.atom()?;
                 self.expect("in")?;
-                vec![target, self.expression(0)?, self.body(indent)?]
+                vec![target, self.expression()?, self.body(indent)?]
             }
             "def" => vec![self.atom()?, self.list("parameters")?, self.body(indent)?],
-            "return" if self.next_on_line().is_some() => vec![self.expression(0)?],
+            "return" if self.next_on_line().is_some() => vec![self.expression()?],
             _ => vec![],
         };
         if keyword == "if" && self.next_indent() == Some(indent) && self.eat("else") {
@@ -157,31 +160,47 @@ impl<'a> Parser<'a> {
     }
 
     fn simple_statement(&mut self) -> Result<Syntax, String> {
-        let (first, target) = (self.at, self.expression(0)?);
+        let (first, target) = (self.at, self.expression()?);
         let (kind, children) = match self.next_on_line() {
             Some("+=" | "-=" | "*=") => {
-                ("update", vec![target, self.leaf("text"), self.expression(0)?])
+                ("update", vec![target, self.leaf("text"), self.expression()?])
             }
-            Some(_) if self.eat("=") => ("assign", vec![target, self.expression(0)?]),
+            Some(_) if self.eat("=") => ("assign", vec![target, self.expression()?]),
             _ => return Ok(target),
         };
         Ok(self.node(kind, first, children))
     }
 
-    fn expression(&mut self, level: usize) -> Result<Syntax, String> {
-        let Some(operators) = OPERATORS.get(level) else { return self.call() };
-        let (first, mut left) = (self.at, self.expression(level + 1)?);
-        let is_operator = |text| operators.contains(&text);
-        while self.next_on_line().is_some_and(is_operator) {
-            let mut children = vec![left, self.leaf("text"), self.expression(level + 1)?];
+    // From here to `call`, each function's operators bind more tightly than the last one's.
+    fn expression(&mut self) -> Result<Syntax, String> {
+        self.grouped_from_left(&["or"], Self::conjunction)
+    }
 
-            // `a < b < c` means `a < b and b < c`, so comparisons don't group from the left.
-            while *operators == COMPARISONS && self.next_on_line().is_some_and(is_operator) {
-                children.extend([self.leaf("text"), self.expression(level + 1)?]);
-            }
-            left = self.node(if children.len() > 3 { "chain" } else { "binary" }, first, children);
+    fn conjunction(&mut self) -> Result<Syntax, String> {
+        self.grouped_from_left(&["and"], Self::comparison)
+    }
+
+    /// `a < b < c` means `a < b and b < c`, so comparisons don't group from the left. Two or more
+    /// in a row are one "chain" of their operands and operators.
+    fn comparison(&mut self) -> Result<Syntax, String> {
+        let (first, left) = (self.at, self.sum()?);
+        if !self.is_at_one_of(COMPARISONS) {
+            return Ok(left);
         }
-        Ok(left)
+        let (mut kind, mut children) = ("binary", vec![left, self.leaf("text"), self.sum()?]);
+        while self.is_at_one_of(COMPARISONS) {
+            kind = "chain";
+            children.extend([self.leaf("text"), self.sum()?]);
+        }
+        Ok(self.node(kind, first, children))
+    }
+
+    fn sum(&mut self) -> Result<Syntax, String> {
+        self.grouped_from_left(&["+", "-"], Self::product)
+    }
+
+    fn product(&mut self) -> Result<Syntax, String> {
+        self.grouped_from_left(&["*", "/", "%"], Self::call)
     }
 
     fn call(&mut self) -> Result<Syntax, String> {
@@ -193,6 +212,19 @@ impl<'a> Parser<'a> {
         Ok(self.node("call", first, children))
     }
 
+    fn grouped_from_left(
+        &mut self,
+        operators: &[&str],
+        operand: impl Fn(&mut Self) -> Result<Syntax, String>,
+    ) -> Result<Syntax, String> {
+        let (first, mut left) = (self.at, operand(self)?);
+        while self.is_at_one_of(operators) {
+            let children = vec![left, self.leaf("text"), operand(self)?];
+            left = self.node("binary", first, children);
+        }
+        Ok(left)
+    }
+
     fn list(&mut self, kind: &'static str) -> Result<Syntax, String> {
         let (first, mut items) = (self.at, Vec::new());
         self.expect("(")?;
@@ -200,14 +232,14 @@ impl<'a> Parser<'a> {
             if !items.is_empty() {
                 self.expect(",")?;
             }
-            items.push(self.expression(0)?);
+            items.push(self.expression()?);
         }
         Ok(self.node(kind, first, items))
     }
 
     fn atom(&mut self) -> Result<Syntax, String> {
         if self.eat("(") {
-            let inner = self.expression(0)?;
+            let inner = self.expression()?;
             return self.expect(")").map(|()| inner);
         }
         let text = self.peek().map_or("", |token| token.text);
@@ -241,6 +273,16 @@ mod tests {
             show(&parse(source).unwrap(), source),
             "(block (for n (call f (arguments a (string 'b'))) \
              (block (update t += (binary n + (binary (number 2) * n))))) (return))"
+        );
+    }
+
+    #[test]
+    fn comparisons_in_a_row_are_one_chain_and_other_operators_group_from_the_left() {
+        let source = "a < b - c - d <= e and f == g or h";
+        assert_eq!(
+            show(&parse(source).unwrap(), source),
+            "(block (binary (binary (chain a < (binary (binary b - c) - d) <= e) \
+             and (binary f == g)) or h))"
         );
     }
 
