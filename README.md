@@ -1,11 +1,38 @@
 # hints
 
-A library, written in Stet and called from Rust, that finds beginners' mistakes in syntax trees.
-Teachers write tree patterns. The library compiles them, searches each submission within a budget of
-steps, and returns prioritized hints that use the student's own names. Your server does the parsing,
+This library finds beginners' mistakes in their programs, and words a hint about each one. It's
+written in Stet and called from Rust.
+
+Teachers describe each mistake as a *rule*, with a pattern over syntax trees, and a text of rules is
+a *book*. The library compiles a book, searches each student's tree within a budget of steps, and
+returns hints that use the student's own names, most important first. Your server does the parsing,
 so it works for any language.
 
 ## Try it
+
+examples/python.rules is a sample book for Python. Here is one of its rules. It matches a `for` loop
+whose body has a `return` of its own, with no `continue` before that.
+
+```text
+rule return-in-loop
+  priority 70
+  match (for $item $items (block ... without (continue) here (return ...) ...))
+  say "This returns on the first $item, so the rest of $items is skipped. Check its indentation."
+```
+
+The student who wrote examples/average.py made that mistake on its last line.
+
+```python
+def average(marks):
+    for mark in marks:
+        points = 0
+        print("adding", mark)
+        if is_valid(mark) == True:
+            points += mark
+        return points / len(marks)
+```
+
+From the top of this project, build the library, and run the sample caller in hosts/rust on them.
 
 ```sh
 stet release hints.stet --lib rust -o dist/rust
@@ -23,13 +50,17 @@ line 2: s goes back to 0 each time around the loop. Set it once, before the loop
   line 6: s is used here, after the loop.
 ```
 
-That's the caller in hosts/rust, which has a parser for a little Python. test/hosts.sh runs its tests.
-It reads two or more comparisons in a row, without brackets, as one `chain` node, whose children are
-the operands and operators. Neither `compared-with-true` nor `compared-with-itself` speaks of a
-chain, so they miss a real mistake such as `a == a == b`. Its operands are still searched, and still
-count as uses.
+The caller's arguments are `RULES PROGRAM [BUDGET]`. The budget is a million steps unless you give
+another. If it runs out, the caller prints the hints that it has, and names the unfinished rules.
 
-## Call it
+It reads only a little Python, which is enough to try rules on:
+
+- The statements are `if`, `else`, `for`, `while`, `def`, `return`, `break`, `continue`, `pass`, an
+  expression, and assignments by `=`, `+=`, `-=` and `*=`.
+- The expressions are names, whole numbers, strings on one line, calls, brackets, comparisons,
+  `and`, `or`, `+`, `-`, `*`, `/` and `%`.
+
+## Call it from Rust
 
 Add `stet_hints = { path = "dist/rust" }` to your dependencies. Compile a book once, share it among
 threads, and pass each tree as a list in which a node comes just before its descendants.
@@ -66,7 +97,8 @@ fn main() -> Result<(), Box<dyn std::error::Error>> {
 - **Don't compile a stranger's book.** Books are trusted, and no budget limits compiling. 15 KB of
   rules can take 500 MB, and a long list of kinds can make every step slow.
 - A label is a `Kind` of construct, which may have children; a `Token` whose spelling matters, such
-  as `+`, `0` or a built-in's name; or a `Variable`, for any name that the student chose.
+  as `+`, `0` or a built-in's name; or a `Variable`, for any name that the student chose. Two
+  variables are the same if they have the same name and scope, and your server numbers the scopes.
 - A hint has its rule, priority, message, node and span. Its `related` list has a `RelatedPlace`,
   with a text, a node and a span, for each `see` line of its rule. **Escape a message or a text
   before it goes in a page,** since it quotes the student's code.
@@ -75,7 +107,8 @@ fn main() -> Result<(), Box<dyn std::error::Error>> {
   and wording the hints, aren't counted.
 - The largest budget is `MAX_BUDGET`, which is 2^56. Pass that for no limit, since a larger one such
   as `usize::MAX` is refused as an invalid argument.
-- A misspelled kind never matches, so compare `book.kinds()` with your parser's.
+- A misspelled kind never matches, so compare `book.kinds()` with your parser's. A misspelled token,
+  such as `"true"` for Python's `True`, never matches either, and `kinds()` doesn't list tokens.
 
 ## Write rules
 
@@ -98,6 +131,8 @@ rule set-in-loop
       "each time around the loop?"
 ```
 
+### Patterns
+
 | Pattern | Matches |
 |-|-|
 | `_` | Any one node |
@@ -113,15 +148,17 @@ rule set-in-loop
 | `A \| B` | Either one. Group with brackets, as in `contains [A \| B]` |
 | `here A` | A, and the hint points at it. Otherwise a hint points at the whole match |
 
-`$x:`, `here` and `contains` each cover one alternative, so `$op:"+" | "-"` is refused. Write
-`$op:["+" | "-"]` to name either sign, or `[$op:"+"] | "-"` to name just the `+`. No brackets are
-needed if the next alternative also begins with one of the three, as in `here A | here B`.
-Alternatives after a `without` always need them. `_` means any kind only by itself, so `(for|_ ...)`
-is refused too.
+`$x:`, `here` and `contains` each cover one alternative. Write `$op:["+" | "-"]` to name either
+sign, or `[$op:"+"] | "-"` to name just the `+`. In quotes, write `\"`, `\\`, `\n` and `\$`.
+
+### Evidence and conditions
 
 A rule can have any number of `provided` lines, and then of `unless` lines. `provided A REGION` says
-that some node in the region matches A, and `unless A REGION` says that none does. In a region, `$x`
-is the first node that's named `$x`, and `here` can take its place.
+that some node in the region matches A, and that node is *evidence*. `unless A REGION` says that
+none does. An `unless` or a `without` is a *condition*.
+
+In a region, `$x` is the first node that's named `$x`, and `here` can take its place. Regions go by
+position in the tree, and not by the order in which code runs.
 
 | Region | Its nodes |
 |-|-|
@@ -133,50 +170,93 @@ is the first node that's named `$x`, and `here` can take its place.
 | `between $x and $y` | Those that are both `after $x` and `before $y`. There may be none |
 | `anywhere` | The whole submission |
 
-`provided` lines count as part of the match. Their placeholders have to agree with the match's and
-each other's, and their new ones can be used by later lines, any `unless` or `without`, and the
-messages. If one choice of nodes fails a later line or a condition, the others are still tried, and
-that costs steps. So to speak of just the first use, rule out an earlier one:
+`provided` lines count as part of the match, but never move the hint. Their placeholders have to
+agree with the match's and each other's, and their new ones can be used by later lines, any
+condition, and the messages. If one choice of nodes fails a later line or a condition, the others
+are still tried, and that costs steps. So to speak of just the first use, rule out an earlier one:
 
 ```text
   provided $use:$total after $loop
   unless $total between $loop and $use
 ```
 
-Evidence never moves the hint, so `here` is refused in the pattern of a `provided`. Its region can
-name `here`, or a placeholder that the match or an earlier `provided` always binds. A placeholder in
-its pattern has to be written again somewhere in the rule, or it's refused as a misspelling.
+A condition sees all of the match's placeholders, even one that's written after it. Any other
+placeholder in it is its own, as `$y` is in `unless (assign $y $y) in $body`.
 
-An `unless` or a `without` sees all of the match's placeholders. Any other one is its own, and has
-to be written there at least twice, as in `unless (assign $y $y) in $body`. Otherwise it's refused
-as a misspelling, so write `_` for anything. **A misspelling in the `match` line isn't caught:**
-`(assign $total $totl)` is accepted, and matches any assignment.
+### Messages and related places
 
-Wherever a placeholder has to be written twice, uses in different alternatives of the same `|` don't
-count for each other. So `match (set $x) unless (use $y) | (return $y) after here` is refused. Write
-`$x` if that's what you meant, or `_` for anything. A use outside the alternatives counts for each
-of them, as in `unless (g $y [$y | (h)]) anywhere`.
-
-If an `unless` or a `without` uses one of the match's placeholders, every choice of alternatives
-that includes the condition has to bind it, in the `match` or a `provided`. So
-`match (set $x) | (add $y) unless (use $x) after here` is refused. Write `(set $x) | (add $x)`, or
-split the rule in two. `(f $x ... without $x) | (g)` is fine, since `(g)` has no such condition.
+A message quotes a variable by its name, and anything else as the student wrote it. A quote is cut
+after 200 bytes, and then ends with "…".
 
 After `say`, each `see $x "text"` or `see here "text"` adds a related place to the hint, in the
-order written. It's the first node named `$x`, which has to be bound in every match, and its text is
-written just as a message is. A rule gives one hint at a place, and its message and related places
-all come from the first match there. That has the earliest alternatives, and then the earliest
-nodes, each read through the match and then the `provided` lines.
+order written, even if two share a node. It's the first node named `$x`, and its text is written
+just as a message is.
+
+A rule gives one hint at a place, and its message and related places all come from the first match
+there. That has the earliest alternatives, and then the earliest nodes, each read through the match
+from the left and then the `provided` lines.
+
+### Specific and general rules
 
 A rule that matches, with its evidence, suppresses those that it `refines`, directly or through
-others, at the same node. So put their `here` on the same thing. In quotes, write `\"`, `\\`, `\n`
-and `\$`. examples/python.rules has more rules. Its comments say where they keep silent to be safe.
+others, at the same node. So put their `here` on the same thing. The library never infers that one
+rule refines another, since two patterns can overlap and still teach different things.
+
+### Limits
 
 `limit N` keeps just the first N of a rule's hints on a submission, going by the nodes that they
 point at. N is a whole number, and at least 1. A match that's suppressed doesn't count, and one past
 the limit still suppresses, so a limit never changes another rule's hints. It saves no steps, and
 reaching it doesn't make a search unfinished. If the budget runs out during such a rule, it gives
 only the hints that are sure to be among its first N. With alternatives, that may be none.
+
+### What's refused
+
+One bad rule refuses the whole book, with its line and column. A book is refused if it repeats a
+rule's name, has a `refines` that's unknown or circular, or has a second `here` in a match. So is
+one whose message, `see` or region names a placeholder that the match doesn't always bind. The
+region of a `provided` can't count on its own line or a later one for that.
+
+These *slips* are refused too, with advice, since they're unlikely to mean what was intended.
+
+- **An unclear `|`,** as in `$op:"+" | "-"`. If an alternative begins with `$x:`, `here` or
+  `contains`, add brackets to show what that covers. None are needed if the next alternative also
+  begins with one of the three, as in `here A | here B`. Alternatives after a `without` always need
+  them.
+- **A `_` in a list of kinds,** as in `(for|_ ...)`. It means any kind only by itself.
+- **A condition's own placeholder that's written there only once,** as in
+  `match (set $x) unless (use $y) after here`. Write `$x` if that's what you meant, or `_` for
+  anything.
+- **A `here` in the pattern of a `provided`.** Put it in the `match` line.
+- **A placeholder in the pattern of a `provided` that's written nowhere else in the rule,** as in
+  `match (set $total) provided (use $totl) after here`. A region, a message or a `see` counts.
+- **A condition that uses a placeholder which only some alternatives bind,** as in
+  `match (set $x) | (add $y) unless (use $x) after here`. Write `(set $x) | (add $x)`, or split the
+  rule in two. Every choice of alternatives that includes the condition has to bind it, in the
+  `match` or a `provided`. So `(f $x ... without $x) | (g)` is fine, since `(g)` has no condition.
+
+Wherever a placeholder has to be written twice, uses in different alternatives of the same `|` don't
+count for each other. So `match (set $x) unless (use $y) | (return $y) after here` is refused. A use
+outside the alternatives counts for each of them, as in `unless (g $y [$y | (h)]) anywhere`.
+
+**A misspelling in the `match` line isn't caught.** `(assign $total $totl)` is accepted, and matches
+any assignment.
+
+## Limits of the samples
+
+Each rule in examples/python.rules has a comment that says where it keeps silent to be safe. Before
+you give them to students, know these limits:
+
+- `total-reset-in-loop` scolds a correct subtotal that a `break` picks out, and misses a total over
+  a grid. It's also costly. Two loops of 42 repeated subtotals, 340 lines in all, use up a million
+  steps.
+- `compared-with-true` is right only for true-or-false values, and not for `n == True` on a number.
+- The sample caller reads two or more comparisons in a row, without brackets, as one `chain` node,
+  whose children are the operands and operators. Neither `compared-with-true` nor
+  `compared-with-itself` speaks of a chain, so they miss a real mistake such as `a == a == b`. Its
+  operands are still searched, and still count as uses.
+- The sample caller doesn't take a lone CR for a line end in a program, so it reads such a program
+  as one line.
 
 ## What's proved, and what's tested
 
@@ -215,13 +295,11 @@ These are only tested:
   rule as unfinished, would meet the proofs;
 - that adding `see` or `limit` lines changes no steps, and so doesn't change where a budget runs
   out;
-- that a book takes the steps that it did before `provided`, `between`, `see` or `limit` was added
-  to the notation, if it doesn't use them;
+- the exact number of steps that a search takes, for a dozen patterns on one tree;
 - that a rule with a limit still gives the hints that it's sure of when it runs out of steps;
 - how long a step takes, and which rules get the budget first;
 - which node and fault a tree's refusal names;
-- the rules in examples/python.rules, and the sample parser. They still give false hints on some
-  correct programs, such as a subtotal that a `break` picks out, or `n == True` on a number;
+- the sample rules and the sample caller, which have the limits above;
 - `kinds()`, and passing values to and from Rust.
 
 Thousands of random books and trees are compared with a plain model, which also checks the meaning
@@ -234,3 +312,6 @@ The proofs rely on two checks that run each time a book is compiled: that each r
 once, before its general versions, and that a rule's alternatives are counted consistently. Some
 indexes and sums are also checked at run time. It isn't proved that these checks pass. If one
 failed, Rust would get an error in place of a book or a report.
+
+To check all of this, run `stet prove --thorough` and then `stet test --thorough --scripts`. The
+second runs the Rust tests too.
