@@ -4,8 +4,14 @@
 # loop, and the first one mustn't be inside an `=` to the total. It goes by the order of the text.
 # So it misses a total that's next read by `t = t + 1`, after an `=` that may not run, or just by
 # earlier code, such as the loop's own test. Any other mention counts as a use, even a `for` over
-# that name. It tries every later mention before it keeps silent, so 200 loops with the same
-# subtotal, in one scope, take half a million steps.
+# that name.
+#
+# It scolds a correct subtotal that a `break` picks out to be used after the loop. It misses a total
+# over a grid, which is reset in the outer loop and added to in the inner one.
+#
+# It's costly, and gets the budget first. It tries every later mention before it keeps silent, so
+# 200 loops with the same subtotal, in one scope, take half a million steps. Two loops of 42
+# repeated subtotals, 340 lines in all, use up a million, and then no other rule is searched.
 rule total-reset-in-loop
   priority 90
   refines constant-set-in-loop
@@ -77,7 +83,9 @@ rule overwritten-value
   unless $name | (call [variable | (_ ...)] _) in $second
   say "$name is set to $first, but changes to $second before it's used."
 
-# This is silent on a chain such as `a == b == True`, which doesn't mean the same as `a == b`.
+# This is right only for true-or-false values. If `n` is 2, then `n == True` is false, but just `n`
+# counts as true. It's silent on a chain such as `a == b == True`, which doesn't mean the same as
+# `a == b`.
 rule compared-with-true
   priority 5
   limit 3
