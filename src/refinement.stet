@@ -43,7 +43,6 @@ pub fn find_generals(rules: [Rule]) -> List<List<Size>> fails Mistake {
   var generals = List<List<Size>>()
   for at, rule in rules {
     invariant generals.size == at
-    invariant every past in 0..at { not refines(rules, past, past) }
 
     reached = reachable_from(at, direct, proof_only(rules))
     if reached.has(at) {

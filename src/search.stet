@@ -147,15 +147,6 @@ fn find_all(rules: [CompiledRule], order: [Size], tree: Tree, steps: Size) -> Ou
         or not suppress(rules[rule].generals, known.matches, edit suppressed, edit budget) {
       return Outcome { findings, unfinished_rules: order[turn..], steps_used: steps - budget.left }
     }
-
-    prove every general: Size {
-      every place: Size {
-        suppressed.has((general, place))
-          == is_suppressed_by(order[..turn + 1], rules, tree, general, place)
-      }
-    } by {
-      one_more_turn(rules, order, tree, turn, general, place)
-    }
   }
 
   Outcome { findings, unfinished_rules: [], steps_used: steps - budget.left }

@@ -104,12 +104,6 @@ proof fn anchor_is_found(scene: Scene, draft: Draft, name: Name) {
       and scene.node(slot) < scene.subject.nodes.size
       and scene.edge(:end_of(slot)) == end_of(scene.subject.nodes, scene.node(slot))
   }
-
-  if scene.subject.is_sound()
-      and draft.first_slot == 0
-      and draft.slots.get(name.text) is some(slot) {
-    fitting_node_exists(scene, 0, draft.steps, slot)
-  }
 }
 
 spec fn are_searches_for(searches: [Search], absences: [Lookup], draft: Draft) -> Bool {

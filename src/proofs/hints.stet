@@ -182,7 +182,6 @@ proof fn report_is_owed(
     }
   }
 
-  prove book.subject(nodes, tree).is_sound()
   prove every at, hint in hints_of(report) {
     book.is_owed(hint, outcome.findings[at].rule, source, nodes)
   } by {

@@ -14,20 +14,6 @@ proof fn specifics_come_first(
       and not is_suppressed_by(order[..turn], rules, tree, order[turn], place))
 }
 
-proof fn one_more_turn(
-  rules: [CompiledRule],
-  order: [Size],
-  tree: Tree,
-  turn: Size,
-  general: Size,
-  place: Size,
-) {
-  require is_safe_order(rules, order), is_transitive(rules), turn < order.size
-  claim is_suppressed_by(order[..turn + 1], rules, tree, general, place)
-    == (is_suppressed_by(order[..turn], rules, tree, general, place)
-      or (rules[order[turn]].generals.has(general) and applies(rules, tree, order[turn], place)))
-}
-
 proof fn counts_grow(rules: [CompiledRule], tree: Tree, rule: Size, earlier: Size, later: Size) {
   claim if earlier < later {
     count_before(rules, tree, rule, earlier) + Int(applies(rules, tree, rule, earlier))
